@@ -1,0 +1,27 @@
+// One square of the sheet, and what it takes for several of them to be a real piece of paper.
+import ./moves { Side }
+
+// `column` and `row` say where the square is on the flat sheet, and never change. `x` and `y` say
+// which stack it's in now, and a higher `level` is nearer the front. A stack may skip levels.
+pub data Square {
+  column: Int,
+  row: Int,
+  x: Int,
+  y: Int,
+  level: Int = 0,
+  is_flipped_x: Bool = false,
+  is_flipped_y: Bool = false,
+}
+
+// Which side of the sheet this square turns toward one side of the packet.
+pub fn Square.side_toward(self, side: Side) -> Side {
+  if @is_flipped_x == @is_flipped_y { side } else { side.opposite() }
+}
+
+pub fn Square.is_stacked_with(self, other: Square) -> Bool { @x == other.x and @y == other.y }
+
+// Whether this square hides the other from someone who looks at that side of the packet.
+pub fn Square.covers(self, other: Square, side: Side) -> Bool {
+  is_nearer = if side == :front { @level > other.level } else { @level < other.level }
+  @is_stacked_with(other) and is_nearer
+}
