@@ -1,5 +1,6 @@
 // The sheet as it lies folded: a grid of stacks, and where each square is in them.
 import ./moves { Edge, Fold, Move, Side }
+import ./physics { are_untorn, is_pierced }
 import ./square { Square }
 
 pub type Span = Int where 1 <= it <= 6
@@ -13,6 +14,29 @@ pub type Packet {
   pub readonly squares: List<Square>,
   levels: Int,
 }
+  // Every square of the sheet is listed once, in reading order, and is in one of the stacks.
+  claim @squares.size == @columns * @rows
+  claim every i, square in @squares { square.column == i % @columns and square.row == i / @columns }
+  claim every square in @squares {
+    0 <= square.x < @width and 0 <= square.y < @height and 0 <= square.level < @levels
+  }
+  // No two squares are in the same place.
+  claim every a in @squares {
+    every b in @squares {
+      if a.is_stacked_with(b) and a.level == b.level { a == b }
+    }
+  }
+  // The paper is never torn, and never passes through itself.
+  claim every a in @squares {
+    every b in @squares { are_untorn(a, b) }
+  }
+  claim every a in @squares {
+    every b in @squares {
+      every c in @squares {
+        every d in @squares { not is_pierced(a, b, c, d) }
+      }
+    }
+  }
 
 pub fn Packet.flat(columns: Span, rows: Span) -> Packet {
   squares = List.filled_by(columns * rows, i => {
@@ -44,6 +68,8 @@ pub fn Packet.allowed_folds(self) -> List<Fold> {
 
 // A fold that isn't allowed leaves the packet as it was.
 pub fn Packet.after(self, move: Move) -> Packet {
+  claim result.columns == @columns and result.rows == @rows
+
   match move {
     :fold(fold) => if @allows(fold) { @folded(fold) } else { self }
     :turn => @turned()
@@ -128,4 +154,20 @@ fn Packet.left_lying(self, square: Square, fold: Fold) -> Square {
     y: if fold.edge == :top { square.y - fold.depth } else { square.y },
     level: if fold.onto == :back { square.level + @levels } else { square.level },
   }
+}
+
+// A fold puts its flap on the side that was asked for, reverses the flap's layers, and leaves the
+// other layers in order.
+pub proof fn flap_lands_outermost(packet: Packet, fold: Fold, i: Int, j: Int) {
+  require packet.allows(fold) and 0 <= i < packet.squares.size and 0 <= j < packet.squares.size
+
+  spec (a, b) = (packet.squares[i], packet.squares[j])
+  spec folded = packet.after(:fold(fold)).squares
+  claim folded[i].covers(folded[j], fold.onto)
+    == match (packet.is_in_flap(a, fold), packet.is_in_flap(b, fold)) {
+      (true, false) => folded[i].is_stacked_with(folded[j])
+      (false, true) => false
+      (true, true) => b.covers(a, fold.onto)
+      (false, false) => a.covers(b, fold.onto)
+    }
 }

@@ -1,4 +1,4 @@
-// One square of the sheet, and what it takes for several of them to be a real piece of paper.
+// One square of the sheet, and where the folds have taken it.
 import ./moves { Side }
 
 // `column` and `row` say where the square is on the flat sheet, and never change. `x` and `y` say
