@@ -1,5 +1,6 @@
 import ./moves { Edge, Fold, Move }
 import ./packet { Packet }
+import ./sheet { Sheet }
 
 pub fn forward(edge: Edge, depth: Int = 1) -> Move { :fold(Fold { edge, depth, onto: :front }) }
 
@@ -9,4 +10,12 @@ pub fn backward(edge: Edge, depth: Int = 1) -> Move { :fold(Fold { edge, depth, 
 pub fn chosen_move(packet: Packet, choice: u8) -> Move {
   folds = packet.allowed_folds()
   if folds.get(Int(choice) % (folds.size + 1)) is some(fold) { :fold(fold) } else { :turn }
+}
+
+// Each print on the back is directly behind the one that's listed in the same place on the front.
+pub const sample_sheet = Sheet {
+  columns: 3,
+  rows: 2,
+  front: [:address, :stamp, :gossip("wig"), :blank, :blank, :gossip("goose")],
+  back: [:seal, :gossip("debt"), :gossip("duel"), :blank, :gossip("gin"), :blank],
 }

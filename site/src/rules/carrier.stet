@@ -1,0 +1,78 @@
+// What the carrier can see of a packet, and what he makes of it.
+import ./moves { Side }
+import ./packet { Packet }
+import ./sheet { Print, Sheet }
+import ./square { Square }
+
+// He takes a packet whose stamp isn't in front, but then the postage is due from its reader.
+pub type Verdict = gossip_shows | wrong_way_up | no_address | no_seal | postage_due | prepaid
+
+pub fn Verdict.is_accepted(self) -> Bool { self is :postage_due | :prepaid }
+
+// These three say what the brief asks for. The claims below hold the code to them.
+spec fn is_outermost(packet: Packet, square: Square, side: Side) -> Bool {
+  every other in packet.squares {
+    if other.x == square.x and other.y == square.y {
+      if side == :front { square.level >= other.level } else { square.level <= other.level }
+    }
+  }
+}
+
+pub spec fn shows(sheet: Sheet, packet: Packet, side: Side, print: Print) -> Bool {
+  any square in packet.squares {
+    is_outermost(packet, square, side) and sheet.print_toward(square, side) == print
+  }
+}
+
+pub spec fn is_shut(sheet: Sheet, packet: Packet) -> Bool {
+  shows(sheet, packet, :front, :address)
+    and shows(sheet, packet, :back, :seal)
+    and every side: Side {
+      every words: Text { not shows(sheet, packet, side, :gossip(words)) }
+    }
+}
+
+// The squares that can be seen from one side of the packet.
+pub fn outer_squares(packet: Packet, side: Side) -> List<Square> {
+  claim every square in result {
+    packet.squares.has(square) and is_outermost(packet, square, side)
+  }
+
+  claim every square in packet.squares {
+    if is_outermost(packet, square, side) { result.has(square) }
+  }
+
+  packet.squares.filter(square => not packet.squares.any(other => other.covers(square, side)))
+}
+
+pub fn outer_prints(sheet: Sheet, packet: Packet, side: Side) -> List<Print> {
+  claim every print: Print { result.has(print) == shows(sheet, packet, side, print) }
+
+  outer_squares(packet, side).map(square => sheet.print_toward(square, side))
+}
+
+// The scraps that he reads out from one side: all that are outermost, and no others.
+pub fn read_aloud(sheet: Sheet, packet: Packet, side: Side) -> List<Text> {
+  claim every words: Text {
+    result.has(words) == shows(sheet, packet, side, :gossip(words))
+  }
+
+  outer_prints(sheet, packet, side).filter_map(print => print.gossip_words())
+}
+
+pub fn judge(sheet: Sheet, packet: Packet) -> Verdict {
+  claim result.is_accepted() == is_shut(sheet, packet)
+  claim (result == :prepaid) == (is_shut(sheet, packet) and shows(sheet, packet, :front, :stamp))
+
+  front = outer_prints(sheet, packet, :front)
+  back = outer_prints(sheet, packet, :back)
+  if has_gossip(front) or has_gossip(back) { return :gossip_shows }
+  if front.has(:address) and back.has(:seal) {
+    return if front.has(:stamp) { :prepaid } else { :postage_due }
+  }
+
+  if back.has(:address) and front.has(:seal) { return :wrong_way_up }
+  if front.has(:address) { :no_seal } else { :no_address }
+}
+
+fn has_gossip(prints: [Print]) -> Bool { prints.any(print => print is :gossip(_)) }
