@@ -16,6 +16,6 @@ pub fn chosen_move(packet: Packet, choice: u8) -> Move {
 pub const sample_sheet = Sheet {
   columns: 3,
   rows: 2,
-  front: [:address, :stamp, :gossip("wig"), :blank, :blank, :gossip("goose")],
-  back: [:seal, :gossip("debt"), :gossip("duel"), :blank, :gossip("gin"), :blank],
+  front: [:address, :stamp, :gossip("wig"), :seal, :blank, :gossip("goose")],
+  back: [:blank, :gossip("debt"), :gossip("duel"), :blank, :gossip("gin"), :blank],
 }

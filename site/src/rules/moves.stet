@@ -28,3 +28,5 @@ pub data Fold { edge: Edge, depth: Int, onto: Side }
 
 // A turn flips the whole packet over, from left to right.
 pub type Move = fold(Fold) | turn
+
+pub fn count_folds(moves: [Move]) -> Int { moves.count(move => move is :fold(_)) }

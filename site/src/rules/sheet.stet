@@ -23,6 +23,13 @@ pub fn Sheet.flat(self) -> Packet { Packet.flat(@columns, @rows) }
 
 // What's printed on the face that this square turns toward one side of its packet.
 pub fn Sheet.print_toward(self, square: Square, side: Side) -> Print {
-  index = square.row * @columns + square.column
+  index = @index_of(square)
   if square.side_toward(side) == :front { @front[index] } else { @back[index] }
 }
+
+pub fn Sheet.write(edit self, square: Square, side: Side, take print: Print) {
+  index = @index_of(square)
+  if square.side_toward(side) == :front { @front[index] = print } else { @back[index] = print }
+}
+
+fn Sheet.index_of(self, square: Square) -> Int { square.row * @columns + square.column }

@@ -1,0 +1,68 @@
+// Makes puzzles by working backward: it folds a blank sheet, addresses and seals the outside, and
+// writes the gossip on faces that are buried.
+import random { Rng }
+import ./carrier { outer_squares }
+import ./letter { Letter }
+import ./moves { Side, count_folds }
+import ./packet { Packet, Span }
+import ./sheet { Sheet }
+import ./solver { beginners_luck, shortest_route }
+import ./square { Square }
+
+const drafts_per_deal = 6
+
+// The folds have to leave two stacks, so that the address and the stamp can both be in front.
+pub data Format { columns: Span, rows: Span, folds: Int } where 1 <= folds <= columns + rows - 3
+
+// The same arguments always give the same letter, which is the hardest of several drafts. The
+// format has to bury enough faces for all of the gossip.
+pub fn deal(format: Format, gossip: [Text], seed: Int) -> Letter {
+  var rng = random.new(seed)
+  var drafts = List<Letter>()
+  while drafts.size < drafts_per_deal {
+    if draft(format, gossip, edit rng) is some(letter) { drafts.push(letter) }
+  }
+
+  drafts.min_by(it => beginners_luck(it.sheet, it.sheet.flat())) else panic("there are no drafts")
+}
+
+// None if the sheet turns out to have a shortcut, which would make it easier than its format says.
+fn draft(format: Format, gossip: [Text], edit rng: Rng) -> Letter? {
+  packet = try fold_at_random(format, edit rng)
+  var sheet = try print_cover(packet, edit rng)
+  hiding_places = rng.sample(buried_faces(packet), gossip.size)
+  if hiding_places.size < gossip.size { return none }
+  for i, (square, side) in hiding_places { sheet.write(square, side, :gossip(gossip[i])) }
+
+  quickest = try shortest_route(sheet, sheet.flat(), :accepted)
+  if count_folds(quickest) < format.folds { return none }
+  Letter.checked(sheet, try shortest_route(sheet, sheet.flat(), :prepaid))
+}
+
+fn fold_at_random(format: Format, edit rng: Rng) -> Packet? {
+  var packet = Packet.flat(format.columns, format.rows)
+  for _ in 0..format.folds {
+    packet = packet.after(:fold(try rng.choice(packet.allowed_folds())))
+  }
+
+  packet
+}
+
+// None if there's no room to put both the address and the stamp the right way up.
+fn print_cover(packet: Packet, edit rng: Rng) -> Sheet? {
+  upright = outer_squares(packet, :front).filter(square => not square.is_flipped_y)
+  [address, stamp] = rng.sample(upright, 2) else return none
+  var sheet = Sheet.blank(packet.columns, packet.rows)
+  sheet.write(address, :front, :address)
+  sheet.write(stamp, :front, :stamp)
+  sheet.write(try rng.choice(outer_squares(packet, :back)), :back, :seal)
+  sheet
+}
+
+// A face is named by its square, and the side of the packet that it's turned toward.
+fn buried_faces(packet: Packet) -> List<(Square, Side)> {
+  Side.all.flat_map(side => {
+    outer = outer_squares(packet, side)
+    packet.squares.filter(square => not outer.has(square)).map(square => (square, side))
+  })
+}
