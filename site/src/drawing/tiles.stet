@@ -1,0 +1,63 @@
+// What's drawn for the front of a packet. For the back, the packet is turned over first.
+import ../rules/carrier { outer_squares }
+import ../rules/moves { Side }
+import ../rules/packet { Packet }
+import ../rules/sheet { Print, Sheet }
+
+// The most characters that fit across a square.
+pub const line_length = 12
+
+// `side` is the side of the sheet that shows, since the two have different colors.
+pub data Tile { x: Int, y: Int, print: Print, side: Side, is_upside_down: Bool }
+
+// The tiles that lie at one level, and so cast one shadow on those below.
+pub data Ply { key level: Int, tiles: List<Tile> }
+
+// Lowest first. These are the very faces that the carrier sees.
+pub fn plies(sheet: Sheet, packet: Packet) -> List<Ply> {
+  var by_level = Map<Int, List<Tile>>()
+  for square in outer_squares(packet, :front) {
+    by_level.get_or_insert(square.level, []).push(Tile {
+      x: square.x,
+      y: square.y,
+      print: sheet.print_toward(square, :front),
+      side: square.side_toward(:front),
+      is_upside_down: square.is_flipped_y,
+    })
+  }
+
+  by_level.map((level, tiles) => Ply { level, tiles }).sorted_by(ply => ply.level)
+}
+
+pub table print_name(print: Print) -> Literal {
+  :blank     => "blank"
+  :address   => "address"
+  :stamp     => "stamp"
+  :seal      => "seal"
+  :gossip(_) => "gossip"
+}
+
+// The same picture in words, for a screen reader.
+pub fn describe(sheet: Sheet, packet: Packet) -> Text {
+  tiles = plies(sheet, packet).flat_map(ply => ply.tiles).sorted_by(tile => (tile.y, tile.x))
+  rows = List.filled_by(packet.height, y => {
+    names = tiles.filter(tile => tile.y == y).map(tile => "{print_name(tile.print)}")
+    "Row {y + 1}: {names.join(", ")}."
+  })
+
+  rows.join(" ")
+}
+
+// SVG doesn't wrap text by itself.
+pub fn wrap(words: Str) -> List<Text> {
+  var lines = List<Text>()
+  for word in words.split(' ') {
+    if lines.last() is some(line) and line.char_count() + word.char_count() < line_length {
+      lines[lines.size - 1] += " {word}"
+    } else {
+      lines.push(word)
+    }
+  }
+
+  lines
+}

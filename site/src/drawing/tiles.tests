@@ -1,0 +1,28 @@
+import ../post/round { stops }
+import ../rules/helpers { forward, sample_sheet }
+import ../rules/moves { Edge }
+
+test "the back is seen with left and right swapped" {
+  expect describe(sample_sheet, sample_sheet.flat().after(:turn))
+    == "Row 1: gossip, gossip, blank. Row 2: blank, gossip, blank."
+}
+
+test "a flap is drawn last, and shows the other side of the sheet" {
+  drawn = plies(sample_sheet, sample_sheet.flat().after(forward(:right)))
+  expect drawn.map(ply => ply.tiles.map(tile => (tile.x, tile.side)))
+    == [[(0, :front), (0, :front)], [(1, :back), (1, :back)]]
+}
+
+test "only a flap from the top or the bottom lands upside down" {
+  (edge, is_upside_down) = each((Edge.top, true), (Edge.left, false))
+  drawn = plies(sample_sheet, sample_sheet.flat().after(forward(edge)))
+  expect drawn[drawn.size - 1].tiles.all(tile => tile.is_upside_down == is_upside_down)
+}
+
+expect wrap("and a goose ran away with it.") == ["and a goose", "ran away", "with it."]
+
+test "every scrap of the round fits in its square" {
+  for scrap in stops.flat_map(stop => stop.story.gossip) {
+    expect wrap(scrap).size <= 4 and wrap(scrap).all(line => line.char_count() <= line_length)
+  }
+}

@@ -1,0 +1,39 @@
+svg { display: block; width: 100%; height: 100%; overflow: visible }
+text { text-anchor: middle; fill: var(--ink); text-rendering: geometricPrecision }
+
+.shadow { stroke: #1c1206; stroke-width: 3; stroke-linejoin: round; opacity: 0.3 }
+.sheet-front { fill: var(--paper-front); stroke: var(--paper-front); stroke-width: 0.4 }
+.sheet-back { fill: var(--paper-back); stroke: var(--paper-back); stroke-width: 0.4 }
+.creases {
+  fill: none;
+  stroke: #8f846c;
+  stroke-width: 0.6;
+  stroke-dasharray: 2 3;
+  stroke-dashoffset: 1;
+}
+
+.wash { fill: #d45fb8; opacity: 0.19 }
+.scrap { fill: var(--gossip); font-size: 14.5px; font-style: italic }
+
+.pen { fill: none; stroke: var(--ink); stroke-linecap: round }
+.fine { stroke-width: 0.35 }
+.name { font-size: 13.5px; font-weight: bold }
+.house { font-size: 10px; font-style: italic }
+
+.stamp-shadow { fill: #0003 }
+.perforations {
+  fill: #fff;
+  stroke: #fff;
+  stroke-width: 4.4;
+  stroke-dasharray: 0 6;
+  stroke-linecap: round;
+}
+.stamp-ink { fill: var(--stamp) }
+.cameo { fill: #0003; stroke: #d9f0e8; stroke-width: 0.8 }
+.goose { fill: #fff }
+.price { fill: #fff; font-size: 6.5px; font-weight: bold }
+
+.wax { fill: var(--wax) }
+.wax-well { fill: #8e1c1b; stroke: #cf4a40; stroke-width: 1.6 }
+.wax-relief { fill: #c63c34; stroke: #701212; stroke-width: 0.8 }
+.wax-gleam { fill: none; stroke: #fff7; stroke-width: 2; stroke-linecap: round }

@@ -1,0 +1,86 @@
+// One side of the packet, lying flat. Each square is 100 units across.
+import ../drawing/tiles { Tile, describe, plies, print_name, wrap }
+import ../post/story { Story }
+import ../rules/packet { Packet }
+import ../rules/sheet { Sheet }
+
+pub view Face(sheet: Sheet, story: Story, packet: Packet) {
+  <svg
+    viewBox="0 0 {packet.width * 100} {packet.height * 100}"
+    role="img"
+    aria-label={describe(sheet, packet)}
+  >
+    for ply in plies(sheet, packet) {
+      <g class="shadow">
+        for tile in ply.tiles key (tile.x, tile.y) {
+          <rect x={tile.x * 100} y={tile.y * 100 + 1} width="100" height="100"/>
+        }
+      </g>
+      for tile in ply.tiles key (tile.x, tile.y) { <PrintedTile tile={tile} story={story}/> }
+    }
+  </svg>
+}
+
+view PrintedTile(tile: Tile, story: Story) {
+  turn = if tile.is_upside_down { 180 } else { 0 }
+
+  <g
+    class="tile {print_name(tile.print)}"
+    transform="translate({tile.x * 100 + 50} {tile.y * 100 + 50}) rotate({turn})"
+  >
+    <rect class="sheet-{tile.side.name}" x="-50" y="-50" width="100" height="100"/>
+    <rect class="creases" x="-50" y="-50" width="100" height="100"/>
+    match tile.print {
+      :blank => {}
+      :address => <Address name={story.to} house={story.house}/>
+      :stamp => <Stamp/>
+      :seal => <Seal/>
+      :gossip(words) => <Scrap words={words}/>
+    }
+  </g>
+}
+
+view Scrap(words: Str) {
+  lines = wrap(words)
+
+  <path class="wash" d="M-44-41Q0-46 43-43Q47 0 44 42Q0 46-43 43Q-47 0-44-41Z"/>
+  <text class="scrap" transform="rotate(-3)">
+    for i, line in lines key i {
+      <tspan x="0" y={i * 18 - lines.size * 9 + 14}>"{line} "</tspan>
+    }
+  </text>
+}
+
+view Address(name: Str, house: Str) {
+  <rect class="pen" x="-44" y="-38" width="88" height="76" rx="2"/>
+  <rect class="pen fine" x="-41.5" y="-35.5" width="83" height="71"/>
+  <text class="house" y="-19">"To"</text>
+  <text class="name" y="-2">{name}</text>
+  <text class="house" y="13">{house}</text>
+  <path class="pen" d="M-26 24C-12 17 8 31 6 23S-12 24-2 27 18 20 26 23"/>
+}
+
+view Stamp() {
+  <g transform="rotate(4)">
+    <rect class="stamp-shadow" x="-28" y="-33" width="58" height="70"/>
+    <rect class="perforations" x="-27" y="-33" width="54" height="66"/>
+    <rect class="stamp-ink" x="-24" y="-30" width="48" height="60"/>
+    <ellipse class="cameo" cy="-5" rx="19" ry="21"/>
+    <path
+      class="goose"
+      d="M-15-14L-10-17C-8-21-2-20-3-14C-3-10-7-7-4-4C1-7 8-3 14-7C14 3 8 7 2 7V11H-4L0 9V7C-10 7-13 0-9-7C-8-10-7-12-9-13Z"
+    />
+    <text class="price" y="25.5">"ONE PENNY"</text>
+  </g>
+}
+
+view Seal() {
+  <circle class="stamp-shadow" cx="1" cy="4" r="31"/>
+  <path
+    class="wax"
+    d="M0-31C9-35 15-28 22-25S30-12 32-4S35 11 28 17S20 32 9 31S-7 36-15 29S-29 22-30 11S-36-6-29-14S-22-29-12-29Z"
+  />
+  <circle class="wax-well" r="21"/>
+  <path class="wax-relief" d="M0 12C-20-1-9-17 0-6C9-17 20-1 0 12Z"/>
+  <path class="wax-gleam" d="M-25-8A26 26 0 0 1-8-25"/>
+}
