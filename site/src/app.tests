@@ -1,4 +1,5 @@
 import test_tabs { css, open_tab }
+import ./helpers { flat_back, flat_front, fold, picture, press, tally }
 
 with test_tabs
 
@@ -12,4 +13,40 @@ test "the first letter is drawn with its address, stamp, seal and gossip" {
     "The vicar wears a wig!",
     "and a goose ran away with it.",
   ]
+}
+
+test "a fold on the front brings part of the back round" {
+  tab = open_tab("/")
+  expect (picture(tab, "front"), picture(tab, "back")) == (flat_front, flat_back)
+  fold(tab, "front", "right column")
+  expect picture(tab, "front") == "Row 1: address, stamp. Row 2: blank, blank."
+  expect picture(tab, "back") == "Row 1: blank, blank. Row 2: blank, seal."
+  expect tab.attribute(css("#front .tile.stamp"), "transform") == "translate(150 50) rotate(0)"
+  expect tally(tab) == "1 fold · par 1"
+}
+
+test "a fold on the back brings part of the front round" {
+  tab = open_tab("/")
+  fold(tab, "back", "right column")
+  expect picture(tab, "front") == "Row 1: gossip, gossip. Row 2: gossip, gossip."
+  expect picture(tab, "back") == "Row 1: stamp, address. Row 2: blank, blank."
+}
+
+test "turning over swaps the sides, and isn't a fold" {
+  tab = open_tab("/")
+  press(tab, "Turn over")
+  expect (picture(tab, "front"), picture(tab, "back")) == (flat_back, flat_front)
+  expect tally(tab) == "0 folds · par 1"
+}
+
+test "Undo takes back one move, and Unfold takes back all" {
+  tab = open_tab("/")
+  for flap in ["left column", "top row", "left column"] { fold(tab, "front", flap) }
+
+  expect tab.count(css(".handle")) == 0
+  press(tab, "Undo")
+  expect tally(tab) == "2 folds · par 1"
+  press(tab, "Unfold")
+  expect picture(tab, "front") == flat_front
+  expect tab.is_disabled("Undo") and tab.is_disabled("Unfold")
 }

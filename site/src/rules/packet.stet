@@ -83,6 +83,11 @@ pub fn Packet.after_all(self, moves: [Move]) -> Packet {
   packet
 }
 
+// The packet with that side of it in front.
+pub fn Packet.seen_from(self, side: Side) -> Packet {
+  if side == :front { self } else { @turned() }
+}
+
 // The squares in one stack, from the front of the packet to the back.
 pub fn Packet.stack(self, x: Int, y: Int) -> List<Square> {
   @squares.filter(square => square.x == x and square.y == y).sorted_by(square => -square.level)

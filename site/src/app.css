@@ -1,0 +1,10 @@
+.page {
+  max-width: 92rem;
+  margin: auto;
+  padding: 0 clamp(0.5rem, 2vw, 1.5rem) 1.5rem;
+  color: inherit;
+  background: none;
+}
+
+header { display: flex; flex-wrap: wrap; align-items: center; gap: 0.4rem; padding: 0.8rem 0.2rem }
+h1 { margin: 0 auto 0 0; font-size: 1.8rem; font-style: italic; font-weight: normal; letter-spacing: 0 }

@@ -1,0 +1,21 @@
+import test_tabs { BrowserTab, css, wait }
+
+// What's drawn for one side of the packet, as its picture describes itself.
+pub fn picture(tab: BrowserTab, side: Str) -> Text {
+  tab.attribute(css("#{side} svg[role=img]"), "aria-label") else ""
+}
+
+pub fn tally(tab: BrowserTab) -> Text { tab.texts(css(".tally")).join("") }
+
+// Clicks, and waits for the paper to stop moving.
+pub fn press(tab: BrowserTab, button: Str) {
+  tab.click(button)
+  wait(1s)
+}
+
+pub fn fold(tab: BrowserTab, side: Str, flap: Str) {
+  press(tab, "On the {side}, fold in the {flap}")
+}
+
+pub const flat_front = "Row 1: address, gossip, gossip. Row 2: blank, gossip, gossip."
+pub const flat_back = "Row 1: stamp, blank, blank. Row 2: blank, blank, seal."

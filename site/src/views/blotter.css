@@ -1,0 +1,27 @@
+.blotter {
+  display: flex;
+  flex-direction: column;
+  gap: 0.4rem;
+  padding: 1.1rem 1rem 1rem;
+  border-radius: 14px;
+  background: radial-gradient(ellipse at 50% 40%, #2d5a4a, var(--leather) 60%, #16312a);
+  outline: 1px solid #e0b66155;
+  outline-offset: -8px;
+  box-shadow: 0 6px 24px #0008, inset 0 1px 0 #fff2;
+}
+
+header { display: flex; flex-wrap: wrap; align-items: baseline; gap: 0 0.7rem; padding: 0 0.7rem }
+h2 { margin: 0; font-size: 1.45rem; letter-spacing: 0 }
+p { margin: 0 }
+.sender { font-style: italic; color: var(--faded) }
+.tally { margin-left: auto }
+
+.stages { flex: 1; display: grid; grid-template-columns: 1fr 1fr; outline: none }
+
+footer { display: flex; flex-wrap: wrap; justify-content: center; gap: 0.3rem }
+
+@media (max-width: 620px) {
+  .blotter { padding-inline: 0.5rem; outline-offset: -4px }
+  .stages { grid-template-columns: 1fr }
+  .sender { display: none }
+}

@@ -1,0 +1,34 @@
+// The part of the desk where the folding is done.
+import icons { Icon }
+import ../state/desk
+import ./stage { Stage }
+
+pub view Blotter() {
+  <section class="blotter" aria-label="The letter">
+    <header>
+      <h2>{desk.story.title}</h2>
+      <p class="sender">"from {desk.story.from}"</p>
+      <p class="tally">
+        "{desk.game.folds().with_noun("fold", "folds")} · par {desk.game.letter.par()}"
+      </p>
+    </header>
+    <div class="stages" tabindex="-1"><Stage side={:front}/><Stage side={:back}/></div>
+    <Tools/>
+  </section>
+}
+
+view Tools() {
+  is_untouched = desk.game.moves.is_empty()
+
+  <footer>
+    <button class="ghost" disabled={is_untouched} on.click={desk.undo()}>
+      <Icon name={icons.undo_2}/>"Undo"
+    </button>
+    <button class="ghost" disabled={is_untouched} on.click={desk.unfold()}>
+      <Icon name={icons.map}/>"Unfold"
+    </button>
+    <button class="ghost" on.click={desk.play(:turn)}>
+      <Icon name={icons.arrow_left_right}/>"Turn over"
+    </button>
+  </footer>
+}

@@ -1,0 +1,49 @@
+// One side of the packet, to look at and to fold. A fold always comes toward whoever makes it, so
+// the front's stage folds forward and the back's folds backward.
+import icons { Icon }
+import ../drawing/frame { Frame, stage_height }
+import ../rules/moves { Fold, Side }
+import ../state/desk
+import ./face { Face }
+import ./wording { describe_fold }
+
+pub view Stage(side: Side) {
+  frame = Frame.around(desk.packet)
+
+  <section id={side.name} aria-label="The {side.name}">
+    <h3>
+      if side == :front {
+        "Front " <small>"folds forward"</small>
+      } else {
+        "Back " <small>"folds backward"</small>
+      }
+    </h3>
+    <div class="stage" style.min-height="{stage_height(desk.packet)}cqw">
+      <div
+        class="handles"
+        style.width="{frame.square * F64(desk.packet.width)}cqw"
+        style.height="{frame.square * F64(desk.packet.height)}cqw"
+      >
+        <Face sheet={desk.sheet} story={desk.story} packet={desk.packet.seen_from(side)}/>
+        for fold in desk.packet.allowed_folds() if fold.onto == side key (fold.edge, fold.depth) {
+          <Handle fold={fold}/>
+        }
+      </div>
+    </div>
+  </section>
+}
+
+// A button at the end of a crease. The middle crease has two, since either half can move.
+view Handle(fold: Fold) {
+  span = desk.packet.span_from(fold.edge)
+
+  <button
+    class="plain handle from-{fold.edge.seen_from(fold.onto).name}"
+    class.paired={fold.depth * 2 == span}
+    style.--depth="{100.0 * F64(fold.depth) / F64(span)}%"
+    aria-label={describe_fold(fold)}
+    on.click={desk.play(:fold(fold))}
+  >
+    <Icon name={icons.redo}/>
+  </button>
+}
