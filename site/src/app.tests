@@ -1,4 +1,4 @@
-import test_tabs { css, open_tab }
+import test_tabs { css, open_tab, wait }
 import ./helpers { flat_back, flat_front, fold, picture, press, tally }
 
 with test_tabs
@@ -49,4 +49,23 @@ test "Undo takes back one move, and Unfold takes back all" {
   press(tab, "Unfold")
   expect picture(tab, "front") == flat_front
   expect tab.is_disabled("Undo") and tab.is_disabled("Unfold")
+}
+
+test "moves that interrupt each other all count, and the paper comes to rest" {
+  tab = open_tab("/")
+  for button in ["On the front, fold in the top row", "Undo", "Turn over"] {
+    tab.click(button)
+    wait(300ms)
+    expect tab.count(css(".flap, .turning")) == 2
+  }
+
+  wait(1s)
+  expect tab.count(css(".flap, .turning")) == 0 and picture(tab, "front") == flat_back
+}
+
+test "nothing swings for someone who has asked for less motion" {
+  tab = open_tab("/")
+  tab.set_reduced_motion(true)
+  tab.click("Turn over")
+  expect picture(tab, "front") == flat_back
 }

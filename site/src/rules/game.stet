@@ -20,5 +20,3 @@ pub fn Game.play(edit self, move: Move) -> Bool {
 }
 
 pub fn Game.undo(edit self) -> Move? { @moves.pop() }
-
-pub fn Game.unfold(edit self) { @moves.clear() }

@@ -33,3 +33,6 @@ h3 small { margin-left: 0.3em; font: italic 0.95rem var(--font-sans); letter-spa
 .from-right { right: var(--along); top: var(--beside); transform: scaleX(-1) }
 .from-top { top: var(--along); left: var(--beside); transform: scaleX(-1) rotate(90deg) }
 .from-bottom { bottom: var(--along); left: var(--beside); transform: rotate(-90deg) }
+
+/* This also stops a double click from making two folds. */
+.moving .handle { opacity: 0; pointer-events: none; transition: none }

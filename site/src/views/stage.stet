@@ -2,10 +2,14 @@
 // the front's stage folds forward and the back's folds backward.
 import icons { Icon }
 import ../drawing/frame { Frame, stage_height }
+import ../drawing/motion { Pose }
 import ../rules/moves { Fold, Side }
+import ../state/animation
 import ../state/desk
-import ./face { Face }
+import ./paper { Paper }
 import ./wording { describe_fold }
+
+live pose = animation.pose else Pose(desk.packet, :lying)
 
 pub view Stage(side: Side) {
   frame = Frame.around(desk.packet)
@@ -19,12 +23,13 @@ pub view Stage(side: Side) {
       }
     </h3>
     <div class="stage" style.min-height="{stage_height(desk.packet)}cqw">
+      <Paper pose={@pose.seen_from(side)}/>
       <div
         class="handles"
+        class.moving={animation.pose is not none}
         style.width="{frame.square * F64(desk.packet.width)}cqw"
         style.height="{frame.square * F64(desk.packet.height)}cqw"
       >
-        <Face sheet={desk.sheet} story={desk.story} packet={desk.packet.seen_from(side)}/>
         for fold in desk.packet.allowed_folds() if fold.onto == side key (fold.edge, fold.depth) {
           <Handle fold={fold}/>
         }
