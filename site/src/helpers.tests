@@ -10,7 +10,7 @@ pub fn tally(tab: BrowserTab) -> Text { tab.texts(css(".tally")).join("") }
 // Clicks, and waits for the paper to stop moving.
 pub fn press(tab: BrowserTab, button: Str) {
   tab.click(button)
-  wait(1200ms)
+  wait(1500ms)
 }
 
 pub fn fold(tab: BrowserTab, side: Str, flap: Str) {

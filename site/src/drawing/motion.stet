@@ -32,12 +32,15 @@ pub fn Pose.seen_from(self, side: Side) -> Pose {
 pub type Motion =
   | making(packet: Packet, move: Move, held: Flap?)
   | undoing(packet: Packet, move: Move)
+  | dropping(packet: Packet, held: Flap)
 
 // `progress` runs from 0 to 1.
 pub fn Motion.pose(self, progress: F64) -> Pose {
   match self {
     :making(packet, move, held) => during(packet, move, held, progress)
     :undoing(packet, move) => during(packet, move, none, 1.0 - progress)
+    :dropping(packet, held) =>
+      Pose(packet, :lifted(Flap { ..held, depth: glide(held.depth, 0.0, progress) }))
   }
 }
 

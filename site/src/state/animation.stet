@@ -6,7 +6,7 @@ import ../drawing/motion { Motion, Pose }
 pub var pose: Pose? = none
 
 // The motions share the time, and take the place of any that are showing.
-pub action show(motions: List<Motion>, time: Duration = 750ms) {
+pub action show(motions: List<Motion>, time: Duration) {
   restart if running
 
   if not Window.matches_media("(prefers-reduced-motion: reduce)") {

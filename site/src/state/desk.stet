@@ -1,10 +1,11 @@
 // The letter that's on the desk, and what the player can do to it.
-import ../drawing/motion { Motion }
+import ../drawing/motion { Flap, Motion }
 import ../post/round { stops }
 import ../rules/dealer { deal }
 import ../rules/game { Game }
 import ../rules/moves { Move }
 import ./animation
+import ./hand
 
 pub var story = stops[0].story
 pub var game = Game(deal(stops[0].format, stops[0].story.gossip, stops[0].seed))
@@ -12,23 +13,29 @@ pub var game = Game(deal(stops[0].format, stops[0].story.gossip, stops[0].seed))
 pub live sheet = @game.letter.sheet
 pub live packet = @game.packet()
 
-pub fn play(move: Move) {
+pub fn play(move: Move, held: Flap? = none) {
   before = @game.packet()
-  if @game.play(move) { animation.show([:making(before, move, none)]) }
+  if @game.play(move) { follow_up([:making(before, move, held)]) }
 }
 
 pub fn undo() {
-  if take_back() is some(motion) { animation.show([motion]) }
+  if take_back() is some(motion) { follow_up([motion]) }
 }
 
 pub fn unfold() {
   var motions = List<Motion>()
   while take_back() is some(motion) { motions.push(motion) }
 
-  animation.show(motions, time: 950ms)
+  follow_up(motions)
 }
 
 fn take_back() -> Motion? {
   move = try @game.undo()
   :undoing(@game.packet(), move)
+}
+
+// Every change to the packet ends here, so that nothing goes on that was meant for the old one.
+fn follow_up(take motions: List<Motion>) {
+  hand.let_go()
+  animation.show(motions, 500ms + 200ms * motions.size)
 }

@@ -6,10 +6,14 @@ import ../drawing/motion { Pose }
 import ../rules/moves { Fold, Side }
 import ../state/animation
 import ../state/desk
+import ../state/hand
 import ./paper { Paper }
 import ./wording { describe_fold }
 
-live pose = animation.pose else Pose(desk.packet, :lying)
+live pose = match hand.flap {
+  some(flap) => Pose(desk.packet, :lifted(flap))
+  none => animation.pose else Pose(desk.packet, :lying)
+}
 
 pub view Stage(side: Side) {
   frame = Frame.around(desk.packet)
@@ -30,25 +34,44 @@ pub view Stage(side: Side) {
         style.width="{frame.square * F64(desk.packet.width)}cqw"
         style.height="{frame.square * F64(desk.packet.height)}cqw"
       >
+        <Surface side={side}/>
         for fold in desk.packet.allowed_folds() if fold.onto == side key (fold.edge, fold.depth) {
-          <Handle fold={fold}/>
+          <Crease fold={fold}/>
         }
       </div>
     </div>
   </section>
 }
 
-// A button at the end of a crease. The middle crease has two, since either half can move.
-view Handle(fold: Fold) {
+// An unseen box over the paper, which hears drags.
+view Surface(side: Side) {
+  <div
+    class="surface"
+    on.pointerdown={hand.pinch(side, event)}
+    on.pointermove={hand.pull(event)}
+    on.pointerup={hand.release(event)}
+    on.pointercancel={hand.let_go()}
+  ></div>
+}
+
+// A button at the end of a crease, and a guide that marks the crease while it's aimed at. The
+// middle crease has two of these, since either half can move.
+view Crease(fold: Fold) {
   span = desk.packet.span_from(fold.edge)
 
-  <button
-    class="plain handle from-{fold.edge.seen_from(fold.onto).name}"
-    class.paired={fold.depth * 2 == span}
+  <div
+    class="from-{fold.edge.seen_from(fold.onto).name}"
+    class.aimed={hand.aim == fold}
     style.--depth="{100.0 * F64(fold.depth) / F64(span)}%"
-    aria-label={describe_fold(fold)}
-    on.click={desk.play(:fold(fold))}
   >
-    <Icon name={icons.redo}/>
-  </button>
+    <button
+      class="plain handle"
+      class.paired={fold.depth * 2 == span}
+      aria-label={describe_fold(fold)}
+      on.click={desk.play(:fold(fold))}
+    >
+      <Icon name={icons.redo}/>
+    </button>
+    <div class="guide"></div>
+  </div>
 }

@@ -1,0 +1,40 @@
+// The drag that's under way.
+import ../drawing/grip { Grip, Point, nearest_fold }
+import ../rules/moves { Side }
+import ./animation
+import ./desk
+
+var grip: Grip? = none
+
+pub live flap = if @grip is some(grip) { grip.flap(desk.packet) } else { none }
+
+// The fold that letting go would make.
+pub live aim = if @flap is some(flap) { nearest_fold(flap) } else { none }
+
+pub fn pinch(side: Side, event: PointerEvent) {
+  is_second_finger = @grip is some(grip) and grip.pointer != event.id
+  if event.button != 0 or is_second_finger { return }
+  @grip = Grip { pointer: event.id, side, start: point_of(event), now: point_of(event) }
+}
+
+pub fn pull(event: PointerEvent) {
+  if edit @grip is some(grip) and grip.pointer == event.id { grip.now = point_of(event) }
+}
+
+pub fn release(event: PointerEvent) {
+  if @grip?.pointer != event.id { return }
+  match (@flap, @aim) {
+    (held, some(fold)) => desk.play(:fold(fold), held: held)
+    (some(held), none) => animation.show([:dropping(desk.packet, held)], 150ms)
+    (none, none) => {}
+  }
+
+  let_go()
+}
+
+pub fn let_go() { @grip = none }
+
+fn point_of(event: PointerEvent) -> Point {
+  square = event.width / F64(desk.packet.width)
+  Point { x: event.x / square, y: event.y / square }
+}

@@ -1,0 +1,61 @@
+import test_tabs { BrowserTab, css, open_blank_tab, open_tab, wait }
+import ../helpers { flat_back, flat_front, picture, tally }
+
+with test_tabs
+
+// The point is in squares of the first letter, while it's flat.
+fn point_at(tab: BrowserTab, side: Str, x: F64, y: F64) {
+  surface = css("#{side} .surface")
+  square = tab.bounding_box(surface).width / 3.0
+  tab.point_at(surface, x * square, y * square)
+}
+
+fn start_dragging(tab: BrowserTab, side: Str) {
+  point_at(tab, side, 2.5, 0.5)
+  tab.pointer_down()
+  point_at(tab, side, 1.5, 0.5)
+}
+
+test "a drag folds toward the side that it's made on, at the crease that it marked" {
+  (side, folded) = each(
+    ("front", "Row 1: address, stamp. Row 2: blank, blank."),
+    ("back", "Row 1: stamp, address. Row 2: blank, blank."),
+  )
+  tab = open_tab("/")
+  start_dragging(tab, side)
+  expect tab.name_of(css(".aimed .handle")) == "On the {side}, fold in the right column"
+  tab.pointer_up()
+  wait(1s)
+  expect picture(tab, side) == folded
+}
+
+test "a flap that's dragged back to where it was isn't folded" {
+  tab = open_tab("/")
+  start_dragging(tab, "front")
+  point_at(tab, "front", 2.4, 0.5)
+  tab.pointer_up()
+  wait(1s)
+  expect picture(tab, "front") == flat_front and tab.is_disabled("Undo")
+}
+
+test "a move in the middle of a drag ends the drag" {
+  tab = open_tab("/")
+  start_dragging(tab, "front")
+  tab.press_in("Turn over", "enter")
+  tab.pointer_up()
+  wait(1s)
+  expect picture(tab, "front") == flat_back
+}
+
+test "a second finger can't finish a drag, and a canceled touch folds nothing" {
+  tab = open_blank_tab()
+  tab.add_touch_screen()
+  tab.visit("/")
+  tab.finger_down(css("#front .surface"), 30.0, 30.0)
+  tab.finger_move(css("#front .surface"), 200.0, 30.0)
+  tab.finger_down(css("#back .surface"), 30.0, 30.0, finger: 2)
+  tab.finger_up(finger: 2)
+  expect tab.count(css("#front .aimed")) == 1
+  tab.cancel_touch()
+  expect picture(tab, "front") == flat_front and tally(tab) == "0 folds · par 1"
+}
