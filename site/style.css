@@ -27,3 +27,38 @@ body {
     var(--walnut);
   min-height: 100dvh;
 }
+
+.notepaper {
+  border-radius: 6px;
+  color: var(--ink);
+  background: linear-gradient(160deg, #f1e3c3, #e4d0a6);
+  box-shadow: 0 6px 24px #0008;
+}
+
+/* What the carrier says. The tail points at him: below on a wide screen, and beside on a narrow one. */
+.speech {
+  position: relative;
+  display: grid;
+  place-content: center;
+  margin: 0;
+  padding: 0.6rem 0.9rem;
+  border: 2px solid var(--ink);
+  border-radius: 1.1rem;
+  background: #fffdf5;
+  line-height: 1.3;
+  text-align: center;
+}
+.speech::after {
+  content: "";
+  position: absolute;
+  inset: auto auto -9px 24%;
+  width: 16px;
+  height: 16px;
+  border: inherit;
+  border-width: 0 2px 2px 0;
+  background: inherit;
+  rotate: 45deg;
+}
+@media (max-width: 980px) {
+  .speech::after { inset: 55% -9px auto auto; rotate: -45deg }
+}

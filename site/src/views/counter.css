@@ -1,0 +1,26 @@
+aside { display: flex; flex-direction: column; gap: 0.9rem; padding: 1.1rem }
+
+.carrier { flex: 1; display: grid; align-content: end; gap: 0.6rem }
+.speech { min-height: 5.6rem }
+figure { display: grid; justify-items: center; margin: 0 }
+figure :global(svg) { max-width: 12rem }
+figcaption {
+  justify-self: stretch;
+  margin: 0;
+  padding-top: 0.2rem;
+  border-top: 3px double var(--ink);
+  text-align: center;
+  font-variant: small-caps;
+  font-size: 1rem;
+  color: inherit;
+}
+
+ul { display: grid; gap: 0.35rem; margin: 0; padding: 0; list-style: none }
+li { display: flex; align-items: center; gap: 0.45rem; margin: 0 }
+li small { margin-left: auto; font-size: 0.9rem; font-style: italic; white-space: nowrap; color: var(--wax) }
+.done, .done small { color: #1c6636 }
+
+@media (max-width: 980px) {
+  .carrier { grid-template-columns: 1fr 5.5rem; align-items: center; gap: 1rem }
+  figcaption { display: none }
+}

@@ -1,0 +1,60 @@
+// Where the carrier waits, with a list of what he'll look for.
+import icons { Icon }
+import ../rules/carrier { outer_prints, read_aloud }
+import ../rules/moves { Side }
+import ../rules/sheet { Print }
+import ../state/desk
+import ./portrait { Portrait }
+
+live scraps_showing = Side.all.sum(side => read_aloud(desk.sheet, desk.packet, side).size)
+
+pub view Counter() {
+  <aside class="light notepaper" aria-label="The carrier">
+    <div class="carrier">
+      <p class="speech" role="status">{remark(desk.game.folds(), @scraps_showing)}</p>
+      <figure>
+        <Portrait mood={if @scraps_showing == 0 { :sulking } else { :peering }}/>
+        <figcaption>"Mr. Pry, the carrier"</figcaption>
+      </figure>
+    </div>
+    <ul class="checklist" aria-live="polite">
+      <Placed label="Address in front" print={:address} side={:front}/>
+      <Placed label="Seal behind" print={:seal} side={:back}/>
+      <Check
+        label="Gossip buried"
+        fault={if @scraps_showing > 0 { "{@scraps_showing} showing" } else { none }}
+      />
+      <Placed label="Bonus: stamp in front" print={:stamp} side={:front}/>
+    </ul>
+  </aside>
+}
+
+table remark(folds: Int, scraps: Int) -> Str {
+  0 | _     => "Drag an edge of the paper, or press an arrow, to fold it. I never peek."
+  _ | 0     => "Not a word showing. How very unneighborly."
+  _ | 1     => "Just one little scrap left. Surely you can spare me that?"
+  _ | 2..=4 => "That will do nicely as it is. No need to fold another thing."
+  _ | _     => "Don’t mind me. I’m only admiring the handwriting."
+}
+
+view Placed(label: Str, print: Print, side: Side) {
+  <Check label={label} fault={misplacement(print, side)}/>
+}
+
+fn misplacement(print: Print, side: Side) -> Text? {
+  if outer_prints(desk.sheet, desk.packet, side).has(print) { return none }
+  other = side.opposite()
+  if outer_prints(desk.sheet, desk.packet, other).has(print) {
+    "on the {other.name}"
+  } else {
+    "buried"
+  }
+}
+
+view Check(label: Str, fault: Text?) {
+  <li class.done={fault is none}>
+    <Icon name={if fault is none { icons.circle_check_big } else { icons.circle_dashed }}/>
+    <span>{label}</span>
+    <small>{fault else "done"}</small>
+  </li>
+}

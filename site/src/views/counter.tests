@@ -1,0 +1,22 @@
+import test_tabs { css, open_tab }
+import ../helpers { fold, press }
+
+with test_tabs
+
+test "the checklist says where the address, the seal, the gossip and the stamp are" {
+  tab = open_tab("/")
+  notes = css(".checklist small")
+  expect tab.texts(notes) == ["done", "done", "4 showing", "on the back"]
+  press(tab, "Turn over")
+  expect tab.texts(notes) == ["on the back", "on the front", "4 showing", "done"]
+  fold(tab, "back", "left column")
+  expect tab.texts(notes) == ["buried", "done", "2 showing", "done"]
+  expect tab.count(css(".checklist .done")) == 2
+}
+
+test "the carrier sulks once there's nothing to read" {
+  tab = open_tab("/")
+  fold(tab, "front", "right column")
+  expect tab.count(css(".checklist .done")) == 4
+  expect tab.is_visible("Not a word showing. How very unneighborly.")
+}
