@@ -35,6 +35,20 @@ body {
   box-shadow: 0 6px 24px #0008;
 }
 
+dialog::backdrop { background: #120b07d0 }
+
+.outlined { min-height: 2.7rem; border: 1px solid #2b211880; color: var(--ink); background: #fff4 }
+.outlined:hover { background: #fffa }
+
+.sealing-wax {
+  min-height: 2.7rem;
+  border-color: #701212;
+  color: #fff;
+  background: linear-gradient(#bb332d, #921e1c);
+  font-size: 1.1rem;
+}
+.sealing-wax:hover { filter: brightness(1.12) }
+
 /* What the carrier says. The tail points at him: below on a wide screen, and beside on a narrow one. */
 .speech {
   position: relative;

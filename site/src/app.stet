@@ -1,9 +1,12 @@
+import ./state/desk
 import ./views/blotter { Blotter }
 import ./views/counter { Counter }
+import ./views/inspection { Inspection }
 
 view Page() {
   <div class="dark page">
     <header><h1>"Fold the Letter Shut"</h1></header>
     <main><Blotter/><Counter/></main>
+    if desk.is_handed_over { <Inspection/> }
   </div>
 }

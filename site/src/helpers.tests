@@ -17,5 +17,10 @@ pub fn fold(tab: BrowserTab, side: Str, flap: Str) {
   press(tab, "On the {side}, fold in the {flap}")
 }
 
+pub fn hand_over(tab: BrowserTab) {
+  tab.click("Hand it over")
+  tab.click("Hurry him up")
+}
+
 pub const flat_front = "Row 1: address, gossip, gossip. Row 2: blank, gossip, gossip."
 pub const flat_back = "Row 1: stamp, blank, blank. Row 2: blank, blank, seal."

@@ -9,6 +9,7 @@ import ./hand
 
 pub var story = stops[0].story
 pub var game = Game(deal(stops[0].format, stops[0].story.gossip, stops[0].seed))
+pub var is_handed_over = false
 
 pub live sheet = @game.letter.sheet
 pub live packet = @game.packet()
@@ -19,17 +20,24 @@ pub fn play(move: Move, held: Flap? = none) {
 }
 
 pub fn undo() {
-  if take_back() is some(motion) { follow_up([motion]) }
+  if retract_move() is some(motion) { follow_up([motion]) }
 }
 
 pub fn unfold() {
   var motions = List<Motion>()
-  while take_back() is some(motion) { motions.push(motion) }
+  while retract_move() is some(motion) { motions.push(motion) }
 
   follow_up(motions)
 }
 
-fn take_back() -> Motion? {
+pub fn hand_over() {
+  hand.let_go()
+  @is_handed_over = true
+}
+
+pub fn take_letter_back() { @is_handed_over = false }
+
+fn retract_move() -> Motion? {
   move = try @game.undo()
   :undoing(@game.packet(), move)
 }

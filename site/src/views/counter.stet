@@ -26,6 +26,9 @@ pub view Counter() {
       />
       <Placed label="Bonus: stamp in front" print={:stamp} side={:front}/>
     </ul>
+    <button class="sealing-wax" on.click={desk.hand_over()}>
+      <Icon name={icons.mail}/>"Hand it over"
+    </button>
   </aside>
 }
 

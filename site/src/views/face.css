@@ -13,6 +13,7 @@ text { text-anchor: middle; fill: var(--ink); text-rendering: geometricPrecision
 }
 
 .wash { fill: #d45fb8; opacity: 0.19 }
+.spoken .wash { fill: #ffd84d; stroke: var(--gossip); stroke-width: 2; opacity: 1 }
 .scrap { fill: var(--gossip); font-size: 14.5px; font-style: italic }
 
 .pen { fill: none; stroke: var(--ink); stroke-linecap: round }

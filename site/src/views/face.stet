@@ -4,7 +4,8 @@ import ../post/story { Story }
 import ../rules/packet { Packet }
 import ../rules/sheet { Sheet }
 
-pub view Face(sheet: Sheet, story: Story, packet: Packet) {
+// A scrap lights up while its words are being `spoken`.
+pub view Face(sheet: Sheet, story: Story, packet: Packet, spoken: Str = "") {
   <svg
     viewBox="0 0 {packet.width * 100} {packet.height * 100}"
     role="img"
@@ -16,16 +17,19 @@ pub view Face(sheet: Sheet, story: Story, packet: Packet) {
           <rect x={tile.x * 100} y={tile.y * 100 + 1} width="100" height="100"/>
         }
       </g>
-      for tile in ply.tiles key (tile.x, tile.y) { <PrintedTile tile={tile} story={story}/> }
+      for tile in ply.tiles key (tile.x, tile.y) {
+        <PrintedTile tile={tile} story={story} spoken={spoken}/>
+      }
     }
   </svg>
 }
 
-view PrintedTile(tile: Tile, story: Story) {
+view PrintedTile(tile: Tile, story: Story, spoken: Str) {
   turn = if tile.is_upside_down { 180 } else { 0 }
 
   <g
     class="tile {print_name(tile.print)}"
+    class.spoken={tile.print == :gossip(spoken)}
     transform="translate({tile.x * 100 + 50} {tile.y * 100 + 50}) rotate({turn})"
   >
     <rect class="sheet-{tile.side.name}" x="-50" y="-50" width="100" height="100"/>

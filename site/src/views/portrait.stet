@@ -1,6 +1,5 @@
 // Mr. Pry, the carrier. His mood is a class, which moves his brows, lids and mouth.
-
-pub type Mood = peering | gleeful | puzzled | sulking
+import ../post/script { Mood }
 
 pub view Portrait(mood: Mood) {
   <svg class={mood.name} viewBox="0 0 200 210" role="img" aria-label="Mr. Pry, {mood.name}">

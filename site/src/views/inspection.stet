@@ -1,0 +1,83 @@
+// The carrier looks the packet over. This is modal, so the packet can't change while he has it.
+import widgets/dialog { Dialog }
+import ../drawing/frame { Frame, stage_height }
+import ../post/script { Beat, script }
+import ../rules/moves { Side }
+import ../state/desk
+import ./face { Face }
+import ./portrait { Portrait }
+
+pub view Inspection() {
+  var step = 0
+  live beats = script(desk.sheet, desk.packet, desk.story)
+  live beat = @beats[@step]
+  live is_over = @step == @beats.size - 1
+
+  task read_on {
+    restart on @step
+
+    await sleep(@beat.duration())
+    if not @is_over { @step += 1 }
+  }
+
+  <Dialog
+    class="light notepaper inspection"
+    aria-label="Mr. Pry inspects the letter"
+    on.close={desk.take_letter_back()}
+  >
+    <div class="scene">
+      <HeldPacket beat={@beat}/>
+      <div class="carrier">
+        <p class="speech" role="status">
+          if @beat.is_quote { <q>{@beat.line}</q> } else { {@beat.line} }
+        </p>
+        <Portrait mood={@beat.mood}/>
+      </div>
+    </div>
+    <Overheard beats={@beats[..@step + 1]}/>
+    <footer>
+      if @is_over {
+        <button class="outlined" autofocus on.click={desk.take_letter_back()}>
+          "Back to the desk"
+        </button>
+      } else {
+        <button class="outlined skip" autofocus on.click={@step = @beats.size - 1}>
+          "Hurry him up"
+        </button>
+      }
+    </footer>
+  </Dialog>
+}
+
+view HeldPacket(beat: Beat) {
+  <div class="lamplight">
+    <div class="holder" style.height="{stage_height(desk.packet)}cqw">
+      <div
+        class="packet showing-{beat.side.name}"
+        style.width="{Frame.around(desk.packet).square * F64(desk.packet.width)}cqw"
+      >
+        for side in Side.all {
+          <div class={side.name} aria-hidden={side != beat.side}>
+            <Face
+              sheet={desk.sheet}
+              story={desk.story}
+              packet={desk.packet.seen_from(side)}
+              spoken={beat.line}
+            />
+          </div>
+        }
+      </div>
+    </div>
+  </div>
+}
+
+view Overheard(beats: [Beat]) {
+  if beats.any(beat => beat.is_quote) {
+    <section class="overheard">
+      <h2>"The whole street has heard"</h2>
+      <p>
+        for beat in beats if beat.is_quote key beat.line { <q>{beat.line}</q>" " }
+      </p>
+    </section>
+  }
+}

@@ -1,0 +1,52 @@
+import test_tabs { BrowserTab, becomes_true, css, open_tab, wait }
+import ../helpers { fold, hand_over, press }
+
+with test_tabs
+
+fn speech(tab: BrowserTab) -> Text { tab.texts(css("dialog .speech")).join("") }
+
+test "the carrier reads the front, turns the packet over, and reads the back" {
+  tab = open_tab("/")
+  fold(tab, "back", "bottom row")
+  tab.click("Hand it over")
+  for (side, scrap) in [
+    ("front", "The vicar wears a wig!"),
+    ("front", "Do not tell a soul."),
+    ("back", "It blew off at evensong,"),
+    ("back", "and a goose ran away with it."),
+  ] {
+    expect becomes_true(5s, () => speech(tab) == scrap)
+    expect tab.texts(css(".showing-{side} .{side} .spoken")) == [scrap]
+  }
+
+  expect becomes_true(5s, () => speech(tab).starts_with("Well, I never!"))
+}
+
+test "he doesn't read what's buried" {
+  tab = open_tab("/")
+  fold(tab, "front", "left column")
+  hand_over(tab)
+  expect tab.texts(css(".overheard q"))
+    == ["The vicar wears a wig!", "and a goose ran away with it."]
+}
+
+test "he only takes a shut letter the right way up" {
+  tab = open_tab("/")
+  fold(tab, "front", "right column")
+  press(tab, "Turn over")
+  hand_over(tab)
+  expect speech(tab).ends_with("Turn it over, if you please.")
+  tab.click("Back to the desk")
+  press(tab, "Turn over")
+  hand_over(tab)
+  expect speech(tab).starts_with("Not one word.") and tab.count(css(".overheard")) == 0
+}
+
+test "if the letter is snatched back, he starts again the next time" {
+  tab = open_tab("/")
+  tab.click("Hand it over")
+  wait(4s)
+  tab.press("escape")
+  tab.click("Hand it over")
+  expect speech(tab) == "What have we here?"
+}
