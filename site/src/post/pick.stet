@@ -1,0 +1,39 @@
+// A name for each letter, which is short enough to go in a link.
+import ../rules/dealer { deal }
+import ../rules/letter { Letter }
+import ./round { stops }
+import ./sack { Length }
+import ./story { Story }
+
+// The round's letters are numbered from 1.
+pub type Pick = round(number: Int) | sack(length: Length, number: Int)
+
+pub fn Pick.code(self) -> Text {
+  match self {
+    :round(number) => "{number}"
+    :sack(length, number) => "{length.name}-{number}"
+  }
+}
+
+pub fn Pick.from_code(code: Str) -> Pick? {
+  if code.cut('-') is (name, some(digits)) {
+    return :sack(try Length.from_name(name), try digits.to_int())
+  }
+
+  number = try code.to_int()
+  if 1 <= number <= stops.size { :round(number) } else { none }
+}
+
+pub fn Pick.story(self) -> Story {
+  match self {
+    :round(number) => stops[number - 1].story
+    :sack(length, number) => sack.story(length, number)
+  }
+}
+
+pub fn Pick.letter(self) -> Letter {
+  match self {
+    :round(number) => deal(stops[number - 1].format, @story().gossip, stops[number - 1].seed)
+    :sack(length, number) => deal(length.format, @story().gossip, number)
+  }
+}
