@@ -5,6 +5,8 @@ pub fn picture(tab: BrowserTab, side: Str) -> Text {
   tab.attribute(css("#{side} svg[role=img]"), "aria-label") else ""
 }
 
+pub fn title(tab: BrowserTab) -> Text { tab.texts(css(".blotter h2")).join("") }
+
 pub fn tally(tab: BrowserTab) -> Text { tab.texts(css(".tally")).join("") }
 
 // Clicks, and waits for the paper to stop moving.

@@ -1,18 +1,26 @@
 // The letter that's on the desk, and what the player can do to it.
 import ../drawing/motion { Flap, Motion }
-import ../post/round { stops }
-import ../rules/dealer { deal }
+import ../post/pick { Pick }
 import ../rules/game { Game }
 import ../rules/moves { Move }
+import ./address
 import ./animation
 import ./hand
 
-pub var story = stops[0].story
-pub var game = Game(deal(stops[0].format, stops[0].story.gossip, stops[0].seed))
+pub var pick = address.requested()
+pub var game = Game(@pick.letter())
 pub var is_handed_over = false
 
+pub live story = @pick.story()
 pub live sheet = @game.letter.sheet
 pub live packet = @game.packet()
+
+pub fn open(chosen: Pick) {
+  @pick = chosen
+  @game = Game(chosen.letter())
+  @is_handed_over = false
+  follow_up([])
+}
 
 pub fn play(move: Move, held: Flap? = none) {
   before = @game.packet()

@@ -1,0 +1,29 @@
+nav { display: grid; grid-auto-flow: column; gap: 0.3rem; margin-right: 0.6rem }
+
+/* Each letter is a stamp, whose perforations are a dotted outline in the desk's color. */
+a {
+  display: grid;
+  place-content: center;
+  width: 2.4rem;
+  height: 2.8rem;
+  border-radius: 0;
+  outline: 4px dotted #2b1e15;
+  outline-offset: -2px;
+  color: var(--paper-front);
+  background: #5c4735;
+  font-weight: bold;
+  line-height: 1;
+  text-align: center;
+  text-decoration: none;
+  transition: rotate 0.15s;
+}
+a:hover { rotate: -5deg }
+a:focus-visible { outline: 2px solid var(--brass); outline-offset: 1px }
+a[aria-current] { color: var(--ink); background: var(--paper-front); rotate: -5deg }
+
+small { margin-left: auto; padding-left: 1rem; color: var(--faded) }
+
+@media (max-width: 1080px) {
+  nav { order: 1; width: 100%; grid-auto-columns: minmax(0, 2.4rem); gap: 0.15rem; margin: 0 }
+  a { width: auto }
+}

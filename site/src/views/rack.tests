@@ -1,0 +1,42 @@
+import test_tabs { css, open_tab, wait }
+import ../helpers { flat_front, fold, picture, tally, title }
+
+with test_tabs
+
+test "choosing a letter in the middle of a fold lays the new one flat" {
+  tab = open_tab("/?letter=3")
+  tab.click("On the front, fold in the left 2 columns")
+  wait(200ms)
+  tab.click("Letter 1, The Wig")
+  expect picture(tab, "front") == flat_front and tally(tab) == "0 folds · par 1"
+  expect tab.texts(css("nav [aria-current]")) == ["1"]
+}
+
+test "choosing the letter that's on the desk keeps its folds" {
+  tab = open_tab("/")
+  fold(tab, "front", "top row")
+  tab.click("Letter 1, The Wig")
+  expect tally(tab) == "1 fold · par 1"
+}
+
+test "Back returns to the last letter, even from the carrier's hands" {
+  tab = open_tab("/")
+  tab.click("Letter 2, The Tea Cozy")
+  tab.click("Hand it over")
+  tab.click("Hurry him up")
+  tab.back()
+  expect title(tab) == "The Wig" and tab.count(css("dialog")) == 0
+}
+
+test "an address that names no letter opens the first" {
+  expect title(open_tab(each("/?letter=11", "/?letter=long-x"))) == "The Wig"
+}
+
+test "a friend who follows the link to a letter from the sack gets the same one" {
+  tab = open_tab("/")
+  tab.click("The sack")
+  tab.click(css("[role=menuitem]", showing: "short"))
+  expect title(tab).starts_with("A short letter, No. ") and tally(tab) == "0 folds · par 3"
+  friend = open_tab(tab.address(), browser: "friend")
+  expect friend.count(css(".scrap")) == 9 and friend.texts(css(".tile")) == tab.texts(css(".tile"))
+}
