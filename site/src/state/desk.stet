@@ -1,14 +1,18 @@
 // The letter that's on the desk, and what the player can do to it.
 import ../drawing/motion { Flap, Motion }
 import ../post/pick { Pick }
+import ../rules/advice { Advice, advise }
 import ../rules/game { Game }
 import ../rules/moves { Move }
 import ./address
 import ./animation
 import ./hand
 
+pub type Help = hint(Advice) | demonstration
+
 pub var pick = address.requested()
 pub var game = Game(@pick.letter())
+pub var help: Help? = none
 pub var is_handed_over = false
 
 pub live story = @pick.story()
@@ -38,8 +42,26 @@ pub fn unfold() {
   follow_up(motions)
 }
 
+pub fn ask_for_hint() { @help = :hint(advise(@sheet, @game.moves)) }
+
+pub fn show_solution() {
+  unfold()
+  @help = :demonstration
+}
+
+// Any move ends a demonstration, so this starts it again after each move of its own.
+task demonstrate {
+  run while @help == Help.demonstration and hand.flap is none
+  restart on @game.moves
+
+  await sleep(1400ms)
+  play(@game.letter.solution[@game.moves.size])
+  if @game.moves != @game.letter.solution { @help = :demonstration }
+}
+
 pub fn hand_over() {
   hand.let_go()
+  @help = none
   @is_handed_over = true
 }
 
@@ -53,5 +75,6 @@ fn retract_move() -> Motion? {
 // Every change to the packet ends here, so that nothing goes on that was meant for the old one.
 fn follow_up(take motions: List<Motion>) {
   hand.let_go()
+  @help = none
   animation.show(motions, 500ms + 200ms * motions.size)
 }

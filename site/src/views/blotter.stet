@@ -30,5 +30,11 @@ view Tools() {
     <button class="ghost" on.click={desk.play(:turn)}>
       <Icon name={icons.arrow_left_right}/>"Turn over"
     </button>
+    <button class="ghost" on.click={desk.ask_for_hint()}>
+      <Icon name={icons.lightbulb}/>"Hint"
+    </button>
+    <button class="ghost" on.click={desk.show_solution()}>
+      <Icon name={icons.play}/>"Show me"
+    </button>
   </footer>
 }

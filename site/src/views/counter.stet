@@ -5,13 +5,20 @@ import ../rules/moves { Side }
 import ../rules/sheet { Print }
 import ../state/desk
 import ./portrait { Portrait }
+import ./wording { describe_advice }
 
 live scraps_showing = Side.all.sum(side => read_aloud(desk.sheet, desk.packet, side).size)
+
+live remark: Text = match desk.help {
+  some(:hint(advice)) => describe_advice(advice)
+  some(:demonstration) => "Oh, give it here. This is how the spoilsports do it."
+  none => small_talk(desk.game.folds(), @scraps_showing)
+}
 
 pub view Counter() {
   <aside class="light notepaper" aria-label="The carrier">
     <div class="carrier">
-      <p class="speech" role="status">{remark(desk.game.folds(), @scraps_showing)}</p>
+      <p class="speech" role="status">{@remark}</p>
       <figure>
         <Portrait mood={if @scraps_showing == 0 { :sulking } else { :peering }}/>
         <figcaption>"Mr. Pry, the carrier"</figcaption>
@@ -32,7 +39,7 @@ pub view Counter() {
   </aside>
 }
 
-table remark(folds: Int, scraps: Int) -> Str {
+table small_talk(folds: Int, scraps: Int) -> Str {
   0 | _     => "Drag an edge of the paper, or press an arrow, to fold it. I never peek."
   _ | 0     => "Not a word showing. How very unneighborly."
   _ | 1     => "Just one little scrap left. Surely you can spare me that?"

@@ -26,7 +26,7 @@ h3 small { margin-left: 0.3em; font: italic 0.95rem var(--font-sans); letter-spa
   background: #102a22;
   transition: background 0.15s, opacity 0.2s;
 }
-.handle:focus-visible, .aimed .handle { color: var(--ink); background: var(--brass) }
+.handle:focus-visible, .aimed .handle, .hinted .handle { color: var(--ink); background: var(--brass) }
 @media (hover: hover) {
   .handle:hover { color: var(--ink); background: var(--brass) }
   .handle:hover + .guide { opacity: 1 }
@@ -46,7 +46,7 @@ h3 small { margin-left: 0.3em; font: italic 0.95rem var(--font-sans); letter-spa
   pointer-events: none;
   transition: opacity 0.15s;
 }
-.handle:focus-visible + .guide { opacity: 1 }
+.handle:focus-visible + .guide, .hinted .guide { opacity: 1 }
 .aimed .guide { opacity: 1; background: none }
 .from-left .guide { inset: 0 auto 0 0; width: var(--depth); border-right-width: 3px }
 .from-right .guide { inset: 0 0 0 auto; width: var(--depth); border-left-width: 3px }

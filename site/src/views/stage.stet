@@ -5,7 +5,7 @@ import ../drawing/frame { Frame, stage_height }
 import ../drawing/motion { Pose }
 import ../rules/moves { Fold, Side }
 import ../state/animation
-import ../state/desk
+import ../state/desk { Help }
 import ../state/hand
 import ./paper { Paper }
 import ./wording { describe_fold }
@@ -61,6 +61,7 @@ view Crease(fold: Fold) {
 
   <div
     class="from-{fold.edge.seen_from(fold.onto).name}"
+    class.hinted={desk.help == Help.hint(:play(:fold(fold)))}
     class.aimed={hand.aim == fold}
     style.--depth="{100.0 * F64(fold.depth) / F64(span)}%"
   >

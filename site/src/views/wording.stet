@@ -1,4 +1,5 @@
 // Words for the things in the rules.
+import ../rules/advice { Advice }
 import ../rules/moves { Fold }
 
 // A fold is described as it looks on the side that it's made on.
@@ -6,4 +7,13 @@ pub fn describe_fold(fold: Fold) -> Text {
   line = if fold.edge.is_upright() { "column" } else { "row" }
   flap = if fold.depth == 1 { "{line}" } else { "{fold.depth} {line}s" }
   "On the {fold.onto.name}, fold in the {fold.edge.seen_from(fold.onto).name} {flap}"
+}
+
+pub fn describe_advice(advice: Advice) -> Text {
+  match advice {
+    :play(:fold(fold)) => "{describe_fold(fold)}. You didn’t hear it from me."
+    :play(:turn) => "It only wants turning over."
+    :hand_over => "It’s shut already, worse luck. Hand it over."
+    :undo(count) => "It can’t be done from here. Undo {count.with_noun("move", "moves")}."
+  }
 }

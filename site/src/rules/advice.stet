@@ -1,0 +1,27 @@
+// Hints, which start from wherever the player has got to.
+import ./moves { Move }
+import ./sheet { Sheet }
+import ./solver { Goal, shortest_route }
+
+pub type Advice = play(Move) | hand_over | undo(count: Int)
+
+// It aims to get the stamp in front too, for as long as that can be done.
+pub fn advise(sheet: Sheet, moves: [Move]) -> Advice {
+  packet = sheet.flat().after_all(moves)
+  for goal in [Goal.prepaid, :accepted] {
+    route = shortest_route(sheet, packet, goal) else continue
+    return if route.first() is some(move) { :play(move) } else { :hand_over }
+  }
+
+  :undo(moves_astray(sheet, moves))
+}
+
+// How many moves have been made since the sheet could last be shut with its stamp in front.
+fn moves_astray(sheet: Sheet, moves: [Move]) -> Int {
+  for count in 1..moves.size {
+    earlier = sheet.flat().after_all(moves[..moves.size - count])
+    if shortest_route(sheet, earlier, :prepaid) is not none { return count }
+  }
+
+  moves.size
+}

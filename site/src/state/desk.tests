@@ -1,0 +1,60 @@
+import test_tabs { BrowserTab, css, open_tab, wait }
+import ../helpers { fold, press, tally }
+
+with test_tabs
+
+fn remark(tab: BrowserTab) -> Text { tab.texts(css("aside .speech")).join("") }
+
+test "a hint names a fold and marks its arrow, until the next move" {
+  tab = open_tab("/")
+  tab.click("Hint")
+  expect remark(tab) == "On the front, fold in the right column. You didn’t hear it from me."
+  expect tab.name_of(css(".hinted .handle")) == "On the front, fold in the right column"
+  press(tab, "Turn over")
+  expect tab.count(css(".hinted")) == 0
+}
+
+test "a hint says how far to go back from a dead end" {
+  tab = open_tab("/")
+  fold(tab, "front", "left column")
+  fold(tab, "front", "top row")
+  tab.click("Hint")
+  expect remark(tab) == "It can’t be done from here. Undo 2 moves."
+}
+
+test "following the hints shuts a letter in par" {
+  tab = open_tab("/?letter=5")
+  for _ in 0..3 {
+    tab.click("Hint")
+    press(tab, css(".hinted .handle"))
+  }
+
+  expect tab.count(css(".checklist .done")) == 4 and tally(tab) == "3 folds · par 3"
+}
+
+test "Show me shuts every letter of the round, whatever was folded before" {
+  set_time_limit(120s)
+  number = each(1..11)
+  tab = open_tab("/?letter={number}")
+  tab.set_frame_rate(4)
+  fold(tab, "front", "left column")
+  tab.click("Show me")
+  wait(12s)
+  expect tab.count(css(".checklist .done")) == 4 and tab.count(css(".scrap")) == 0
+  expect tab.count(css("#front .tile.address")) == 1 and tab.count(css("#back .tile.seal")) == 1
+}
+
+test "the player can interrupt Show me" {
+  (button, folds) = each(
+    ("Undo", "0 folds"),
+    ("Hint", "1 fold"),
+    ("Hand it over", "1 fold"),
+    ("Letter 1, The Wig", "0 folds"),
+  )
+  tab = open_tab("/?letter=2")
+  tab.click("Show me")
+  wait(2s)
+  tab.click(button)
+  wait(4s)
+  expect tally(tab).starts_with("{folds} ·")
+}
