@@ -1,10 +1,24 @@
 // One try at one letter.
+import ./carrier { is_shut, judge }
 import ./letter { Letter }
 import ./moves { Move, count_folds }
 import ./packet { Packet }
 
+pub type Stars = Int where 0 <= it <= 3
+
+// A delivered letter gets a star for each of these.
+pub data Marks { is_prepaid: Bool, is_within_par: Bool, is_unaided: Bool }
+
+pub fn Marks.stars(self) -> Stars {
+  [@is_prepaid, @is_within_par, @is_unaided].count(mark => mark)
+}
+
 // Only the moves are kept, so undoing one can't leave the paper in some state of its own.
-pub type Game { pub readonly letter: Letter, pub readonly moves: List<Move> = [] }
+pub type Game {
+  pub readonly letter: Letter,
+  pub readonly moves: List<Move> = [],
+  is_unaided: Bool = true,
+}
 
 pub fn Game.new(take letter: Letter) -> Game { Game { letter } }
 
@@ -20,3 +34,18 @@ pub fn Game.play(edit self, move: Move) -> Bool {
 }
 
 pub fn Game.undo(edit self) -> Move? { @moves.pop() }
+
+pub fn Game.accept_help(edit self) { @is_unaided = false }
+
+// None unless the carrier would accept the packet.
+pub fn Game.marks(self) -> Marks? {
+  claim (result is not none) == is_shut(@letter.sheet, @packet())
+
+  verdict = judge(@letter.sheet, @packet())
+  if not verdict.is_accepted() { return none }
+  Marks {
+    is_prepaid: verdict == :prepaid,
+    is_within_par: @folds() <= @letter.par(),
+    is_unaided: @is_unaided,
+  }
+}

@@ -1,4 +1,5 @@
 import ./helpers { backward, forward, sample_sheet }
+import ./sheet { Sheet }
 
 fn game_after(moves: [Move]) -> Game {
   letter = Letter.checked(sample_sheet, [backward(:right), backward(:bottom)])
@@ -11,4 +12,19 @@ fn game_after(moves: [Move]) -> Game {
 test "neither a turn nor a fold that can't be made counts as a fold" {
   game = game_after([forward(:top), :turn, forward(:top)])
   expect game.moves == [forward(:top), :turn] and game.folds() == 1
+}
+
+test "a needless fold that takes the stamp round the back loses two stars" {
+  sheet = Sheet {
+    columns: 3,
+    rows: 1,
+    front: [:address, :blank, :stamp],
+    back: [:seal, :blank, :blank],
+  }
+
+  var game = Game(Letter.checked(sheet, []) else panic("it's shut as it lies"))
+  expect game.marks()?.stars() == 3
+  _ = game.play(backward(:right))
+  expect game.marks() == Marks { is_prepaid: false, is_within_par: false, is_unaided: true }
+  expect game.marks()?.stars() == 1
 }

@@ -3,21 +3,26 @@ import router
 import ../post/pick { Pick }
 import ../post/sack { Length }
 import ./desk
+import ./progress
 
 const highest_sack_number = 9999
 
 pub fn requested() -> Pick {
-  Pick.from_code(router.query("letter") else "") else :round(1)
+  named = Pick.from_code(router.query("letter") else "")
+  named else :round(progress.first_undelivered() else 1)
 }
 
 pub fn link_to(pick: Pick) -> Href { "?letter={pick.code()}" }
 
-pub fn go_to_sack(length: Length) {
-  router.push(link_to(:sack(length, 1 + Random.below(highest_sack_number))))
-}
+pub fn go_to(pick: Pick) { router.push(link_to(pick)) }
+
+pub fn go_to_sack(length: Length) { go_to(:sack(length, 1 + Random.below(highest_sack_number))) }
 
 task follow_address {
   restart on router.url
 
   if requested() != desk.pick { desk.open(requested()) }
+
+  // An address that names no letter would mean a different one after a delivery.
+  if router.query("letter") != desk.pick.code() { router.replace(link_to(desk.pick)) }
 }

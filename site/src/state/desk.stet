@@ -7,6 +7,7 @@ import ../rules/moves { Move }
 import ./address
 import ./animation
 import ./hand
+import ./progress
 
 pub type Help = hint(Advice) | demonstration
 
@@ -42,10 +43,14 @@ pub fn unfold() {
   follow_up(motions)
 }
 
-pub fn ask_for_hint() { @help = :hint(advise(@sheet, @game.moves)) }
+pub fn ask_for_hint() {
+  @game.accept_help()
+  @help = :hint(advise(@sheet, @game.moves))
+}
 
 pub fn show_solution() {
   unfold()
+  @game.accept_help()
   @help = :demonstration
 }
 
@@ -63,6 +68,9 @@ pub fn hand_over() {
   hand.let_go()
   @help = none
   @is_handed_over = true
+  if @pick is :round(number) and @game.marks() is some(marks) {
+    progress.record(number, marks.stars())
+  }
 }
 
 pub fn take_letter_back() { @is_handed_over = false }

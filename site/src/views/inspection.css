@@ -10,6 +10,7 @@
 .scene { display: grid; grid-template-columns: 1fr 17rem; gap: 1rem 1.3rem }
 
 .lamplight {
+  position: relative;
   container-type: inline-size;
   display: grid;
   align-content: center;

@@ -4,6 +4,7 @@ import ../drawing/frame { Frame, stage_height }
 import ../post/script { Beat, script }
 import ../rules/moves { Side }
 import ../state/desk
+import ./delivery { Delivery, NextLetter, Postmark }
 import ./face { Face }
 import ./portrait { Portrait }
 
@@ -12,6 +13,7 @@ pub view Inspection() {
   live beats = script(desk.sheet, desk.packet, desk.story)
   live beat = @beats[@step]
   live is_over = @step == @beats.size - 1
+  live marks = if @is_over { desk.game.marks() } else { none }
 
   task read_on {
     restart on @step
@@ -26,7 +28,10 @@ pub view Inspection() {
     on.close={desk.take_letter_back()}
   >
     <div class="scene">
-      <HeldPacket beat={@beat}/>
+      <div class="lamplight">
+        <HeldPacket beat={@beat}/>
+        if @marks is some(marks) { <Postmark marks={marks}/> }
+      </div>
       <div class="carrier">
         <p class="speech" role="status">
           if @beat.is_quote { <q>{@beat.line}</q> } else { {@beat.line} }
@@ -35,11 +40,13 @@ pub view Inspection() {
       </div>
     </div>
     <Overheard beats={@beats[..@step + 1]}/>
+    if @marks is some(marks) { <Delivery marks={marks}/> }
     <footer>
       if @is_over {
-        <button class="outlined" autofocus on.click={desk.take_letter_back()}>
+        <button class="outlined" autofocus={@marks is none} on.click={desk.take_letter_back()}>
           "Back to the desk"
         </button>
+        if @marks is not none { <NextLetter/> }
       } else {
         <button class="outlined skip" autofocus on.click={@step = @beats.size - 1}>
           "Hurry him up"
@@ -50,23 +57,21 @@ pub view Inspection() {
 }
 
 view HeldPacket(beat: Beat) {
-  <div class="lamplight">
-    <div class="holder" style.height="{stage_height(desk.packet)}cqw">
-      <div
-        class="packet showing-{beat.side.name}"
-        style.width="{Frame.around(desk.packet).square * F64(desk.packet.width)}cqw"
-      >
-        for side in Side.all {
-          <div class={side.name} aria-hidden={side != beat.side}>
-            <Face
-              sheet={desk.sheet}
-              story={desk.story}
-              packet={desk.packet.seen_from(side)}
-              spoken={beat.line}
-            />
-          </div>
-        }
-      </div>
+  <div class="holder" style.height="{stage_height(desk.packet)}cqw">
+    <div
+      class="packet showing-{beat.side.name}"
+      style.width="{Frame.around(desk.packet).square * F64(desk.packet.width)}cqw"
+    >
+      for side in Side.all {
+        <div class={side.name} aria-hidden={side != beat.side}>
+          <Face
+            sheet={desk.sheet}
+            story={desk.story}
+            packet={desk.packet.seen_from(side)}
+            spoken={beat.line}
+          />
+        </div>
+      }
     </div>
   </div>
 }

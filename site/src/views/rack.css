@@ -17,6 +17,9 @@ a {
   text-decoration: none;
   transition: rotate 0.15s;
 }
+.delivered { background: var(--stamp) }
+.stars { margin-top: 0.2rem; font-size: 0.6rem; color: #ffd970 }
+[aria-current] .stars { color: var(--stamp) }
 a:hover { rotate: -5deg }
 a:focus-visible { outline: 2px solid var(--brass); outline-offset: 1px }
 a[aria-current] { color: var(--ink); background: var(--paper-front); rotate: -5deg }

@@ -5,6 +5,7 @@ import ../post/round { stops }
 import ../post/sack { Length }
 import ../state/address
 import ../state/desk
+import ../state/progress
 
 pub view Rack() {
   <nav aria-label="The round">
@@ -21,11 +22,22 @@ pub view Rack() {
 }
 
 view Slot(number: Int) {
+  best = progress.best(number)
+  result = if best is some(stars) {
+    ", delivered with {stars.with_noun("star", "stars")}"
+  } else {
+    ""
+  }
+
   <a
+    class.delivered={best is not none}
     href={address.link_to(:round(number))}
-    aria-label="Letter {number}, {stops[number - 1].story.title}"
+    aria-label="Letter {number}, {stops[number - 1].story.title}{result}"
     aria-current={if desk.pick == :round(number) { "page" }}
   >
     "{number}"
+    if best is some(stars) {
+      <span class="stars">"{"★".repeat(stars)}{"☆".repeat(3 - stars)}"</span>
+    }
   </a>
 }

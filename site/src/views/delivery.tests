@@ -1,0 +1,72 @@
+import test_tabs { BrowserTab, css, open_tab, wait }
+import ../helpers { fold, hand_over, press, title }
+
+with test_tabs
+
+fn deliver_first_letter(tab: BrowserTab) {
+  fold(tab, "front", "right column")
+  hand_over(tab)
+}
+
+fn stars_in_rack(tab: BrowserTab) -> List<Text> { tab.texts(css("nav .stars")) }
+
+test "a delivered letter is opened, earns its stars, and is remembered" {
+  tab = open_tab("/")
+  deliver_first_letter(tab)
+  expect tab.texts(css(".delivery .body")) == [
+    "The vicar wears a wig! It blew off at evensong, and a goose ran away with it. Do not tell a soul.",
+  ]
+  expect tab.texts(css(".marks .won")) == ["Stamp in front", "Folded in par", "Without help"]
+  tab.click("Next letter")
+  expect title(tab) == "The Tea Cozy"
+
+  next_visit = open_tab("/")
+  expect title(next_visit) == "The Tea Cozy" and stars_in_rack(next_visit) == ["★★★"]
+}
+
+test "a letter that's refused earns nothing" {
+  tab = open_tab("/")
+  hand_over(tab)
+  expect tab.count(css(".delivery, .postmark")) == 0
+  tab.click("Back to the desk")
+  expect stars_in_rack(tab).is_empty()
+}
+
+test "help costs a star, even if the letter is unfolded afterward" {
+  tab = open_tab("/")
+  press(tab, "Turn over")
+  press(tab, each("Hint", "Show me"))
+  press(tab, "Unfold")
+  deliver_first_letter(tab)
+  expect tab.texts(css(".marks li")) == ["Stamp in front", "Folded in par", "With some help"]
+  tab.click("Next letter")
+  expect stars_in_rack(tab) == ["★★☆"]
+}
+
+test "a worse try in a second tab doesn't replace a better one" {
+  (first, second) = (open_tab("/"), open_tab("/"))
+  second.click("Hint")
+  deliver_first_letter(first)
+  deliver_first_letter(second)
+  second.click("Back to the desk")
+  expect stars_in_rack(second) == ["★★★"]
+}
+
+test "a delivery counts even if the carrier isn't heard out" {
+  tab = open_tab("/")
+  fold(tab, "front", "right column")
+  tab.click("Hand it over")
+  tab.reload()
+  expect stars_in_rack(tab) == ["★★★"]
+}
+
+test "the last letter leads on to the sack" {
+  set_time_limit(120s)
+  tab = open_tab("/?letter=10")
+  tab.set_frame_rate(4)
+  tab.click("Show me")
+  wait(9s)
+  hand_over(tab)
+  tab.click("That’s the last. Open the sack")
+  expect title(tab).starts_with("A middling letter")
+}
