@@ -29,6 +29,7 @@ body {
 }
 
 .notepaper {
+  --border: #2b211840;
   border-radius: 6px;
   color: var(--ink);
   background: linear-gradient(160deg, #f1e3c3, #e4d0a6);

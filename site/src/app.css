@@ -6,8 +6,10 @@
   background: none;
 }
 
-header { display: flex; flex-wrap: wrap; align-items: center; gap: 0.4rem; padding: 0.8rem 0.2rem }
-h1 { margin: 0 auto 0 0; font-size: 1.8rem; font-style: italic; font-weight: normal; letter-spacing: 0 }
+header { display: flex; flex-wrap: wrap; align-items: center; gap: 0.4rem; padding: 0.6rem 0.2rem }
+hgroup { margin-right: auto }
+h1 { margin: 0; font: italic clamp(1.2rem, 5vw, 1.8rem) / 1.1 var(--font-sans); letter-spacing: 0 }
+hgroup p { margin: 0; font-size: 0.95rem; line-height: 1.2; color: var(--faded) }
 
 main { display: grid; grid-template-columns: minmax(0, 1fr) 19.5rem; gap: 1rem }
 

@@ -69,3 +69,11 @@ test "nothing swings for someone who has asked for less motion" {
   tab.click("Turn over")
   expect picture(tab, "front") == flat_back
 }
+
+test "the instructions open, list the keys and close" {
+  tab = open_tab("/")
+  tab.click("How to play")
+  expect tab.is_visible("Cancel a drag")
+  tab.click("To the desk")
+  expect not tab.is_visible("Cancel a drag")
+}

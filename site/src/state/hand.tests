@@ -38,6 +38,14 @@ test "a flap that's dragged back to where it was isn't folded" {
   expect picture(tab, "front") == flat_front and tab.is_disabled("Undo")
 }
 
+test "Escape cancels a drag" {
+  tab = open_tab("/")
+  start_dragging(tab, "front")
+  tab.press("escape")
+  tab.pointer_up()
+  expect picture(tab, "front") == flat_front and tab.is_disabled("Undo")
+}
+
 test "a move in the middle of a drag ends the drag" {
   tab = open_tab("/")
   start_dragging(tab, "front")

@@ -18,7 +18,9 @@ fn Grid.stack_width(self) -> F64 { min(width / F64(@stacks), 130.0) }
 
 fn Grid.line_gap(self) -> F64 { min((height - 10.0) / F64(@lines), 24.0) }
 
-fn Grid.x(self, stack: Int) -> F64 { (width + F64(2 * stack + 1 - @stacks) * @stack_width()) / 2.0 }
+fn Grid.x(self, stack: Int) -> F64 {
+  (width + F64(2 * stack + 1 - @stacks) * @stack_width()) / 2.0
+}
 
 fn Grid.y(self, line: Int) -> F64 { (height + F64(2 * line + 1 - @lines) * @line_gap()) / 2.0 }
 
@@ -28,10 +30,17 @@ pub view Cutaway(cut: Cut, chosen_stack: Int, caption: Str) {
     stacks: Set.of(pieces.map(strip => strip.stack)).size,
     lines: Set.of(pieces.map(strip => strip.line)).size,
   }
+
   <figure>
     <figcaption>{caption}</figcaption>
     <svg viewBox="0 0 {width} {height}" role="img" aria-label={caption}>
-      <rect class="chosen" x={grid.x(chosen_stack) - grid.stack_width() / 2.0} width={grid.stack_width()} height={height} rx="5"/>
+      <rect
+        class="chosen"
+        x={grid.x(chosen_stack) - grid.stack_width() / 2.0}
+        width={grid.stack_width()}
+        height={height}
+        rx="5"
+      />
       for i, strip in pieces key i { <EdgeOn strip={strip} grid={grid}/> }
     </svg>
   </figure>
@@ -39,6 +48,7 @@ pub view Cutaway(cut: Cut, chosen_stack: Int, caption: Str) {
 
 view EdgeOn(strip: Strip, grid: Grid) {
   thickness = grid.line_gap() * 0.28
+
   <g transform="translate({grid.x(strip.stack)} {grid.y(strip.line)})">
     for side in Side.all {
       <rect
