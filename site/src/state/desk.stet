@@ -8,6 +8,7 @@ import ./address
 import ./animation
 import ./hand
 import ./progress
+import ./sound
 
 pub type Help = hint(Advice) | demonstration
 
@@ -23,7 +24,7 @@ pub live packet = @game.packet()
 pub fn open(chosen: Pick) {
   @pick = chosen
   @game = Game(chosen.letter())
-  @is_handed_over = false
+  take_letter_back()
   follow_up([])
 }
 
@@ -73,7 +74,10 @@ pub fn hand_over() {
   }
 }
 
-pub fn take_letter_back() { @is_handed_over = false }
+pub fn take_letter_back() {
+  @is_handed_over = false
+  sound.hush()
+}
 
 fn retract_move() -> Motion? {
   move = try @game.undo()
@@ -84,5 +88,6 @@ fn retract_move() -> Motion? {
 fn follow_up(take motions: List<Motion>) {
   hand.let_go()
   @help = none
+  if not motions.is_empty() { sound.rustle() }
   animation.show(motions, 500ms + 200ms * motions.size)
 }

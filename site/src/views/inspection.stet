@@ -7,6 +7,7 @@ import ../state/desk
 import ./delivery { Delivery, NextLetter, Postmark }
 import ./face { Face }
 import ./portrait { Portrait }
+import ../state/sound
 
 pub view Inspection() {
   var step = 0
@@ -18,6 +19,7 @@ pub view Inspection() {
   task read_on {
     restart on @step
 
+    sound.say(@beat.line)
     await sleep(@beat.duration())
     if not @is_over { @step += 1 }
   }

@@ -1,0 +1,30 @@
+// The page is silent until the player turns its sound on.
+import storage
+
+pub port Speaker {
+  rustle()
+  say(line: Text)
+  hush()
+}
+
+live setting = storage.slot("sound", false)
+
+pub live is_on = @setting.value
+
+pub fn toggle() {
+  @setting.set(not @is_on)
+  rustle()
+}
+
+pub fn rustle() {
+  if @is_on { Speaker.rustle() }
+}
+
+pub fn say(line: Str) {
+  hush()
+  if @is_on { Speaker.say(line) }
+}
+
+pub fn hush() {
+  if @is_on { Speaker.hush() }
+}
