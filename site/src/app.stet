@@ -18,7 +18,7 @@ view Page() {
     <header>
       <hgroup>
         <h1>"Fold the Letter Shut"</h1>
-        <p class="wide-only">"Address in front, seal behind, and not a word of gossip showing."</p>
+        <p>"Address in front, seal behind, and not a word of gossip showing."</p>
       </hgroup>
       <Rack/>
       <SoundSwitch/>

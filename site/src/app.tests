@@ -77,3 +77,14 @@ test "the instructions open, list the keys and close" {
   tab.click("To the desk")
   expect not tab.is_visible("Cancel a drag")
 }
+
+test "the largest letter fits a phone, with its tools and their hint in sight" {
+  tab = open_tab("/?letter=10")
+  tab.resize(each(320, 390), 700)
+  expect not tab.overflows_horizontally(css("html"))
+  tab.press("h")
+  for target in ["Undo", css(".hint")] {
+    box = tab.bounding_box(target)
+    expect box.height > 0.0 and box.y + box.height <= 700.0
+  }
+}

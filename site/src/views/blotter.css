@@ -19,9 +19,20 @@ p { margin: 0 }
 .stages { flex: 1; display: grid; grid-template-columns: 1fr 1fr; outline: none }
 
 footer { display: flex; flex-wrap: wrap; justify-content: center; gap: 0.3rem }
+footer button:enabled:hover { background: #fff2 }
+.hint { display: none; width: 100%; text-align: center; font-style: italic; color: var(--brass) }
+
+@media (max-width: 980px) {
+  .hint { display: block }
+}
 
 @media (max-width: 620px) {
-  .blotter { padding-inline: 0.5rem; outline-offset: -4px }
+  .blotter { padding: 0.6rem 0 0; outline: none }
   .stages { grid-template-columns: 1fr }
   .sender { display: none }
+  h2 { font-size: 1.2rem }
+
+  footer { position: sticky; bottom: 0; gap: 0; border-radius: 0 0 14px 14px; background: #12281f }
+  footer button { flex: 1; flex-direction: column; gap: 0.1rem; padding: 0.5rem 0; font-size: 0.85rem }
+  .hint { padding: 0.4rem 0.6rem 0; line-height: 1.2 }
 }

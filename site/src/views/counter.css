@@ -24,3 +24,8 @@ li small { margin-left: auto; font-size: 0.9rem; font-style: italic; white-space
   .carrier { grid-template-columns: 1fr 5.5rem; align-items: center; gap: 1rem }
   figcaption { display: none }
 }
+
+@media (620px < width <= 980px) {
+  aside { display: grid; grid-template-columns: 1.2fr 1fr; column-gap: 2rem }
+  .carrier { grid-row: span 2; align-content: center }
+}

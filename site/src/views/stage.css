@@ -56,3 +56,8 @@ h3 small { margin-left: 0.3em; font: italic 0.95rem var(--font-sans); letter-spa
 /* Hiding the handles also stops a double click from making two folds. */
 .moving .handle { opacity: 0; pointer-events: none; transition: none }
 .moving .guide { visibility: hidden }
+
+/* There are no handles below the paper, so a phone can do without most of that margin. */
+@media (max-width: 620px) {
+  .stage { margin-bottom: -6cqw }
+}
