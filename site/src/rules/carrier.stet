@@ -42,7 +42,7 @@ pub fn outer_squares(packet: Packet, side: Side) -> List<Square> {
     if is_outermost(packet, square, side) { result.has(square) }
   }
 
-  packet.squares.filter(square => not packet.squares.any(other => other.covers(square, side)))
+  packet.squares.filter(square => not packet.hides(square, side))
 }
 
 pub fn outer_prints(sheet: Sheet, packet: Packet, side: Side) -> List<Print> {

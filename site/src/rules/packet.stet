@@ -66,6 +66,11 @@ pub fn Packet.allowed_folds(self) -> List<Fold> {
   folds
 }
 
+// Whether the square is in the flap, or in a stack that the flap lands on.
+pub fn Packet.closes_on(self, square: Square, fold: Fold) -> Bool {
+  @is_in_flap(square, Fold { ..fold, depth: 2 * fold.depth })
+}
+
 // A fold that isn't allowed leaves the packet as it was.
 pub fn Packet.after(self, move: Move) -> Packet {
   claim result.columns == @columns and result.rows == @rows
@@ -86,6 +91,10 @@ pub fn Packet.after_all(self, moves: [Move]) -> Packet {
 // The packet with that side of it in front.
 pub fn Packet.seen_from(self, side: Side) -> Packet {
   if side == :front { self } else { @turned() }
+}
+
+pub fn Packet.hides(self, square: Square, side: Side) -> Bool {
+  @squares.any(other => other.covers(square, side))
 }
 
 // The squares in one stack, from the front of the packet to the back.

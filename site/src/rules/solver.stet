@@ -1,8 +1,8 @@
 // Searches for ways to fold a sheet shut.
-import ./carrier { judge, outer_prints }
-import ./moves { Move }
+import ./carrier { judge }
+import ./moves { Move, Side }
 import ./packet { Packet }
-import ./sheet { Sheet }
+import ./sheet { Print, Sheet }
 
 pub type Goal = accepted | prepaid
 
@@ -14,17 +14,19 @@ data Attempt { moves: List<Move>, packet: Packet }
 pub fn shortest_route(sheet: Sheet, packet: Packet, goal: Goal) -> List<Move>? {
   var attempts: List<Attempt> = [Attempt { moves: [], packet }]
   while not attempts.is_empty() {
-    if attempts.first_where(it => meets(sheet, it.packet, goal)) is some(found) {
+    discreet = attempts.filter(it => not shows_gossip(sheet, it.packet))
+    if discreet.first_where(it => meets(sheet, it.packet, goal)) is some(found) {
       return found.moves
     }
 
-    if attempts.first_where(it => meets(sheet, it.packet.after(:turn), goal)) is some(found) {
+    if discreet.first_where(it => meets(sheet, it.packet.after(:turn), goal)) is some(found) {
       return found.moves + [Move.turn]
     }
 
     attempts = attempts.flat_map(attempt => {
-      careful_folds(sheet, attempt.packet, goal)
-        .map(((move, next)) => { Attempt { moves: attempt.moves + [move], packet: next } })
+      careful_folds(sheet, attempt.packet, goal).map(move => {
+        Attempt { moves: attempt.moves + [move], packet: attempt.packet.after(move) }
+      })
     })
   }
 
@@ -34,12 +36,24 @@ pub fn shortest_route(sheet: Sheet, packet: Packet, goal: Goal) -> List<Move>? {
 // The chance of shutting the sheet for someone who takes care not to bury the address or the seal,
 // but otherwise folds at random. The lower it is, the more thought the puzzle needs.
 pub fn beginners_luck(sheet: Sheet, packet: Packet) -> F64 {
-  if meets(sheet, packet, :accepted) or meets(sheet, packet.after(:turn), :accepted) { return 1.0 }
+  if not shows_gossip(sheet, packet) {
+    if Side.all.any(side => meets(sheet, packet.seen_from(side), :accepted)) { return 1.0 }
+  }
+
   choices = careful_folds(sheet, packet, :accepted)
   var luck = 0.0
-  for (_, next) in choices { luck += beginners_luck(sheet, next) / F64(choices.size) }
+  for move in choices {
+    luck += beginners_luck(sheet, packet.after(move)) / F64(choices.size)
+  }
 
   luck
+}
+
+// Nearly every packet in a search fails here, which is far quicker than asking the carrier.
+fn shows_gossip(sheet: Sheet, packet: Packet) -> Bool {
+  Side.all.any(side => packet.squares.any(square => {
+    sheet.print_toward(square, side) is :gossip(_) and not packet.hides(square, side)
+  }))
 }
 
 fn meets(sheet: Sheet, packet: Packet, goal: Goal) -> Bool {
@@ -49,12 +63,21 @@ fn meets(sheet: Sheet, packet: Packet, goal: Goal) -> Bool {
 
 // The folds that bury nothing the goal needs. No later fold could bring such a face back out, so
 // the others lead nowhere.
-fn careful_folds(sheet: Sheet, packet: Packet, goal: Goal) -> List<(Move, Packet)> {
-  packet.allowed_folds().filter_map(fold => {
-    next = packet.after(:fold(fold))
-    outside = outer_prints(sheet, next, :front) + outer_prints(sheet, next, :back)
-    if not outside.has(:address) or not outside.has(:seal) { return none }
-    if goal == :prepaid and not outside.has(:stamp) { return none }
-    (Move.fold(fold), next)
-  })
+fn careful_folds(sheet: Sheet, packet: Packet, goal: Goal) -> List<Move> {
+  var folds = packet.allowed_folds()
+  for side in Side.all {
+    for square in packet.squares {
+      if not is_needed(sheet.print_toward(square, side), goal) { continue }
+      if packet.hides(square, side) { return [] }
+      folds.retain(fold => fold.onto != side or not packet.closes_on(square, fold))
+    }
+  }
+
+  folds.map(fold => Move.fold(fold))
+}
+
+table is_needed(print: Print, goal: Goal) -> Bool {
+  :address or :seal | _        => true
+  :stamp            | :prepaid => true
+  _                 | _        => false
 }

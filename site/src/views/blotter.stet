@@ -23,7 +23,9 @@ view Tools() {
 
   <footer>
     // On a narrow screen the carrier is out of sight, so his hint is repeated here.
-    if desk.help is some(:hint(advice)) { <p class="hint" aria-hidden="true">{describe_advice(advice)}</p> }
+    if desk.help is some(:hint(advice)) {
+      <p class="hint" aria-hidden="true">{describe_advice(advice)}</p>
+    }
     <button class="ghost" disabled={is_untouched} on.click={desk.undo()}>
       <Icon name={icons.undo_2}/>"Undo"
     </button>
