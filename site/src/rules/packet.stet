@@ -185,3 +185,14 @@ pub proof fn flap_lands_outermost(packet: Packet, fold: Fold, i: Int, j: Int) {
       (false, false) => a.covers(b, fold.onto)
     }
 }
+
+// A fold turns over the squares of its flap and no others, and never brings out a buried face.
+pub proof fn buried_stays_buried(packet: Packet, fold: Fold, i: Int, side: Side) {
+  require packet.allows(fold) and 0 <= i < packet.squares.size
+
+  spec folded = packet.after(:fold(fold))
+  spec (was, now) = (packet.squares[i], folded.squares[i])
+  spec new_side = if packet.is_in_flap(was, fold) { side.opposite() } else { side }
+  claim now.side_toward(new_side) == was.side_toward(side)
+  claim if packet.hides(was, side) { folded.hides(now, new_side) }
+}

@@ -54,3 +54,10 @@ pub spec fn is_pierced(upper: Square, lower: Square, inside: Square, outside: Sq
     and is_between(inside, upper, lower)
     and not is_between(outside, upper, lower)
 }
+
+// Neighbors have the same side up where the paper lies flat, and opposite sides up across a bend.
+pub proof fn sides_swap_at_each_bend(a: Square, b: Square) {
+  require (share_upright_seam(a, b) or share_sideways_seam(a, b)) and are_untorn(a, b)
+  claim (a.side_toward(:front) != b.side_toward(:front)) == a.is_stacked_with(b)
+  claim a.side_toward(:front) != a.side_toward(:back)
+}
