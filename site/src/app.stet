@@ -15,7 +15,7 @@ with Speaker = BrowserSpeaker {}
 
 view Page() {
   <div class="dark page" on.keydown={keys.press(event)}>
-    <header>
+    <header id="top">
       <hgroup>
         <h1>"Fold the Letter Shut"</h1>
         <p>"Address in front, seal behind, and not a word of gossip showing."</p>

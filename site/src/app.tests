@@ -88,3 +88,35 @@ test "the largest letter fits a phone, with its tools and their hint in sight" {
     expect box.height > 0.0 and box.y + box.height <= 700.0
   }
 }
+
+test "a flap swings over its own crease, and lands where its stack is then drawn" {
+  // The stamp starts behind the top right square, and the seal behind the bottom left.
+  (flap, print, column, row) = each(
+    ("right column", "stamp", 1.0, 0.0),
+    ("top row", "stamp", 2.0, 1.0),
+    ("left column", "seal", 1.0, 1.0),
+    ("bottom row", "seal", 0.0, 0.0),
+  )
+  tab = open_tab("/")
+  sheet = tab.bounding_box(css("#front .paper"))
+  tab.click("On the front, fold in the {flap}")
+  wait(450ms)
+  tile = tab.bounding_box(css("#front .far .{print} .creases"))
+  square = sheet.width / 3.0
+  expect (((tile.x - sheet.x) / square).round(), ((tile.y - sheet.y) / square).round())
+    == (column, row)
+}
+
+test "a flap from the top is drawn upside down, in the back's color" {
+  tab = open_tab("/")
+  fold(tab, "front", "top row")
+  expect tab.attribute(css("#front .tile.stamp"), "transform") == "translate(250 50) rotate(180)"
+  expect tab.count(css("#front .sheet-back")) == 3
+}
+
+test "no run of random clicks breaks the page" {
+  set_time_limit(120s)
+  tab = open_tab("/")
+  tab.set_frame_rate(4)
+  tab.run_random_steps(150)
+}

@@ -21,7 +21,13 @@ pub fn go_to_sack(length: Length) { go_to(:sack(length, 1 + Random.below(highest
 task follow_address {
   restart on router.url
 
-  if requested() != desk.pick { desk.open(requested()) }
+  if requested() != desk.pick {
+    desk.open(requested())
+
+    // A dialog that closes scrolls back to the button that opened it, so this has to come later.
+    await next_draw()
+    Window.scroll_into_view("top")
+  }
 
   // An address that names no letter would mean a different one after a delivery.
   if router.query("letter") != desk.pick.code() { router.replace(link_to(desk.pick)) }

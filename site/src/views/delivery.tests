@@ -70,3 +70,21 @@ test "the last letter leads on to the sack" {
   tab.click("That’s the last. Open the sack")
   expect title(tab).starts_with("A middling letter")
 }
+
+test "a letter whose stamp isn't in front is delivered with postage due" {
+  tab = open_tab("/?letter=2")
+  fold(tab, "back", "right column")
+  fold(tab, "back", "left column")
+  hand_over(tab)
+  expect tab.texts(css(".postage")) == ["DUE"]
+  expect tab.texts(css(".marks li")) == ["Postage due", "Folded in par", "Without help"]
+}
+
+test "on a phone, the next letter starts at the top of the page" {
+  tab = open_tab("/")
+  tab.resize(390, 600)
+  deliver_first_letter(tab)
+  tab.click("Next letter")
+  wait(1s)
+  expect tab.bounding_box(css(".blotter h2")).y >= 0.0
+}

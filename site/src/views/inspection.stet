@@ -1,5 +1,5 @@
 // The carrier looks the packet over. This is modal, so the packet can't change while he has it.
-import widgets/dialog { Dialog }
+import widgets/dialog { AlertDialog }
 import ../drawing/frame { Frame, stage_height }
 import ../post/script { Beat, script }
 import ../rules/moves { Side }
@@ -24,7 +24,7 @@ pub view Inspection() {
     if not @is_over { @step += 1 }
   }
 
-  <Dialog
+  <AlertDialog
     class="light notepaper inspection"
     aria-label="Mr. Pry inspects the letter"
     on.close={desk.take_letter_back()}
@@ -55,7 +55,7 @@ pub view Inspection() {
         </button>
       }
     </footer>
-  </Dialog>
+  </AlertDialog>
 }
 
 view HeldPacket(beat: Beat) {

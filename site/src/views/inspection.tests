@@ -50,3 +50,24 @@ test "if the letter is snatched back, he starts again the next time" {
   tab.click("Hand it over")
   expect speech(tab) == "What have we here?"
 }
+
+test "he says whether it's the address or the seal that's missing" {
+  (side, complaint) = each(("front", "And who is this for?"), ("back", "No seal on the back?"))
+  tab = open_tab("/")
+  fold(tab, "front", "right column")
+  fold(tab, side, "bottom row")
+  hand_over(tab)
+  expect speech(tab).starts_with(complaint)
+}
+
+test "a double click doesn't take the letter straight back" {
+  tab = open_tab("/")
+  tab.resize(1280, 800)
+  tab.point_at("Hand it over", 250.0, 20.0)
+  for _ in 0..2 {
+    tab.pointer_down()
+    tab.pointer_up()
+  }
+
+  expect speech(tab) == "What have we here?"
+}
