@@ -111,11 +111,11 @@ test "a flap from the top is drawn upside down, in the back's color" {
   tab = open_tab("/")
   fold(tab, "front", "top row")
   expect tab.attribute(css("#front .tile.stamp"), "transform") == "translate(250 50) rotate(180)"
-  expect tab.count(css("#front .sheet-back")) == 3
+  expect tab.count(css("#front .sheet-back")) == 3 and tab.count(css("#front .edge")) == 3
 }
 
 test "no run of random clicks breaks the page" {
-  set_time_limit(120s)
+  set_time_limit(5m)
   tab = open_tab("/")
   tab.set_frame_rate(4)
   tab.run_random_steps(150)

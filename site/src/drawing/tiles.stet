@@ -8,7 +8,7 @@ import ../rules/sheet { Print, Sheet }
 pub const line_length = 12
 
 // `side` is the side of the sheet that shows, since the two have different colors.
-pub data Tile { x: Int, y: Int, print: Print, side: Side, is_upside_down: Bool }
+pub data Tile { x: Int, y: Int, print: Print, side: Side, is_upside_down: Bool, layers: Int }
 
 // The tiles that lie at one level, and so cast one shadow on those below.
 pub data Ply { key level: Int, tiles: List<Tile> }
@@ -23,6 +23,7 @@ pub fn plies(sheet: Sheet, packet: Packet) -> List<Ply> {
       print: sheet.print_toward(square, :front),
       side: square.side_toward(:front),
       is_upside_down: square.is_flipped_y,
+      layers: packet.stack(square.x, square.y).size,
     })
   }
 

@@ -1,9 +1,8 @@
 aside { display: flex; flex-direction: column; gap: 0.9rem; padding: 1.1rem }
 
-.carrier { flex: 1; display: grid; align-content: end; gap: 0.6rem }
+.carrier { flex: 1; display: grid; gap: 0.6rem }
 .speech { min-height: 5.6rem }
 figure { display: grid; justify-items: center; margin: 0 }
-figure :global(svg) { max-width: 12rem }
 figcaption {
   justify-self: stretch;
   margin: 0;
@@ -19,6 +18,13 @@ ul { display: grid; gap: 0.35rem; margin: 0; padding: 0; list-style: none }
 li { display: flex; align-items: center; gap: 0.45rem; margin: 0 }
 li small { margin-left: auto; font-size: 0.9rem; font-style: italic; white-space: nowrap; color: var(--wax) }
 .done, .done small { color: #1c6636 }
+
+/* He grows to fill whatever height the letter beside him needs. */
+@media (width > 980px) {
+  .carrier { grid-template-rows: auto 1fr }
+  figure { grid-template-rows: minmax(12.5rem, 1fr) auto }
+  figure :global(svg) { height: 0; min-height: 100% }
+}
 
 @media (max-width: 980px) {
   .carrier { grid-template-columns: 1fr 5.5rem; align-items: center; gap: 1rem }

@@ -1,7 +1,8 @@
 svg { display: block; width: 100%; height: 100%; overflow: visible }
 text { text-anchor: middle; fill: var(--ink); text-rendering: geometricPrecision }
 
-.shadow { stroke: #1c1206; stroke-width: 3; stroke-linejoin: round; opacity: 0.3 }
+.edge { fill: #efe3c6; stroke: #6b5d43; stroke-width: 0.35 }
+.shadow { stroke: #1c1206; stroke-width: 1.6; opacity: 0.45; filter: blur(1.2px) }
 .sheet-front { fill: var(--paper-front); stroke: var(--paper-front); stroke-width: 0.4 }
 .sheet-back { fill: var(--paper-back); stroke: var(--paper-back); stroke-width: 0.4 }
 .creases {

@@ -4,14 +4,18 @@ import ../post/story { Story }
 import ../rules/packet { Packet }
 import ../rules/sheet { Sheet }
 
+const most_edges_drawn = 5
+
 // A scrap lights up while its words are being `spoken`.
 pub view Face(sheet: Sheet, story: Story, packet: Packet, spoken: Str = "") {
+  drawn = plies(sheet, packet)
   <svg
     viewBox="0 0 {packet.width * 100} {packet.height * 100}"
     role="img"
     aria-label={describe(sheet, packet)}
   >
-    for ply in plies(sheet, packet) {
+    for tile in drawn.flat_map(ply => ply.tiles) key (tile.x, tile.y) { <Thickness tile={tile}/> }
+    for ply in drawn {
       <g class="shadow">
         for tile in ply.tiles key (tile.x, tile.y) {
           <rect x={tile.x * 100} y={tile.y * 100 + 1} width="100" height="100"/>
@@ -22,6 +26,13 @@ pub view Face(sheet: Sheet, story: Story, packet: Packet, spoken: Str = "") {
       }
     }
   </svg>
+}
+
+// The layers under a tile, whose edges peep out to its right and below it.
+view Thickness(tile: Tile) {
+  for depth in reverse 1..min(tile.layers, most_edges_drawn) {
+    <rect class="edge" x={tile.x * 100 + depth} y={tile.y * 100 + depth} width="100.5" height="100.5"/>
+  }
 }
 
 view PrintedTile(tile: Tile, story: Story, spoken: Str) {

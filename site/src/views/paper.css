@@ -18,31 +18,32 @@
 }
 .onto-back .lighting { z-index: -1 }
 
+/* Only the hinge is clipped. The other sides leave room for the stacks' thickness. */
 .from-left {
   --axis: 0, 1, 0;
   --hinge: var(--depth) 50%;
-  --rest-clip: 0 0 0 var(--depth);
-  --near-clip: 0 calc(100% - var(--depth)) 0 0;
-  --far-clip: 0 0 0 calc(100% - var(--depth));
+  --rest-clip: -5% -5% -5% var(--depth);
+  --near-clip: -5% calc(100% - var(--depth)) -5% -5%;
+  --far-clip: -5% -5% -5% calc(100% - var(--depth));
 }
 .from-right {
   --axis: 0, -1, 0;
   --hinge: calc(100% - var(--depth)) 50%;
-  --rest-clip: 0 var(--depth) 0 0;
-  --near-clip: 0 0 0 calc(100% - var(--depth));
-  --far-clip: 0 calc(100% - var(--depth)) 0 0;
+  --rest-clip: -5% var(--depth) -5% -5%;
+  --near-clip: -5% -5% -5% calc(100% - var(--depth));
+  --far-clip: -5% calc(100% - var(--depth)) -5% -5%;
 }
 .from-top {
   --axis: -1, 0, 0;
   --hinge: 50% var(--depth);
-  --rest-clip: var(--depth) 0 0 0;
-  --near-clip: 0 0 calc(100% - var(--depth)) 0;
+  --rest-clip: var(--depth) -5% -5% -5%;
+  --near-clip: -5% -5% calc(100% - var(--depth)) -5%;
   --far-clip: var(--near-clip);
 }
 .from-bottom {
   --axis: 1, 0, 0;
   --hinge: 50% calc(100% - var(--depth));
-  --rest-clip: 0 0 var(--depth) 0;
-  --near-clip: calc(100% - var(--depth)) 0 0 0;
+  --rest-clip: -5% -5% var(--depth) -5%;
+  --near-clip: calc(100% - var(--depth)) -5% -5% -5%;
   --far-clip: var(--near-clip);
 }
