@@ -9,6 +9,7 @@ const most_edges_drawn = 5
 // A scrap lights up while its words are being `spoken`.
 pub view Face(sheet: Sheet, story: Story, packet: Packet, spoken: Str = "") {
   drawn = plies(sheet, packet)
+
   <svg
     viewBox="0 0 {packet.width * 100} {packet.height * 100}"
     role="img"
@@ -31,7 +32,13 @@ pub view Face(sheet: Sheet, story: Story, packet: Packet, spoken: Str = "") {
 // The layers under a tile, whose edges peep out to its right and below it.
 view Thickness(tile: Tile) {
   for depth in reverse 1..min(tile.layers, most_edges_drawn) {
-    <rect class="edge" x={tile.x * 100 + depth} y={tile.y * 100 + depth} width="100.5" height="100.5"/>
+    <rect
+      class="edge"
+      x={tile.x * 100 + depth}
+      y={tile.y * 100 + depth}
+      width="100.5"
+      height="100.5"
+    />
   }
 }
 

@@ -35,6 +35,8 @@ test "the cuts draw each print on its own side of its own layer" {
   expect tab.count(css("{row} .ink-gossip")) == 2 and tab.count(css("{column} .ink-gossip")) == 4
 
   // Two stacks are each 130 wide, and two lines are 24 apart, about a middle of 60.
+  expect tab.attribute(css("{row} .chosen"), "x") == "130"
+  expect tab.attribute(css("{column} .chosen"), "x") == "0"
   expect tab.attribute(css("{row} g:has(.ink-address)"), "transform") == "translate(65 72)"
   expect tab.attribute(css("{row} g:has(.ink-stamp)"), "transform") == "translate(195 48)"
   expect (tab.attribute(css("{row} .ink-stamp"), "y") else "").starts_with("-")

@@ -1,0 +1,23 @@
+import test_tabs { css, open_tab, wait }
+
+with test_tabs
+
+test "each arrow stands at the end of its own crease" {
+  tab = open_tab("/")
+  for side in ["front", "back"] {
+    sheet = tab.bounding_box(css("#{side} .paper"))
+    for (edge, crease) in [("left", 1.0), ("right", 2.0)] {
+      arrow = tab.bounding_box("On the {side}, fold in the {edge} column")
+      expect (arrow.x + arrow.width / 2.0 - sheet.x - sheet.width * crease / 3.0).abs() < 1.0
+    }
+  }
+}
+
+test "a forward flap rises toward the eye on the front, and sinks away on the back" {
+  tab = open_tab("/")
+  height = tab.bounding_box(css("#front .tile.address .creases")).height
+  tab.click("On the front, fold in the left column")
+  wait(200ms)
+  expect tab.bounding_box(css("#front .near .tile.address .creases")).height > height + 5.0
+  expect tab.bounding_box(css("#back .near .tile.seal .creases")).height < height + 1.0
+}
