@@ -88,3 +88,22 @@ test "on a phone, the next letter starts at the top of the page" {
   wait(1s)
   expect tab.bounding_box(css(".blotter h2")).y >= 0.0
 }
+
+test "stars from an earlier visit stay with their letters, and the first gap is opened" {
+  tab = open_tab("/")
+  tab.store(:local, "deliveries", `{"stars":[[1,0],[2,3],[4,1]]}`)
+  tab.visit("/")
+  expect title(tab) == "The Bun"
+  expect tab.texts(css("nav .delivered")) == ["1 ☆☆☆", "2 ★★★", "4 ★☆☆"]
+}
+
+test "a letter from the sack earns no stars for the round's letter of the same number" {
+  tab = open_tab("/?letter=short-1")
+  tab.set_frame_rate(4)
+  tab.click("Show me")
+  wait(9s)
+  hand_over(tab)
+  tab.click("Another from the sack")
+  expect title(tab).starts_with("A short letter") and title(tab) != "A short letter, No. 1"
+  expect stars_in_rack(tab).is_empty()
+}

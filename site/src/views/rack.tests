@@ -40,3 +40,19 @@ test "a friend who follows the link to a letter from the sack gets the same one"
   friend = open_tab(tab.address(), browser: "friend")
   expect friend.count(css(".scrap")) == 9 and friend.texts(css(".tile")) == tab.texts(css(".tile"))
 }
+
+// The letters in post/pick.tests are dealt by native code, and this one by the page's own.
+test "an old link opens the puzzle that it always did" {
+  tab = open_tab("/?letter=short-1")
+  expect picture(tab, "front")
+    == "Row 1: gossip, blank, blank, gossip. "
+      + "Row 2: address, stamp, seal, blank. Row 3: gossip, blank, blank, blank."
+  expect picture(tab, "back")
+    == "Row 1: gossip, blank, blank, gossip. "
+      + "Row 2: blank, blank, blank, gossip. Row 3: gossip, gossip, blank, gossip."
+  expect tab.texts(css("#front .scrap")) == [
+    "The goose was once a pirate.",
+    "Our lodger kissed the scarecrow.",
+    "The beadle borrows my teeth.",
+  ]
+}
