@@ -4,6 +4,8 @@
 pub type Side = front | back
 
 pub fn Side.opposite(self) -> Side {
+  claim result != self
+
   if self == :front { :back } else { :front }
 }
 

@@ -20,6 +20,9 @@ pub type Packet {
   claim every square in @squares {
     0 <= square.x < @width and 0 <= square.y < @height and 0 <= square.level < @levels
   }
+  // Each fold also shrinks the packet, so `levels` can't be doubled until it overflows.
+  claim @width <= @columns and @height <= @rows
+  claim @levels <= 1 << (@columns - @width + @rows - @height)
   // No two squares are in the same place.
   claim every a in @squares {
     every b in @squares {
@@ -74,6 +77,7 @@ pub fn Packet.closes_on(self, square: Square, fold: Fold) -> Bool {
 // A fold that isn't allowed leaves the packet as it was.
 pub fn Packet.after(self, move: Move) -> Packet {
   claim result.columns == @columns and result.rows == @rows
+  claim never panics
 
   match move {
     :fold(fold) => if @allows(fold) { @folded(fold) } else { self }
@@ -131,7 +135,7 @@ fn Packet.folded_square(self, square: Square, fold: Fold) -> Square {
   if @is_in_flap(square, fold) { @swung_over(square, fold) } else { @left_lying(square, fold) }
 }
 
-fn Packet.is_in_flap(self, square: Square, fold: Fold) -> Bool {
+pub fn Packet.is_in_flap(self, square: Square, fold: Fold) -> Bool {
   match fold.edge {
     :left => square.x < fold.depth
     :right => square.x >= @width - fold.depth

@@ -1,5 +1,5 @@
 // What's printed on the two sides of the flat sheet.
-import ./moves { Side }
+import ./moves { Move, Side }
 import ./packet { Packet, Span }
 import ./square { Square }
 
@@ -23,6 +23,13 @@ pub fn Sheet.flat(self) -> Packet { Packet.flat(@columns, @rows) }
 
 // What's printed on the face that this square turns toward one side of its packet.
 pub fn Sheet.print_toward(self, square: Square, side: Side) -> Print {
+  // Each flip of the square swaps its two faces, and so does looking from behind.
+  spec swaps = Int(square.is_flipped_x) + Int(square.is_flipped_y) + Int(side == :back)
+  spec prints = if swaps % 2 == 0 { @front } else { @back }
+  claim every i, print in prints {
+    if square.column == i % @columns and square.row == i / @columns { result == print }
+  }
+
   index = @index_of(square)
   if square.side_toward(side) == :front { @front[index] } else { @back[index] }
 }
@@ -33,3 +40,33 @@ pub fn Sheet.write(edit self, square: Square, side: Side, take print: Print) {
 }
 
 fn Sheet.index_of(self, square: Square) -> Int { square.row * @columns + square.column }
+
+// These two fix what's on every face without a word about flips. A print starts where the sheet
+// lists it, and changes sides only when its square is in a flap or the packet is turned over.
+pub proof fn flat_sheet_reads_as_printed(sheet: Sheet, i: Int) {
+  require 0 <= i < sheet.front.size
+
+  spec square = sheet.flat().squares[i]
+  claim sheet.print_toward(square, :front) == sheet.front[i]
+  claim sheet.print_toward(square, :back) == sheet.back[i]
+}
+
+pub proof fn prints_move_with_the_paper(
+  sheet: Sheet,
+  packet: Packet,
+  move: Move,
+  i: Int,
+  side: Side,
+) {
+  require packet.columns == sheet.columns and packet.rows == sheet.rows
+  require 0 <= i < packet.squares.size
+
+  spec (was, now) = (packet.squares[i], packet.after(move).squares[i])
+  spec is_turned_over = match move {
+    :fold(fold) => packet.allows(fold) and packet.is_in_flap(was, fold)
+    :turn => true
+  }
+
+  spec new_side = if is_turned_over { side.opposite() } else { side }
+  claim sheet.print_toward(now, new_side) == sheet.print_toward(was, side)
+}
