@@ -76,3 +76,10 @@ pub fn judge(sheet: Sheet, packet: Packet) -> Verdict {
 }
 
 fn has_gossip(prints: [Print]) -> Bool { prints.any(print => print is :gossip(_)) }
+
+// Turning the packet over swaps what shows in front with what shows behind.
+pub proof fn turn_swaps_what_shows(sheet: Sheet, packet: Packet, side: Side, print: Print) {
+  require packet.columns == sheet.columns and packet.rows == sheet.rows
+  claim shows(sheet, packet.after(:turn), side, print)
+    == shows(sheet, packet, side.opposite(), print)
+}

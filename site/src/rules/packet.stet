@@ -23,6 +23,10 @@ pub type Packet {
   // Each fold also shrinks the packet, so `levels` can't be doubled until it overflows.
   claim @width <= @columns and @height <= @rows
   claim @levels <= 1 << (@columns - @width + @rows - @height)
+  // No stack is empty.
+  claim every x in 0..@width {
+    every y in 0..@height { has_stack(@squares, x, y) }
+  }
   // No two squares are in the same place.
   claim every a in @squares {
     every b in @squares {
@@ -41,10 +45,25 @@ pub type Packet {
     }
   }
 
+spec fn has_stack(squares: [Square], x: Int, y: Int) -> Bool {
+  any square in squares { square.x == x and square.y == y }
+}
+
 pub fn Packet.flat(columns: Span, rows: Span) -> Packet {
+  claim result.columns == columns and result.rows == rows
+  claim every square in result.squares { square.x == square.column and square.y == square.row }
+
   squares = List.filled_by(columns * rows, i => {
     Square { column: i % columns, row: i / columns, x: i % columns, y: i / columns }
   })
+
+  prove every x in 0..columns {
+    every y in 0..rows {
+      squares[y * columns + x].x == x
+        and squares[y * columns + x].y == y
+        and has_stack(squares, x, y)
+    }
+  }
 
   Packet { columns, rows, width: columns, height: rows, squares, levels: 1 }
 }
@@ -59,10 +78,20 @@ pub fn Packet.span_from(self, edge: Edge) -> Span {
 pub fn Packet.allows(self, fold: Fold) -> Bool { 1 <= fold.depth <= @span_from(fold.edge) / 2 }
 
 pub fn Packet.allowed_folds(self) -> List<Fold> {
+  claim every fold: Fold { result.has(fold) == @allows(fold) }
+
   var folds = List<Fold>()
   for onto in Side.all {
+    invariant every fold in folds { @allows(fold) }
+
     for edge in Edge.all {
-      for depth in 1..=@span_from(edge) / 2 { folds.push(Fold { edge, depth, onto }) }
+      invariant every fold in folds { @allows(fold) }
+
+      for depth in 1..=@span_from(edge) / 2 {
+        invariant every fold in folds { @allows(fold) }
+
+        folds.push(Fold { edge, depth, onto })
+      }
     }
   }
 
@@ -103,11 +132,21 @@ pub fn Packet.hides(self, square: Square, side: Side) -> Bool {
 
 // The squares in one stack, from the front of the packet to the back.
 pub fn Packet.stack(self, x: Int, y: Int) -> List<Square> {
+  claim is_permutation(result, @squares.filter(square => square.x == x and square.y == y))
+  claim every i in 1..result.size { result[i - 1].level >= result[i].level }
+
   @squares.filter(square => square.x == x and square.y == y).sorted_by(square => -square.level)
 }
 
 fn Packet.turned(self) -> Packet {
-  Packet { ..self, squares: @squares.map(square => @turned_square(square)) }
+  squares = @squares.map(square => @turned_square(square))
+  prove every x in 0..@width {
+    every y in 0..@height {
+      has_stack(@squares, @width - 1 - x, y) and has_stack(squares, x, y)
+    }
+  }
+
+  Packet { ..self, squares }
 }
 
 fn Packet.turned_square(self, square: Square) -> Square {
@@ -122,13 +161,20 @@ fn Packet.turned_square(self, square: Square) -> Square {
 fn Packet.folded(self, fold: Fold) -> Packet {
   require @allows(fold)
 
-  Packet {
-    ..self,
-    width: if fold.edge.is_upright() { @width - fold.depth } else { @width },
-    height: if fold.edge.is_upright() { @height } else { @height - fold.depth },
-    squares: @squares.map(square => @folded_square(square, fold)),
-    levels: @levels * 2,
+  width = if fold.edge.is_upright() { @width - fold.depth } else { @width }
+  height = if fold.edge.is_upright() { @height } else { @height - fold.depth }
+  squares = @squares.map(square => @folded_square(square, fold))
+
+  // Each of the new stacks has the squares of an old one that was left lying.
+  spec left = if fold.edge == :left { fold.depth } else { 0 }
+  spec top = if fold.edge == :top { fold.depth } else { 0 }
+  prove every x in 0..width {
+    every y in 0..height {
+      has_stack(@squares, left + x, top + y) and has_stack(squares, x, y)
+    }
   }
+
+  Packet { ..self, width, height, squares, levels: @levels * 2 }
 }
 
 fn Packet.folded_square(self, square: Square, fold: Fold) -> Square {
@@ -172,6 +218,53 @@ fn Packet.left_lying(self, square: Square, fold: Fold) -> Square {
     y: if fold.edge == :top { square.y - fold.depth } else { square.y },
     level: if fold.onto == :back { square.level + @levels } else { square.level },
   }
+}
+
+// How many stacks lie between a square and one edge of its packet.
+spec fn distance_from(edge: Edge, square: Square, packet: Packet) -> Int {
+  match edge {
+    :left => square.x
+    :right => packet.width - 1 - square.x
+    :top => square.y
+    :bottom => packet.height - 1 - square.y
+  }
+}
+
+// The crease that was asked for becomes the packet's edge. The flap is all that lay beyond it, and
+// each square stays as far from it, and as far along it, as it was.
+pub proof fn fold_hinges_on_its_crease(packet: Packet, fold: Fold, i: Int) {
+  require packet.allows(fold) and 0 <= i < packet.squares.size
+
+  spec folded = packet.after(:fold(fold))
+  spec (was, now) = (packet.squares[i], folded.squares[i])
+  spec distance = distance_from(fold.edge, was, packet)
+  claim packet.is_in_flap(was, fold) == (distance < fold.depth)
+  claim distance_from(fold.edge, now, folded)
+    == if distance < fold.depth { fold.depth - 1 - distance } else { distance - fold.depth }
+  claim if fold.edge is :left | :right {
+    now.y == was.y and folded.height == packet.height and folded.width == packet.width - fold.depth
+  } else {
+    now.x == was.x and folded.width == packet.width and folded.height == packet.height - fold.depth
+  }
+}
+
+// A fold is made exactly when it has a flap, and that's no larger than the rest.
+pub proof fn smaller_part_moves(packet: Packet, fold: Fold) {
+  spec span = if fold.edge is :left | :right { packet.width } else { packet.height }
+  claim packet.allows(fold) == (0 < fold.depth <= span - fold.depth)
+  claim if not packet.allows(fold) { packet.after(:fold(fold)) == packet }
+}
+
+// A turn swaps left with right and one side of each square with the other, and upends each stack.
+pub proof fn turn_mirrors_the_packet(packet: Packet, i: Int, j: Int, side: Side) {
+  require 0 <= i < packet.squares.size and 0 <= j < packet.squares.size
+
+  spec turned = packet.after(:turn)
+  spec (was, now) = (packet.squares, turned.squares)
+  claim turned.width == packet.width and turned.height == packet.height
+  claim now[i].x == distance_from(:right, was[i], packet) and now[i].y == was[i].y
+  claim now[i].side_toward(side) == was[i].side_toward(side.opposite())
+  claim now[i].covers(now[j], side) == was[j].covers(was[i], side)
 }
 
 // A fold puts its flap on the side that was asked for, reverses the flap's layers, and leaves the
