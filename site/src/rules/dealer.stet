@@ -36,7 +36,7 @@ fn draft(format: Format, gossip: [Text], edit rng: Rng) -> Letter? {
 
   quickest = try shortest_route(sheet, sheet.flat(), :accepted)
   if count_folds(quickest) < format.folds { return none }
-  Letter.checked(sheet, try shortest_route(sheet, sheet.flat(), :prepaid))
+  Letter.checked(sheet, gossip, try shortest_route(sheet, sheet.flat(), :prepaid))
 }
 
 fn fold_at_random(format: Format, edit rng: Rng) -> Packet? {

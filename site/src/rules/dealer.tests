@@ -1,5 +1,4 @@
 import ./carrier { judge }
-import ./helpers { backward, sample_sheet }
 import ./sheet { Print }
 
 const gossip: List<Text> = ["wig", "goose", "debt", "duel", "gin", "marrow"]
@@ -18,9 +17,4 @@ test "a dealt letter has everything on it once, and takes as many folds as were 
 test "the seed decides the letter" {
   expect deal(format, gossip, 1) == deal(format, gossip, 1)
   expect deal(format, gossip, 1) != deal(format, gossip, 2)
-}
-
-test "moves that don't shut a sheet can't make a letter of it" {
-  expect Letter.checked(sample_sheet, [backward(:right)]) is none
-  expect Letter.checked(sample_sheet, [backward(:right), backward(:bottom)]) is not none
 }

@@ -1,9 +1,8 @@
-import ./helpers { backward, forward, sample_sheet }
+import ./helpers { backward, forward, sample_letter }
 import ./sheet { Sheet }
 
 fn game_after(moves: [Move]) -> Game {
-  letter = Letter.checked(sample_sheet, [backward(:right), backward(:bottom)])
-  var game = Game(letter else panic("that's the solution"))
+  var game = Game(sample_letter())
   for move in moves { _ = game.play(move) }
 
   game
@@ -22,7 +21,7 @@ test "a needless fold that takes the stamp round the back loses two stars" {
     back: [:seal, :blank, :blank],
   }
 
-  var game = Game(Letter.checked(sheet, []) else panic("it's shut as it lies"))
+  var game = Game(Letter.checked(sheet, [], []) else panic("it's shut as it lies"))
   expect game.marks()?.stars() == 3
   _ = game.play(backward(:right))
   expect game.marks() == Marks { is_prepaid: false, is_within_par: false, is_unaided: true }

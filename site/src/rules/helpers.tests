@@ -1,3 +1,4 @@
+import ./letter { Letter }
 import ./moves { Edge, Fold, Move }
 import ./packet { Packet }
 import ./sheet { Sheet }
@@ -18,4 +19,12 @@ pub const sample_sheet = Sheet {
   rows: 2,
   front: [:address, :stamp, :gossip("wig"), :seal, :blank, :gossip("goose")],
   back: [:blank, :gossip("debt"), :gossip("duel"), :blank, :gossip("gin"), :blank],
+}
+
+// The story's order isn't the sheet's.
+pub const sample_gossip: List<Text> = ["gin", "goose", "duel", "wig", "debt"]
+
+pub fn sample_letter() -> Letter {
+  letter = Letter.checked(sample_sheet, sample_gossip, [backward(:right), backward(:bottom)])
+  letter else panic("that's the solution")
 }

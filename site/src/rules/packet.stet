@@ -115,10 +115,41 @@ pub fn Packet.after(self, move: Move) -> Packet {
 }
 
 pub fn Packet.after_all(self, moves: [Move]) -> Packet {
+  claim result == @outcome_of(moves)
+
   var packet = self
   for move in moves { packet = packet.after(move) }
 
   packet
+}
+
+// The same, but none if any of the folds isn't allowed when its time comes.
+pub fn Packet.follow(self, moves: [Move]) -> Packet? {
+  claim (result is not none) == @can_follow(moves)
+  claim if result is some(packet) { packet == @outcome_of(moves) }
+
+  var packet = self
+  for i, move in moves {
+    invariant packet == @outcome_of(moves[..i]) and @can_follow(moves[..i])
+
+    if move is :fold(fold) and not packet.allows(fold) { return none }
+    packet = packet.after(move)
+  }
+
+  packet
+}
+
+pub spec fn Packet.outcome_of(self, moves: [Move]) -> Packet {
+  claim result.columns == @columns and result.rows == @rows
+
+  last = moves.last() else return self
+  @outcome_of(moves[..moves.size - 1]).after(last)
+}
+
+pub spec fn Packet.can_follow(self, moves: [Move]) -> Bool {
+  every i, move in moves {
+    if move is :fold(fold) { @outcome_of(moves[..i]).allows(fold) }
+  }
 }
 
 // The packet with that side of it in front.
