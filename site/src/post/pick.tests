@@ -16,9 +16,9 @@ test "the carrier reads all of a flat letter from the sack, and none once it's s
   pick = Pick.sack(each(Length.short, Length.middling, Length.long), each(1, Int.max_value()))
   (letter, story) = (pick.letter(), pick.story())
   flat = letter.sheet.flat()
-  heard = script(letter.sheet, flat, story).filter(beat => beat.is_quote).map(beat => beat.line)
+  heard = script(letter, flat).filter(beat => beat.is_quote).map(beat => beat.line)
   expect heard.sorted() == story.gossip.sorted()
-  expect not script(letter.sheet, flat.after_all(letter.solution), story).any(beat => beat.is_quote)
+  expect not script(letter, flat.after_all(letter.solution)).any(beat => beat.is_quote)
 }
 
 // One side of a sheet, row by row. A is the address, P the penny stamp, S the seal, and a number

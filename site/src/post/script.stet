@@ -1,9 +1,8 @@
 // What the carrier says and does when he's handed a packet.
 import ../rules/carrier { Verdict, judge, read_aloud, shows }
+import ../rules/letter { Letter }
 import ../rules/moves { Side }
 import ../rules/packet { Packet }
-import ../rules/sheet { Sheet }
-import ./story { Story }
 
 pub type Mood = peering | gleeful | puzzled | sulking
 
@@ -13,25 +12,44 @@ pub data Beat { side: Side, mood: Mood, line: Text, is_quote: Bool = false }
 // Long enough to read the line, or to hear it.
 pub fn Beat.duration(self) -> Duration { 500ms + 60ms * @line.char_count() }
 
+spec fn is_quoted(beats: [Beat], side: Side, words: Text) -> Bool {
+  any beat in beats { beat.is_quote and beat.side == side and beat.line == words }
+}
+
 // He reads the front, turns the packet over, reads the back, and gives his verdict.
-pub fn script(sheet: Sheet, packet: Packet, story: Story) -> List<Beat> {
+pub fn script(letter: Letter, packet: Packet) -> List<Beat> {
+  // He quotes nothing that's buried.
   claim every beat in result {
-    if beat.is_quote { shows(sheet, packet, beat.side, :gossip(beat.line)) }
+    if beat.is_quote { shows(letter.sheet, packet, beat.side, :gossip(beat.line)) }
   }
 
-  (mood, line) = last_word(judge(sheet, packet))
+  // He misses nothing that shows.
+  claim every side: Side {
+    every words: Text {
+      if shows(letter.sheet, packet, side, :gossip(words)) { is_quoted(result, side, words) }
+    }
+  }
+
+  (mood, line) = last_word(judge(letter.sheet, packet))
   var beats: List<Beat> = [Beat { side: :front, mood: :peering, line: "What have we here?" }]
-  beats.append(quotes(sheet, packet, story, :front))
+  beats.append(quotes(letter, packet, :front))
   beats.push(Beat { side: :back, mood: :peering, line: "And on the back?" })
-  beats.append(quotes(sheet, packet, story, :back))
+  beats.append(quotes(letter, packet, :back))
   beats.push(Beat { side: :front, mood, line })
   beats
 }
 
 // He has had enough practice to put the scraps in their proper order.
-fn quotes(sheet: Sheet, packet: Packet, story: Story, side: Side) -> List<Beat> {
-  scraps = read_aloud(sheet, packet, side)
-  in_order = story.gossip.filter(line => scraps.has(line))
+fn quotes(letter: Letter, packet: Packet, side: Side) -> List<Beat> {
+  claim every beat in result { shows(letter.sheet, packet, beat.side, :gossip(beat.line)) }
+  claim every words: Text {
+    if shows(letter.sheet, packet, side, :gossip(words)) { is_quoted(result, side, words) }
+  }
+
+  scraps = read_aloud(letter.sheet, packet, side)
+  in_order = letter.gossip.filter(line => scraps.has(line))
+  prove every words in scraps { (letter.sheet.front + letter.sheet.back).has(:gossip(words)) }
+  prove every words in scraps { in_order.has(words) }
   in_order.map(line => Beat { side, mood: :gleeful, line, is_quote: true })
 }
 

@@ -64,6 +64,15 @@ pub fn judge(sheet: Sheet, packet: Packet) -> Verdict {
   claim result.is_accepted() == is_shut(sheet, packet)
   claim (result == :prepaid) == (is_shut(sheet, packet) and shows(sheet, packet, :front, :stamp))
 
+  // What he complains of is really wrong.
+  claim match result {
+    :gossip_shows => any side: Side { any words: Text { shows(sheet, packet, side, :gossip(words)) } }
+    :wrong_way_up => shows(sheet, packet, :back, :address) and shows(sheet, packet, :front, :seal)
+    :no_address => not shows(sheet, packet, :front, :address)
+    :no_seal => not shows(sheet, packet, :back, :seal)
+    :postage_due | :prepaid => true
+  }
+
   front = outer_prints(sheet, packet, :front)
   back = outer_prints(sheet, packet, :back)
   if has_gossip(front) or has_gossip(back) { return :gossip_shows }

@@ -11,7 +11,7 @@ import ../state/sound
 
 pub view Inspection() {
   var step = 0
-  live beats = script(desk.sheet, desk.packet, desk.story)
+  live beats = script(desk.game.letter, desk.packet)
   live beat = @beats[@step]
   live is_over = @step == @beats.size - 1
   live marks = if @is_over { desk.game.marks() } else { none }
