@@ -32,8 +32,14 @@ pub fn Pick.story(self) -> Story {
 }
 
 pub fn Pick.letter(self) -> Letter {
-  match self {
-    :round(number) => deal(stops[number - 1].format, @story().gossip, stops[number - 1].seed)
-    :sack(length, number) => deal(length.format, @story().gossip, number)
+  claim result.gossip == @story().gossip
+
+  (format, seed) = match self {
+    :round(number) => (stops[number - 1].format, stops[number - 1].seed)
+    :sack(length, number) => (length.format, number)
+  }
+
+  deal(format, @story().gossip, seed) catch refusal {
+    panic("can't deal {@code()}: {refusal.name}")
   }
 }

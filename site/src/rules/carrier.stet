@@ -66,7 +66,9 @@ pub fn judge(sheet: Sheet, packet: Packet) -> Verdict {
 
   // What he complains of is really wrong.
   claim match result {
-    :gossip_shows => any side: Side { any words: Text { shows(sheet, packet, side, :gossip(words)) } }
+    :gossip_shows => any side: Side {
+      any words: Text { shows(sheet, packet, side, :gossip(words)) }
+    }
     :wrong_way_up => shows(sheet, packet, :back, :address) and shows(sheet, packet, :front, :seal)
     :no_address => not shows(sheet, packet, :front, :address)
     :no_seal => not shows(sheet, packet, :back, :seal)

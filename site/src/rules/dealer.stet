@@ -2,7 +2,7 @@
 // writes the gossip on faces that are buried.
 import random { Rng }
 import ./carrier { outer_squares }
-import ./letter { Letter }
+import ./letter { Letter, are_all_different }
 import ./moves { Side, count_folds }
 import ./packet { Packet, Span }
 import ./sheet { Sheet }
@@ -11,23 +11,58 @@ import ./square { Square }
 
 const drafts_per_deal = 6
 
+// Some formats have a shortcut however they're printed, so the dealer has to give up in the end.
+// The sack's long letters take about 120 tries.
+const tries_per_deal = 2000
+
 // The folds have to leave two stacks, so that the address and the stamp can both be in front.
 pub data Format { columns: Span, rows: Span, folds: Int } where 1 <= folds <= columns + rows - 3
 
-// The same arguments always give the same letter, which is the hardest of several drafts. The
-// format has to bury enough faces for all of the gossip.
+pub type Refusal = repeated_scrap | too_much_gossip | no_letter_found
+
+// The same arguments always give the same letter, which is the hardest of several drafts.
 pub fn deal(format: Format, gossip: [Text], seed: Int) -> Letter {
+  claim if succeeds { fills_order(result, format, gossip) }
+
+  if not are_all_different(gossip) { fail Refusal.repeated_scrap }
+  if gossip.size > format.most_faces_buried() { fail Refusal.too_much_gossip }
+
   var rng = random.new(seed)
   var drafts = List<Letter>()
-  while drafts.size < drafts_per_deal {
+  for _ in 0..tries_per_deal {
+    invariant every letter in drafts { fills_order(letter, format, gossip) }
+
     if draft(format, gossip, edit rng) is some(letter) { drafts.push(letter) }
+    if drafts.size == drafts_per_deal { break }
   }
 
-  drafts.min_by(it => beginners_luck(it.sheet, it.sheet.flat())) else panic("there are no drafts")
+  drafts.min_by(it => beginners_luck(it.sheet, it.sheet.flat())) else fail Refusal.no_letter_found
+}
+
+spec fn fills_order(letter: Letter, format: Format, gossip: [Text]) -> Bool {
+  letter.gossip == gossip
+    and letter.sheet.columns == format.columns
+    and letter.sheet.rows == format.rows
+}
+
+// Each square has two faces, and each stack shows two.
+fn Format.most_faces_buried(self) -> Int {
+  2 * (@columns * @rows - max(2, fewest_stacks(@columns, @rows, @folds)))
+}
+
+// A fold leaves the fewest stacks if it's at the middle.
+fn fewest_stacks(width: Span, height: Span, folds: Size) -> Int {
+  if folds == 0 { return width * height }
+  min(
+    fewest_stacks(width - width / 2, height, folds - 1),
+    fewest_stacks(width, height - height / 2, folds - 1),
+  )
 }
 
 // None if the sheet turns out to have a shortcut, which would make it easier than its format says.
 fn draft(format: Format, gossip: [Text], edit rng: Rng) -> Letter? {
+  claim if result is some(letter) { fills_order(letter, format, gossip) }
+
   packet = try fold_at_random(format, edit rng)
   var sheet = try print_cover(packet, edit rng)
   hiding_places = rng.sample(buried_faces(packet), gossip.size)

@@ -58,6 +58,6 @@ fn has_everything_once(sheet: Sheet, gossip: [Text]) -> Bool {
     and prints.all(print => print == :blank or wanted.has(print))
 }
 
-fn are_all_different(gossip: [Text]) -> Bool {
+pub fn are_all_different(gossip: [Text]) -> Bool {
   gossip.all(scrap => gossip.count(it => it == scrap) == 1)
 }
