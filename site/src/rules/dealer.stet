@@ -23,6 +23,7 @@ pub type Refusal = repeated_scrap | too_much_gossip | no_letter_found
 // The same arguments always give the same letter, which is the hardest of several drafts.
 pub fn deal(format: Format, gossip: [Text], seed: Int) -> Letter {
   claim if succeeds { fills_order(result, format, gossip) }
+  claim terminates
 
   if not are_all_different(gossip) { fail Refusal.repeated_scrap }
   if gossip.size > format.most_faces_buried() { fail Refusal.too_much_gossip }

@@ -1,5 +1,6 @@
 import random
-import ./helpers { backward, forward, sample_sheet }
+import ../post/pick { Pick }
+import ./helpers { backward, chosen_move, forward, sample_sheet }
 import ./sheet { Print }
 
 test "the shortest route is found, and none once the address is buried" {
@@ -51,4 +52,43 @@ test "the solver agrees with a search that skips nothing" {
   }
 
   expect 20 < solved < 100
+}
+
+test "it agrees on oblong sheets with deep flaps too, and partway through a game" {
+  set_time_limit(120s)
+  (columns, rows) = each((6, 1), (1, 6), (4, 2), (2, 5))
+  var rng = random.new(7), solved = 0
+  for _ in 0..60 {
+    var prints: List<Print> = [:address, :stamp, :seal, :gossip("wig"), :gossip("gin")]
+    prints.grow_by(2 * columns * rows - prints.size, :blank)
+    rng.shuffle(edit prints)
+    sheet = Sheet { columns, rows, front: prints[..columns * rows], back: prints[columns * rows..] }
+    flat = sheet.flat()
+    for packet in [flat, flat.after(chosen_move(flat, u8(rng.below(256))))] {
+      for goal in Goal.all {
+        route = shortest_route(sheet, packet, goal)
+        folds = route.map(moves => moves.count(move => move != :turn))
+        expect folds == fewest_folds(sheet, packet, goal)
+        if route is not none { solved += 1 }
+      }
+    }
+  }
+
+  expect 20 < solved < 220
+}
+
+// Whether any play with no more than that many folds is accepted, with a turn anywhere.
+fn can_be_shut(sheet: Sheet, packet: Packet, folds: Int) -> Bool {
+  [packet, packet.after(:turn)].any(lying => {
+    judge(sheet, lying).is_accepted()
+      or (folds > 0
+        and lying.allowed_folds()
+          .any(fold => can_be_shut(sheet, lying.after(:fold(fold)), folds - 1)))
+  })
+}
+
+test "no letter of the round can be shut in fewer folds than par" {
+  set_time_limit(5m)
+  letter = Pick.round(each(1..11)).letter()
+  expect not can_be_shut(letter.sheet, letter.sheet.flat(), letter.par() - 1)
 }
