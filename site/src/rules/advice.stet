@@ -1,4 +1,5 @@
 // Hints, which start from wherever the player has got to.
+import ./carrier { is_shut }
 import ./moves { Move }
 import ./sheet { Sheet }
 import ./solver { Goal, shortest_route }
@@ -7,6 +8,15 @@ pub type Advice = play(Move) | hand_over | undo(count: Int)
 
 // It aims to get the stamp in front too, for as long as that can be done.
 pub fn advise(sheet: Sheet, moves: [Move]) -> Advice {
+  spec now = sheet.flat().outcome_of(moves)
+  claim match result {
+    :play(move) => any route: List<Move> {
+      route.first() == move and now.can_follow(route) and is_shut(sheet, now.outcome_of(route))
+    }
+    :hand_over => is_shut(sheet, now)
+    :undo(count) => count <= moves.size
+  }
+
   packet = sheet.flat().after_all(moves)
   for goal in [Goal.prepaid, :accepted] {
     route = shortest_route(sheet, packet, goal) else continue

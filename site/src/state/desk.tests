@@ -22,6 +22,16 @@ test "a hint says how far to go back from a dead end" {
   expect remark(tab) == "It can’t be done from here. Undo 2 moves."
 }
 
+test "a hint says when to turn the packet over, and when to hand it over" {
+  tab = open_tab("/")
+  fold(tab, "front", "right column")
+  for hint in ["It only wants turning over.", "It’s shut already, worse luck. Hand it over."] {
+    press(tab, "Turn over")
+    tab.click("Hint")
+    expect remark(tab) == hint
+  }
+}
+
 test "following the hints shuts a letter in par" {
   tab = open_tab("/?letter=5")
   for _ in 0..3 {
