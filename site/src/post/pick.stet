@@ -16,6 +16,8 @@ pub fn Pick.code(self) -> Text {
 }
 
 pub fn Pick.from_code(code: Str) -> Pick? {
+  claim if result is some(:round(number)) { 1 <= number <= stops.size }
+
   if code.cut('-') is (name, some(digits)) {
     return :sack(try Length.from_name(name), try digits.to_int())
   }
@@ -42,4 +44,10 @@ pub fn Pick.letter(self) -> Letter {
   deal(format, @story().gossip, seed) catch refusal {
     panic("can't deal {@code()}: {refusal.name}")
   }
+}
+
+// A link names the letter that it was made for.
+pub proof fn code_reads_back(pick: Pick) {
+  require if pick is :round(number) { 1 <= number <= stops.size }
+  claim Pick.from_code(pick.code()) == pick
 }

@@ -1,5 +1,5 @@
 // One try at one letter.
-import ./carrier { is_shut, judge }
+import ./carrier { is_shut, judge, shows }
 import ./letter { Letter }
 import ./moves { Move, count_folds }
 import ./packet { Packet }
@@ -19,6 +19,8 @@ pub type Game {
   pub readonly moves: List<Move> = [],
   is_unaided: Bool = true,
 }
+  // No fold is counted against the player unless it was really made.
+  claim @letter.sheet.flat().can_follow(@moves)
 
 pub fn Game.new(take letter: Letter) -> Game { Game { letter } }
 
@@ -28,18 +30,34 @@ pub fn Game.folds(self) -> Int { count_folds(@moves) }
 
 // Returns false, and does nothing, if the packet has no such crease.
 pub fn Game.play(edit self, move: Move) -> Bool {
+  claim result == not (move is :fold(fold) and not (old self).packet().allows(fold))
+  claim @moves == if result { old @moves + [move] } else { old @moves }
+  claim @letter == old @letter and @is_unaided == old @is_unaided
+
   if move is :fold(fold) and not @packet().allows(fold) { return false }
   @moves.push(move)
   true
 }
 
-pub fn Game.undo(edit self) -> Move? { @moves.pop() }
+pub fn Game.undo(edit self) -> Move? {
+  claim result == (old @moves).last()
+  claim old @moves == if result is some(move) { @moves + [move] } else { @moves }
+  claim @letter == old @letter and @is_unaided == old @is_unaided
+
+  @moves.pop()
+}
 
 pub fn Game.accept_help(edit self) { @is_unaided = false }
 
 // None unless the carrier would accept the packet.
 pub fn Game.marks(self) -> Marks? {
   claim (result is not none) == is_shut(@letter.sheet, @packet())
+  claim if result is some(marks) {
+    marks.is_prepaid == shows(@letter.sheet, @packet(), :front, :stamp)
+      and marks.is_within_par
+        == (@moves.count(move => move != :turn) <= @letter.solution.count(move => move != :turn))
+      and marks.is_unaided == @is_unaided
+  }
 
   verdict = judge(@letter.sheet, @packet())
   if not verdict.is_accepted() { return none }
