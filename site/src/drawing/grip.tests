@@ -17,3 +17,12 @@ test "a long drag stops at the deepest crease" {
 test "a click, a nudge and a drag where there's no crease fold nothing" {
   expect dragged(:front, (0.5, 0.5), each((0.5, 0.5), (0.7, 0.5), (0.5, 3.0))) is none
 }
+
+test "a drag up or down takes the rows behind it, on either side" {
+  (from, to, edge, depth) =
+    each((0.5, 1.5, Edge.top, 1), (3.5, 2.5, Edge.bottom, 1), (3.5, 0.5, Edge.bottom, 2))
+  side = each(Side.all)
+  grip = Grip { pointer: 1, side, start: Point { x: 0.5, y: from }, now: Point { x: 0.6, y: to } }
+  flap = grip.flap(Packet.flat(5, 4)) else panic("nothing was lifted")
+  expect nearest_fold(flap) == Fold { edge, depth, onto: side }
+}

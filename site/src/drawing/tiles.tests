@@ -1,6 +1,8 @@
 import ../post/round { stops }
-import ../rules/helpers { forward, sample_sheet }
+import ../rules/carrier { read_aloud }
+import ../rules/helpers { chosen_move, forward, sample_sheet }
 import ../rules/moves { Edge }
+import ../rules/packet { Span }
 
 test "the back is seen with left and right swapped" {
   expect describe(sample_sheet, sample_sheet.flat().after(:turn))
@@ -17,6 +19,27 @@ test "only a flap from the top or the bottom lands upside down" {
   (edge, is_upside_down) = each((Edge.top, true), (Edge.left, false))
   drawn = plies(sample_sheet, sample_sheet.flat().after(forward(edge)))
   expect drawn[drawn.size - 1].tiles.all(tile => tile.is_upside_down == is_upside_down)
+}
+
+test "each side is drawn with one tile for each stack, and just the scraps that the carrier reads" (
+  columns: Span,
+  rows: Span,
+  choices: List<u8>,
+  side: Side,
+) {
+  front = List.filled_by(columns * rows, i => Print.gossip("front {i}"))
+  back = List.filled_by(columns * rows, i => Print.gossip("back {i}"))
+  sheet = Sheet { columns, rows, front, back }
+  var packet = sheet.flat()
+  for choice in choices {
+    packet = packet.after(chosen_move(packet, choice))
+    tiles = plies(sheet, packet.seen_from(side)).flat_map(ply => ply.tiles)
+    expect tiles.filter_map(tile => tile.print.gossip_words()).sorted()
+      == read_aloud(sheet, packet, side).sorted()
+    expect tiles.map(tile => (tile.y, tile.x)).sorted()
+      == List.filled_by(packet.width * packet.height, i => (i / packet.width, i % packet.width))
+    expect tiles.sum(tile => tile.layers) == columns * rows
+  }
 }
 
 expect wrap("and a goose ran away with it.") == ["and a goose", "ran away", "with it."]

@@ -107,3 +107,11 @@ test "a letter from the sack earns no stars for the round's letter of the same n
   expect title(tab).starts_with("A short letter") and title(tab) != "A short letter, No. 1"
   expect stars_in_rack(tab).is_empty()
 }
+
+test "once the whole round is delivered, the page opens at the first letter" {
+  tab = open_tab("/")
+  stars = List.filled_by(10, i => "[{i + 1},3]")
+  tab.store(:local, "deliveries", "\{\"stars\":[{stars.join(",")}]}")
+  tab.visit("/")
+  expect title(tab) == "The Wig" and stars_in_rack(tab).size == 10
+}
