@@ -82,16 +82,10 @@ pub fn Packet.allowed_folds(self) -> List<Fold> {
 
   var folds = List<Fold>()
   for onto in Side.all {
-    invariant every fold in folds { @allows(fold) }
-
     for edge in Edge.all {
       invariant every fold in folds { @allows(fold) }
 
-      for depth in 1..=@span_from(edge) / 2 {
-        invariant every fold in folds { @allows(fold) }
-
-        folds.push(Fold { edge, depth, onto })
-      }
+      for depth in 1..=@span_from(edge) / 2 { folds.push(Fold { edge, depth, onto }) }
     }
   }
 

@@ -94,8 +94,6 @@ fn careful_folds(sheet: Sheet, packet: Packet, goal: Goal) -> List<Move> {
     invariant every fold in folds { packet.allows(fold) }
 
     for square in packet.squares {
-      invariant every fold in folds { packet.allows(fold) }
-
       if not is_needed(sheet.print_toward(square, side), goal) { continue }
       if packet.hides(square, side) { return [] }
       folds.retain(fold => fold.onto != side or not packet.closes_on(square, fold))
