@@ -70,3 +70,10 @@ pub proof fn prints_move_with_the_paper(
   spec new_side = if is_turned_over { side.opposite() } else { side }
   claim sheet.print_toward(now, new_side) == sheet.print_toward(was, side)
 }
+
+// A claim says nothing of a call that panics, so this rules that out for the sheet's own packets.
+pub proof fn every_face_has_a_print(sheet: Sheet, packet: Packet, square: Square, side: Side) {
+  require packet.columns == sheet.columns and packet.rows == sheet.rows
+  require packet.squares.has(square)
+  claim sheet.print_toward(square, side) returns _
+}
