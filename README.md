@@ -27,12 +27,18 @@ It's written in Stet, and needs Node 22.15 or later. Stet's pages are experiment
 
 | Rule | Proved | Only tested |
 |-|-|-|
-| Every square is in exactly one stack, with a known side up. | Every packet lists each square once, inside its bounds, and no two share a place. The side that's up changes at each bend and nowhere else. A fold turns over its flap and nothing more. | That a fold takes the flap that was asked for, that Turn over mirrors the packet, and that no stack is empty. These are compared with a model that moves piles by hand. |
+| Every square is in exactly one stack, with a known side up. | Every packet lists each square once, inside its bounds. No two share a place, and no stack is empty. The side that's up changes at each bend and nowhere else. Each print starts where the sheet has it, and changes sides only when its square is turned over. | The tray that shows the stacks. |
 | Paper never passes through paper. | In every packet, neighboring squares still meet along their seam, and nothing inside a bend is joined through it to anything outside. A flap lands outermost with its layers reversed, and a fold never uncovers a face. | The drawing of a flap in flight. |
-| The carrier reads only faces that are really outermost. | Each scrap that he quotes is outermost on the side that he's looking at. He accepts a packet exactly when the address is outermost in front, the seal is outermost behind, and no gossip is outermost. | That he quotes all the scraps that show, and looking up which print is on which face. |
-| Each letter dealt comes with a folding sequence that hides all its gossip. | No letter can exist without moves that bury its gossip and leave the address and stamp in front and the seal behind. That holds because it's checked on every deal, and a draft that fails is thrown away. | That the dealer finds a letter, that it prints everything once, and that par is the fewest folds. The solver is compared with a search that skips nothing. |
+| The carrier reads only faces that are really outermost, and anything that still shows. | He quotes a scrap from a side exactly when it's outermost there. He accepts a packet exactly when the address is outermost in front, the seal is outermost behind, and no gossip is outermost. The fault that he finds is a real one. | That he quotes each scrap just once and in the story's order, the words of his verdict, and that the page draws the faces that he sees. |
+| Each letter dealt comes with a folding sequence that hides all its gossip. | Every letter has one address, one stamp, one seal, one of each scrap of its story, and no other gossip. Its moves can all be made, bury all the gossip, and leave the address and stamp in front and the seal behind. That holds because it's checked on every deal, and a draft that fails is thrown away. The check is proved to pass just such letters, and every deal is proved to end. | That the dealer finds a letter, that its limit on gossip is just what a format can bury, and that par is the fewest folds. The last two are compared with plain searches. |
+| A move does what was asked. | Any flap of up to half the packet can be folded, and no other. It hinges on the crease that was asked for, takes every layer, and turns over nothing else. Turn over mirrors the packet, and swaps what shows in front with what shows behind. Neither can panic. Undo takes back just the last move. | Which move a drag, an arrow or a key asks for. |
+| A hint is good advice. | A hinted move begins a way to shut the letter, and "Hand it over" is said only of a shut one. | That "It can't be done from here" is true, how far it says to undo, and that following hints gets to the end. |
+| Stars are earned. | A game has marks exactly when its letter is shut. It has the stamp's exactly when that's in front, and par's exactly when no more folds were made than the solution has. | That help costs a star, and counting and saving the stars. |
+| A link always opens the same puzzle. | A letter's code reads back as that letter. | That the letter hasn't changed. post/pick.tests pins the sheet and par of all ten in the round, and of the sack's first fifty of each length. |
 
-The proofs say nothing about a call that panics. All that the page draws is only tested, as are dragging, hints, stars and saving. A test checks the lines that are sent to the browser's voice, but nobody has listened to the sound.
+The dealer refuses a repeated scrap, or more gossip than the format can bury, and gives up after 2,000 tries. The page would panic if that happened to one of its own letters, but the hardest take about 120 tries.
+
+The proofs stop at rules/ and post/, and say nothing about a call that panics. All that the page draws is only tested, as is what it passes to the rules. A test checks the lines that are sent to the browser's voice, but nobody has listened to the sound.
 
 ## The code
 
