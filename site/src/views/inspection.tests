@@ -71,3 +71,16 @@ test "a double click doesn't take the letter straight back" {
 
   expect speech(tab) == "What have we here?"
 }
+
+// Whether the dialog shows the whole height of the target, as it's scrolled now.
+fn is_in_sight(tab: BrowserTab, target: Str) -> Bool {
+  (box, dialog) = (tab.bounding_box(target), tab.bounding_box(css("dialog")))
+  dialog.y <= box.y and box.y + box.height <= dialog.y + dialog.height
+}
+
+test "on a phone, his verdict can be read without scrolling" {
+  tab = open_tab("/?letter=9")
+  tab.resize(390, 700)
+  hand_over(tab)
+  expect speech(tab).starts_with("Well, I never!") and is_in_sight(tab, css("dialog .speech"))
+}
