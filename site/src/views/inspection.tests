@@ -84,3 +84,24 @@ test "on a phone, his verdict can be read without scrolling" {
   hand_over(tab)
   expect speech(tab).starts_with("Well, I never!") and is_in_sight(tab, css("dialog .speech"))
 }
+
+test "in any window, his words and the button to press stay in sight from first to last" {
+  set_time_limit(120s)
+  (width, height) = each((320, 568), (740, 360), (1024, 500), (1366, 650))
+  is_shut = each(false, true)
+  tab = open_tab("/?letter=10")
+  tab.resize(width, height)
+  tab.set_frame_rate(4)
+  if is_shut {
+    tab.click("Show me")
+    wait(9s)
+  }
+
+  tab.click("Hand it over")
+  for pause in [0s, 2s, 20s, 30s] {
+    wait(pause)
+    expect is_in_sight(tab, css("dialog .speech")) and is_in_sight(tab, css("dialog button:focus"))
+  }
+
+  expect tab.is_visible("Back to the desk") and tab.is_visible(css(".delivery")) == is_shut
+}
