@@ -1,10 +1,11 @@
 /* It hangs from the top, so that the scene stays put as the quotes pile up below. */
 .inspection {
+  --edge: clamp(0.8rem, 3vw, 1.3rem);
   width: min(50rem, 100vw - 1rem);
   max-width: none;
   max-height: 90dvh;
   margin-top: 6dvh;
-  padding: clamp(0.8rem, 3vw, 1.3rem);
+  padding: var(--edge) var(--edge) 0;
 }
 
 .scene { display: grid; grid-template-columns: 1fr 17rem; gap: 1rem 1.3rem }
@@ -34,7 +35,19 @@ q { font-style: italic; color: var(--gossip) }
 .overheard p { margin: 0 }
 .overheard q { margin-right: 0.5em }
 
-footer { display: flex; flex-wrap: wrap; justify-content: end; gap: 0.5rem }
+/* The buttons are always in sight, so giving one the focus doesn't scroll his words away. */
+footer {
+  position: sticky;
+  bottom: 0;
+  display: flex;
+  flex-wrap: wrap;
+  justify-content: end;
+  gap: 0.5rem;
+  margin-inline: calc(-1 * var(--edge));
+  padding: 0.6rem var(--edge);
+  border-top: 1px solid var(--border);
+  background: #e4d0a6;
+}
 
 /* It's kept away from the buttons that replace it, so that a late click doesn't land on one. */
 .skip { margin-right: auto }
@@ -43,6 +56,13 @@ footer { display: flex; flex-wrap: wrap; justify-content: end; gap: 0.5rem }
   .inspection { width: min(30rem, 100vw - 1rem) }
   .scene { grid-template-columns: 1fr }
   .carrier { grid-template-columns: 1fr 5.5rem; order: -1; border: none }
+}
+
+/* A phone on its side has room for the packet only beside him. */
+@media (620px < width <= 980px) and (height <= 500px) {
+  .inspection { width: min(44rem, 100vw - 1rem) }
+  .scene { grid-template-columns: 1fr 18rem }
+  .carrier { align-content: start }
 }
 
 @media (prefers-reduced-motion: reduce) {

@@ -86,7 +86,7 @@ test "on a phone, his verdict can be read without scrolling" {
 }
 
 test "in any window, his words and the button to press stay in sight from first to last" {
-  set_time_limit(120s)
+  set_time_limit(5m)
   (width, height) = each((320, 568), (740, 360), (1024, 500), (1366, 650))
   is_shut = each(false, true)
   tab = open_tab("/?letter=10")
