@@ -11,3 +11,24 @@ test "in a narrow window, the arrow that has the focus isn't behind the tools" {
   expect tab.is_focused(arrow)
   expect not tab.bounding_box(arrow).overlaps(tab.bounding_box(css(".blotter footer")))
 }
+
+test "Tab reaches every arrow, and the tools cover no control that it stops at" {
+  set_time_limit(120s)
+  (width, height) = each((320, 256), (390, 700), (620, 400))
+  tab = open_tab("/?letter=10")
+  tab.resize(width, height)
+
+  // A hint makes the tools taller.
+  if each(false, true) { tab.press("h") }
+
+  var arrows = 0
+  tab.press_in("How to play", "tab")
+  while tab.count(css(".blotter footer :focus")) == 0 {
+    (box, tools) = (tab.bounding_box(css(":focus")), tab.bounding_box(css(".blotter footer")))
+    expect 0.0 <= box.y and box.y + box.height <= tools.y
+    arrows += tab.count(css(".handle:focus"))
+    tab.press("tab")
+  }
+
+  expect arrows == 16
+}
