@@ -1,4 +1,5 @@
 import test_tabs { css, open_tab, wait }
+import ../helpers { tally }
 
 with test_tabs
 
@@ -20,4 +21,13 @@ test "a forward flap rises toward the eye on the front, and sinks away on the ba
   wait(200ms)
   expect tab.bounding_box(css("#front .near .tile.address .creases")).height > height + 5.0
   expect tab.bounding_box(css("#back .near .tile.seal .creases")).height < height + 1.0
+}
+
+test "with less motion, a double click on an arrow still makes one fold" {
+  tab = open_tab("/?letter=3")
+  tab.set_reduced_motion(true)
+  arrow = "On the front, fold in the top row"
+  tab.point_at(arrow, 16.0, 27.0)
+  tab.double_click(arrow)
+  expect tally(tab) == "1 fold · par 2"
 }
