@@ -31,3 +31,22 @@ test "with less motion, a double click on an arrow still makes one fold" {
   tab.double_click(arrow)
   expect tally(tab) == "1 fold · par 2"
 }
+
+test "a double click anywhere on any arrow makes one fold, whether or not the paper swings" {
+  set_time_limit(5m)
+  tab = open_tab("/?letter=3")
+  tab.set_reduced_motion(each(true, false))
+  tab.set_frame_rate(4)
+  for flap in [
+    "left column", "left 2 columns", "right 2 columns", "right column", "top row", "bottom row",
+  ] {
+    for (x, y) in [(4.0, 16.0), (28.0, 16.0), (16.0, 4.0), (16.0, 28.0)] {
+      arrow = "On the front, fold in the {flap}"
+      tab.point_at(arrow, x, y)
+      tab.double_click(arrow)
+      expect tally(tab) == "1 fold · par 2"
+      tab.press("u")
+      wait(1500ms)
+    }
+  }
+}
