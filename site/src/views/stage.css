@@ -53,7 +53,6 @@ h3 small { margin-left: 0.3em; font: italic 0.95rem var(--font-sans); letter-spa
 .from-top .guide { inset: 0 0 auto; height: var(--depth); border-bottom-width: 3px }
 .from-bottom .guide { inset: auto 0 0; height: var(--depth); border-top-width: 3px }
 
-/* Hiding the handles also stops a double click from making two folds. */
 .moving .handle { opacity: 0; pointer-events: none; transition: none }
 .moving .guide { visibility: hidden }
 

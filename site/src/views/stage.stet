@@ -36,7 +36,8 @@ pub view Stage(side: Side) {
       >
         <Surface side={side}/>
         for fold in desk.packet.allowed_folds() if fold.onto == side key (fold.edge, fold.depth) {
-          <Crease fold={fold}/>
+          // A fold replaces the arrows, so that Stet drops the rest of a double click or tap.
+          <Crease fold={fold} key={desk.game.folds()}/>
         }
       </div>
     </div>
