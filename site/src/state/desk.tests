@@ -68,3 +68,13 @@ test "the player can interrupt Show me" {
   wait(4s)
   expect tally(tab).starts_with("{folds} ·")
 }
+
+test "after a lot of turning over, Unfold soon gives the arrows back" {
+  tab = open_tab("/")
+  for _ in 0..40 { tab.press("t") }
+
+  tab.click("Unfold")
+  expect tab.count(css(".moving")) == 2
+  wait(3s)
+  expect tab.count(css(".moving")) == 0
+}
