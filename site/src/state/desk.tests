@@ -78,3 +78,23 @@ test "after a lot of turning over, Unfold soon gives the arrows back" {
   wait(3s)
   expect tab.count(css(".moving")) == 0
 }
+
+type FrameRate = Int where 10 <= it <= 60
+
+test "however long the game and slow the screen, the paper is at rest soon after any key" (
+  turns: u8,
+  frame_rate: FrameRate,
+) {
+  set_time_limit(5m)
+  tab = open_tab("/")
+  tab.set_frame_rate(frame_rate)
+  fold(tab, "front", "top row")
+  for _ in 0..turns { tab.press("t") }
+
+  for key in ["t", "ctrl+z", "u"] {
+    tab.press(key)
+    expect tab.count(css(".moving")) == 2
+    wait(2500ms)
+    expect tab.count(css(".moving, .flap, .turning")) == 0
+  }
+}
