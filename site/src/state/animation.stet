@@ -2,6 +2,9 @@
 // interrupt the one before.
 import ../drawing/motion { Motion, Pose }
 
+// The arrows are hidden while the paper moves, so even a long game has to unfold quickly.
+const longest_time = 2s
+
 // None while the paper is still.
 pub var pose: Pose? = none
 
@@ -9,19 +12,20 @@ pub var pose: Pose? = none
 pub action show(motions: List<Motion>, time: Duration) {
   restart if running
 
-  if not Window.matches_media("(prefers-reduced-motion: reduce)") {
-    for motion in motions { await run(motion, F64(time.ms()) / F64(motions.size)) }
+  if not motions.is_empty() and not Window.matches_media("(prefers-reduced-motion: reduce)") {
+    await run(motions, min(time, longest_time))
   }
 
   @pose = none
 }
 
-fn run(motion: Motion, milliseconds: F64) {
-  @pose = motion.pose(0.0)
+fn run(motions: List<Motion>, time: Duration) {
+  @pose = motions[0].pose(0.0)
   start = await Window.next_frame()
   loop {
     now = await Window.next_frame()
-    if now - start >= milliseconds { return }
-    @pose = motion.pose((now - start) / milliseconds)
+    shown = F64(motions.size) * (now - start) / F64(time.ms())
+    motion = motions.get(shown.floor().to_int_clamped(0, motions.size)) else return
+    @pose = motion.pose(shown - shown.floor())
   }
 }

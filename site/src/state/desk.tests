@@ -79,13 +79,9 @@ test "after a lot of turning over, Unfold soon gives the arrows back" {
   expect tab.count(css(".moving")) == 0
 }
 
-type FrameRate = Int where 10 <= it <= 60
-
-test "however long the game and slow the screen, the paper is at rest soon after any key" (
-  turns: u8,
-  frame_rate: FrameRate,
-) {
+test "however long the game and slow the screen, the paper is at rest soon after any key" {
   set_time_limit(5m)
+  (turns, frame_rate) = (each(0, 6, 255), each(10, 60))
   tab = open_tab("/")
   tab.set_frame_rate(frame_rate)
   fold(tab, "front", "top row")
@@ -96,5 +92,16 @@ test "however long the game and slow the screen, the paper is at rest soon after
     expect tab.count(css(".moving")) == 2
     wait(2500ms)
     expect tab.count(css(".moving, .flap, .turning")) == 0
+  }
+}
+
+test "Unfold lifts each flap in turn, starting with the last" {
+  tab = open_tab("/")
+  for flap in ["left column", "top row"] { fold(tab, "front", flap) }
+
+  tab.click("Unfold")
+  for edge in ["top", "left"] {
+    wait(400ms)
+    expect tab.count(css("#front .paper .from-{edge}")) == 1
   }
 }
