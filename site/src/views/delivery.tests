@@ -8,6 +8,14 @@ fn deliver_first_letter(tab: BrowserTab) {
   hand_over(tab)
 }
 
+fn deliver_and_draw_another(tab: BrowserTab) {
+  tab.set_frame_rate(4)
+  tab.click("Show me")
+  wait(9s)
+  hand_over(tab)
+  tab.click("Another from the sack")
+}
+
 fn stars_in_rack(tab: BrowserTab) -> List<Text> { tab.texts(css("nav .stars")) }
 
 test "a delivered letter is opened, earns its stars, and is remembered" {
@@ -99,11 +107,7 @@ test "stars from an earlier visit stay with their letters, and the first gap is 
 
 test "a letter from the sack earns no stars for the round's letter of the same number" {
   tab = open_tab("/?letter=short-1")
-  tab.set_frame_rate(4)
-  tab.click("Show me")
-  wait(9s)
-  hand_over(tab)
-  tab.click("Another from the sack")
+  deliver_and_draw_another(tab)
   expect title(tab).starts_with("A short letter") and title(tab) != "A short letter, No. 1"
   expect stars_in_rack(tab).is_empty()
 }
@@ -114,4 +118,11 @@ test "once the whole round is delivered, the page opens at the first letter" {
   tab.store(:local, "deliveries", "\{\"stars\":[{stars.join(",")}]}")
   tab.visit("/")
   expect title(tab) == "The Wig" and stars_in_rack(tab).size == 10
+}
+
+test "Another from the sack is never the letter that was just delivered" {
+  // A test's first random draw from the whole sack is No. 2870.
+  tab = open_tab("/?letter=short-2870")
+  deliver_and_draw_another(tab)
+  expect title(tab) != "A short letter, No. 2870" and tab.count(css("dialog")) == 0
 }
