@@ -5,6 +5,9 @@ import ./round { stops }
 import ./sack { Length }
 import ./story { Story }
 
+// The sack draws from this many letters of each length, though a link can name any number.
+pub const sack_size = 9999
+
 // The round's letters are numbered from 1.
 pub type Pick = round(number: Int) | sack(length: Length, number: Int)
 
@@ -24,6 +27,15 @@ pub fn Pick.from_code(code: Str) -> Pick? {
 
   number = try code.to_int()
   if 1 <= number <= stops.size { :round(number) } else { none }
+}
+
+// A letter from the sack to follow this one, chosen by a random number.
+pub fn Pick.next_from_sack(self, length: Length, draw: Int) -> Pick {
+  require 0 <= draw < sack_size
+  claim result != self
+  claim result is :sack(drawn, number) and drawn == length and 1 <= number <= sack_size
+
+  :sack(length, draw + 1)
 }
 
 pub fn Pick.story(self) -> Story {

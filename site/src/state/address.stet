@@ -1,11 +1,9 @@
 // The page's address says which letter is on the desk, so a letter can be shared, and Back works.
 import router
-import ../post/pick { Pick }
+import ../post/pick { Pick, sack_size }
 import ../post/sack { Length }
 import ./desk
 import ./progress
-
-const highest_sack_number = 9999
 
 pub fn requested() -> Pick {
   named = Pick.from_code(router.query("letter") else "")
@@ -16,7 +14,9 @@ pub fn link_to(pick: Pick) -> Href { "?letter={pick.code()}" }
 
 pub fn go_to(pick: Pick) { router.push(link_to(pick)) }
 
-pub fn go_to_sack(length: Length) { go_to(:sack(length, 1 + Random.below(highest_sack_number))) }
+pub fn go_to_sack(length: Length) {
+  go_to(desk.pick.next_from_sack(length, Random.below(sack_size)))
+}
 
 task follow_address {
   restart on router.url
