@@ -35,7 +35,8 @@ pub fn Pick.next_from_sack(self, length: Length, draw: Int) -> Pick {
   claim result != self
   claim result is :sack(drawn, number) and drawn == length and 1 <= number <= sack_size
 
-  :sack(length, draw + 1)
+  is_repeat = self == :sack(length, draw + 1)
+  :sack(length, (draw + Int(is_repeat)) % sack_size + 1)
 }
 
 pub fn Pick.story(self) -> Story {
