@@ -78,7 +78,7 @@ fn draft(format: Format, gossip: [Text], edit rng: Rng) -> Letter? {
 fn fold_at_random(format: Format, edit rng: Rng) -> Packet? {
   var packet = Packet.flat(format.columns, format.rows)
   for _ in 0..format.folds {
-    packet = packet.after(:fold(try rng.choice(packet.allowed_folds())))
+    packet = packet.after(:fold(try one_of(packet.allowed_folds(), edit rng)))
   }
 
   packet
@@ -91,7 +91,7 @@ fn print_cover(packet: Packet, edit rng: Rng) -> Sheet? {
   var sheet = Sheet.blank(packet.columns, packet.rows)
   sheet.write(address, :front, :address)
   sheet.write(stamp, :front, :stamp)
-  sheet.write(try rng.choice(outer_squares(packet, :back)), :back, :seal)
+  sheet.write(try one_of(outer_squares(packet, :back), edit rng), :back, :seal)
   sheet
 }
 
@@ -101,4 +101,10 @@ fn buried_faces(packet: Packet) -> List<(Square, Side)> {
     outer = outer_squares(packet, side)
     packet.squares.filter(square => not outer.has(square)).map(square => (square, side))
   })
+}
+
+// A link has to deal the same letter in every release of Stet. `random` promises that for `below`
+// and `sample`, but not for `choice`.
+fn one_of<T: Copy>(items: [T], edit rng: Rng) -> T? {
+  if items.is_empty() { none } else { items[rng.below(items.size)] }
 }
