@@ -10,6 +10,8 @@ pub type Stars = Int where 0 <= it <= 3
 pub data Marks { is_prepaid: Bool, is_within_par: Bool, is_unaided: Bool }
 
 pub fn Marks.stars(self) -> Stars {
+  claim result == Int(@is_prepaid) + Int(@is_within_par) + Int(@is_unaided)
+
   [@is_prepaid, @is_within_par, @is_unaided].count(mark => mark)
 }
 
@@ -22,9 +24,17 @@ pub type Game {
   // No fold is counted against the player unless it was really made.
   claim @letter.sheet.flat().can_follow(@moves)
 
-pub fn Game.new(take letter: Letter) -> Game { Game { letter } }
+pub fn Game.new(take letter: Letter) -> Game {
+  claim result.letter == letter and result.moves.is_empty() and result.is_unaided
 
-pub fn Game.packet(self) -> Packet { @letter.sheet.flat().after_all(@moves) }
+  Game { letter }
+}
+
+pub fn Game.packet(self) -> Packet {
+  claim result == @letter.sheet.flat().outcome_of(@moves)
+
+  @letter.sheet.flat().after_all(@moves)
+}
 
 pub fn Game.folds(self) -> Int { count_folds(@moves) }
 
@@ -47,7 +57,11 @@ pub fn Game.undo(edit self) -> Move? {
   @moves.pop()
 }
 
-pub fn Game.accept_help(edit self) { @is_unaided = false }
+pub fn Game.accept_help(edit self) {
+  claim not @is_unaided and @letter == old @letter and @moves == old @moves
+
+  @is_unaided = false
+}
 
 // None unless the carrier would accept the packet.
 pub fn Game.marks(self) -> Marks? {
