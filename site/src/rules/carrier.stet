@@ -69,7 +69,11 @@ pub fn judge(sheet: Sheet, packet: Packet) -> Verdict {
     :gossip_shows => any side: Side {
       any words: Text { shows(sheet, packet, side, :gossip(words)) }
     }
-    :wrong_way_up => shows(sheet, packet, :back, :address) and shows(sheet, packet, :front, :seal)
+    :wrong_way_up => shows(sheet, packet, :back, :address)
+      and shows(sheet, packet, :front, :seal)
+      and every side: Side {
+        every words: Text { not shows(sheet, packet, side, :gossip(words)) }
+      }
     :no_address => not shows(sheet, packet, :front, :address)
     :no_seal => not shows(sheet, packet, :back, :seal)
     :postage_due | :prepaid => true
@@ -93,4 +97,7 @@ pub proof fn turn_swaps_what_shows(sheet: Sheet, packet: Packet, side: Side, pri
   require packet.columns == sheet.columns and packet.rows == sheet.rows
   claim shows(sheet, packet.after(:turn), side, print)
     == shows(sheet, packet, side.opposite(), print)
+
+  // The page draws each side as the front of this packet.
+  claim shows(sheet, packet.seen_from(side), :front, print) == shows(sheet, packet, side, print)
 }
