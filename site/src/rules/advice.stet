@@ -1,20 +1,31 @@
 // Hints, which start from wherever the player has got to.
 import ./carrier { is_shut }
 import ./moves { Move }
+import ./packet { Packet }
 import ./sheet { Sheet }
 import ./solver { Goal, shortest_route }
 
 pub type Advice = play(Move) | hand_over | undo(count: Int)
 
+spec fn can_be_shut(sheet: Sheet, packet: Packet) -> Bool {
+  any route: List<Move> {
+    packet.can_follow(route) and is_shut(sheet, packet.outcome_of(route))
+  }
+}
+
 // It aims to get the stamp in front too, for as long as that can be done.
 pub fn advise(sheet: Sheet, moves: [Move]) -> Advice {
   spec now = sheet.flat().outcome_of(moves)
   claim match result {
+    // Folds run out, but hints to turn over could go on for ever.
+    :play(:turn) => is_shut(sheet, now.after(:turn))
     :play(move) => any route: List<Move> {
       route.first() == move and now.can_follow(route) and is_shut(sheet, now.outcome_of(route))
     }
     :hand_over => is_shut(sheet, now)
-    :undo(count) => count <= moves.size
+    :undo(count) => count == moves.size
+      or (0 < count < moves.size
+        and can_be_shut(sheet, sheet.flat().outcome_of(moves[..moves.size - count])))
   }
 
   packet = sheet.flat().after_all(moves)

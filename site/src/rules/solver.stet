@@ -20,6 +20,8 @@ pub fn shortest_route(sheet: Sheet, packet: Packet, goal: Goal) -> List<Move>? {
     packet.can_follow(route) and is_met(sheet, packet.outcome_of(route), goal)
   }
 
+  claim if result is some(route) and route.first() == Move.turn { route.size == 1 }
+
   var attempts: List<Attempt> = [Attempt { moves: [], packet }]
   spec var room = packet.width + packet.height
   while not attempts.is_empty() {
@@ -27,6 +29,7 @@ pub fn shortest_route(sheet: Sheet, packet: Packet, goal: Goal) -> List<Move>? {
       packet.can_follow(it.moves) and it.packet == packet.outcome_of(it.moves)
     }
 
+    invariant every it in attempts { it.moves.first() != Move.turn }
     invariant every it in attempts { it.packet.width + it.packet.height <= room }
     decreases room
 
