@@ -12,7 +12,7 @@ import ./square { Square }
 const drafts_per_deal = 6
 
 // Some formats have a shortcut however they're printed, so the dealer has to give up in the end.
-// The sack's long letters take about 120 tries.
+// The sack's long letters take about 110 tries.
 const tries_per_deal = 2000
 
 // The folds have to leave two stacks, so that the address and the stamp can both be in front.
