@@ -8,15 +8,6 @@ A paper-folding puzzle. Before envelopes, a letter was folded to be its own cove
 
 It's written in Stet, and needs Node 22.15 or later. Stet's pages are experimental, and this one has been tried only in Chromium.
 
-## Open questions for the owner
-
-The brief doesn't settle these. Each says what the page does today, and what it could do instead.
-
-1. **Should folds in progress be kept?** A reload, Back or a click on another letter loses them, with no warning. The browser could keep each letter's moves.
-2. **Should help be remembered?** A player can watch Show me, reload, copy it, and get the star for "Without help". Remembering would stop that, but the star could then never be won back.
-3. **How far should Hint go back?** It goes back to where the stamp could still be in front. So it may say "It can't be done from here. Undo 3 moves" when one Undo would leave a letter that's accepted with postage due. It could name the nearer point, or both.
-4. **Must the address be upright?** The carrier takes it upside down, and Show me leaves it so in about one in twenty of the sack's letters. The solver could prefer an upright ending.
-
 ## How to play
 
 - You see both sides of one sheet. Drag the paper, or press the arrow at a crease. The front folds forward, and the back folds backward.
@@ -24,13 +15,27 @@ The brief doesn't settle these. Each says what the page does today, and what it 
 - The ten numbered letters tell one story and get harder. The sack makes up more, and the page's address is a link to the letter that's open.
 - **Hint** gives the next move from where you are, or says how far to undo. **Show me** plays the letter's own solution. The **?** button lists the keys.
 
+## What the owner has settled
+
+- **Mr. Pry finishes each line** before he starts the next. A line shows for at least half a second, plus 60 ms a character, and that's his pace with Sound off, no voice, or one that fails. If the voice never finishes, he moves on at three times that. Hurry him up and closing the inspection stop the line at once.
+- **The browser keeps one try** for each numbered letter, and for the 20 sack letters most recently played. A try is its moves, turns included, and whether help was taken. A letter opens as it was left, and Undo goes back through every move. Show me and an inspection don't resume, and a link carries only the letter.
+- **A damaged try opens as a flat sheet,** and so does one with a move that can't be made. Where the browser keeps nothing, the game still plays.
+- **Help stays with the try,** through reloads, other letters, Undo and Unfold.
+- **A delivery ends the try,** prepaid or postage due, so the letter next opens flat and with no help counted. A packet that's handed back ends nothing. Back to the desk still shows the delivered game, and a move or help there makes it the kept try again.
+- **At a dead end, Hint names both ways back** if they differ: the fewest Undos to a packet that can be shut at all, and the fewest to one that can be shut with the stamp in front.
+- **The address may be upside down.**
+
 ## Where the brief was silent
 
 - A fold takes every layer, and it's the smaller part that moves. Moving the larger part would give the same packet on its other side.
 - Each side of a square holds one print, so two prints may be back to back.
-- The stamp isn't needed for delivery. It earns a star if it's in front. So does using no more folds than par, and so does going without Hint and Show me since the letter was opened.
+- The stamp isn't needed for delivery. It earns a star if it's in front. So does using no more folds than par, and so does going without Hint and Show me for the whole try.
 - A shut packet that's face down is handed back. Turning over, undoing and being read aloud cost nothing.
 - The browser keeps the best stars for each numbered letter, and whether the sound is on.
+- Playing a letter is making a move, taking one back, or taking help. Opening it or having it handed back isn't. A delivered sack letter has no try, so it doesn't use up one of the 20 places.
+- A damaged try is dropped whole, with its help. If the browser refuses a save, nothing is said, and the letter next opens as it was last saved.
+- Choosing the letter that's already on the desk doesn't open it again, even after a delivery.
+- Two tabs on the same letter each have their own game, and the one played last is kept.
 
 ## The rules that it keeps
 
