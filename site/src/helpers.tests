@@ -9,6 +9,9 @@ pub fn title(tab: BrowserTab) -> Text { tab.texts(css(".blotter h2")).join("") }
 
 pub fn tally(tab: BrowserTab) -> Text { tab.texts(css(".tally")).join("") }
 
+// What the carrier is saying, while he has the packet.
+pub fn speech(tab: BrowserTab) -> Text { tab.texts(css("dialog .speech")).join("") }
+
 // Clicks, and waits for the paper to stop moving.
 pub fn press(tab: BrowserTab, button: Str) {
   tab.click(button)

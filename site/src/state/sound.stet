@@ -5,6 +5,9 @@ pub port Speaker {
   rustle()
   say(line: Text)
   hush()
+
+  // True from `say` until that line has ended, failed or been hushed.
+  is_speaking() -> Bool
 }
 
 live setting = storage.slot("sound", false)

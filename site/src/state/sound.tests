@@ -1,16 +1,25 @@
 import test_tabs { BrowserTab, becomes_true, open_tab, wait }
-import ../helpers { fold, hand_over }
+import ../helpers { fold, hand_over, speech }
 
-type SilentSpeaker {}
+// A stand-in voice, which takes its time over each line.
+type Voice { to_start: Duration = 0s, per_character: Duration = 0s, end: Moment? = none }
 
-SilentSpeaker is Speaker {
+Voice is Speaker {
   fn rustle(self) {}
-  fn say(self, _line: Text) {}
-  fn hush(self) {}
+
+  fn say(edit self, line: Text) {
+    @end = Clock.now() + @to_start + @per_character * line.char_count()
+  }
+
+  fn hush(edit self) { @end = none }
+
+  fn is_speaking(self) -> Bool { @end is some(end) and Clock.now() < end }
 }
 
+fn slow_voice() -> Voice { Voice { to_start: 200ms, per_character: 80ms } }
+
 test "the carrier is heard only with the sound on, and only while he has the letter"
-    with test_tabs, Speaker = SilentSpeaker {} {
+    with test_tabs, Speaker = Voice {} {
   tab = open_tab("/")
   fold(tab, "front", "left column")
   hand_over(tab)
@@ -45,12 +54,33 @@ fn hand_over_aloud() -> BrowserTab {
   tab
 }
 
-test "a slow voice gets to the end of all seven lines" with test_tabs, Speaker = SilentSpeaker {} {
+test "a slow voice gets to the end of all seven lines" with test_tabs, Speaker = slow_voice() {
   _ = hand_over_aloud()
   for line in flat_letter_lines {
     expect becomes_true(1s, () => Speaker.say.calls.last()?.args.line == line)
     hushes = Speaker.hush.calls.size
     wait(190ms + 80ms * line.char_count())
     expect Speaker.hush.calls.size == hushes
+  }
+}
+
+test "with any voice, a line shows until it's spoken, and for one to three times its reading time" (
+  is_sound_on: Bool,
+  start: u8,
+  pace: u8,
+) with test_tabs, Speaker = Voice { to_start: 10ms * start, per_character: 1ms * pace } {
+  tab = open_tab("/")
+  if is_sound_on { tab.click("Sound") }
+  tab.click("Hand it over")
+  for line in flat_letter_lines[..6] {
+    to_read = 500ms + 60ms * line.char_count()
+    to_speak = if is_sound_on { 10ms * start + 1ms * pace * line.char_count() } else { 0s }
+    due = Clock.now() + max(to_read, min(to_speak, to_read * 3))
+    expect speech(tab) == line
+    expect becomes_true(10s, () => speech(tab) != line)
+
+    // The test's own steps take a few milliseconds, and the page has 50 to notice a line's end.
+    slack = if to_read < to_speak < to_read * 3 { 55ms } else { 5ms }
+    expect due - 5ms < Clock.now() < due + slack
   }
 }

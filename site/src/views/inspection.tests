@@ -1,9 +1,7 @@
 import test_tabs { BrowserTab, becomes_true, css, open_tab, wait }
-import ../helpers { fold, hand_over, press }
+import ../helpers { fold, hand_over, press, speech }
 
 with test_tabs
-
-fn speech(tab: BrowserTab) -> Text { tab.texts(css("dialog .speech")).join("") }
 
 test "the carrier reads the front, turns the packet over, and reads the back" {
   tab = open_tab("/")
