@@ -9,8 +9,11 @@ pub type Mood = peering | gleeful | puzzled | sulking
 // He looks at one side of the packet and says a line, which may be a scrap that he has found there.
 pub data Beat { side: Side, mood: Mood, line: Text, is_quote: Bool = false }
 
-// Long enough to read the line, or to hear it.
-pub fn Beat.duration(self) -> Duration { 500ms + 60ms * @line.char_count() }
+// Long enough to read the line.
+pub fn Beat.least_time(self) -> Duration { 500ms + 60ms * @line.char_count() }
+
+// How much longer he'll wait for a voice to finish it.
+pub fn Beat.most_overtime(self) -> Duration { @least_time() * 2 }
 
 spec fn is_quoted(beats: [Beat], side: Side, words: Text) -> Bool {
   any beat in beats { beat.is_quote and beat.side == side and beat.line == words }

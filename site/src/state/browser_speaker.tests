@@ -1,5 +1,5 @@
-import test_tabs { open_tab }
-import ../helpers { fold, hand_over }
+import test_tabs { open_tab, wait }
+import ../helpers { fold, hand_over, speech }
 
 test "a real browser takes the sounds without complaint" with test_tabs {
   tab = open_tab("/")
@@ -8,4 +8,16 @@ test "a real browser takes the sounds without complaint" with test_tabs {
   fold(tab, "front", "right column")
   hand_over(tab)
   expect tab.is_visible("Next letter") and tab.browser_messages().is_empty()
+}
+
+// The tests' Chromium has no voice, and reports an error for each line.
+test "in a real browser that has no voice, he keeps his reading pace" with test_tabs {
+  tab = open_tab("/")
+  _ = tab.bounding_box("Sound")
+  tab.click("Sound")
+  tab.click("Hand it over")
+  wait(10500ms)
+  expect speech(tab) == "And on the back?"
+  wait(500ms)
+  expect speech(tab).starts_with("Well, I never!")
 }

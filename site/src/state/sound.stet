@@ -28,6 +28,11 @@ pub fn say(line: Str) {
   if @is_on { Speaker.say(line) }
 }
 
+// Waits for the line that's being spoken, if there is one. A faulty voice may never finish it.
+pub fn hear_out() {
+  while @is_on and Speaker.is_speaking() { await sleep(50ms) }
+}
+
 pub fn hush() {
   if @is_on { Speaker.hush() }
 }

@@ -1,4 +1,4 @@
-import test_tabs { BrowserTab, becomes_true, open_tab, wait }
+import test_tabs { BrowserTab, open_tab, wait }
 import ../helpers { fold, hand_over, speech }
 
 // A stand-in voice, which takes its time over each line.
@@ -54,13 +54,27 @@ fn hand_over_aloud() -> BrowserTab {
   tab
 }
 
+// The stand-in's clock only catches up with the page's between waits, so this takes short ones.
+fn listen(time: Duration) {
+  end = Clock.now() + time
+  while Clock.now() < end { wait(min(200ms, end - Clock.now())) }
+}
+
+fn listen_for_next_line(tab: BrowserTab, line: Str) {
+  for _ in 0..100 {
+    if speech(tab) != line { return }
+    wait(1ms)
+  }
+}
+
 test "a slow voice gets to the end of all seven lines" with test_tabs, Speaker = slow_voice() {
-  _ = hand_over_aloud()
+  tab = hand_over_aloud()
   for line in flat_letter_lines {
-    expect becomes_true(1s, () => Speaker.say.calls.last()?.args.line == line)
+    expect Speaker.say.calls.last()?.args.line == line
     hushes = Speaker.hush.calls.size
-    wait(190ms + 80ms * line.char_count())
+    listen(190ms + 80ms * line.char_count())
     expect Speaker.hush.calls.size == hushes
+    listen_for_next_line(tab, line)
   }
 }
 
@@ -76,11 +90,39 @@ test "with any voice, a line shows until it's spoken, and for one to three times
     to_read = 500ms + 60ms * line.char_count()
     to_speak = if is_sound_on { 10ms * start + 1ms * pace * line.char_count() } else { 0s }
     due = Clock.now() + max(to_read, min(to_speak, to_read * 3))
+    listen(due - Clock.now() - 5ms)
     expect speech(tab) == line
-    expect becomes_true(10s, () => speech(tab) != line)
+    listen_for_next_line(tab, line)
 
     // The test's own steps take a few milliseconds, and the page has 50 to notice a line's end.
     slack = if to_read < to_speak < to_read * 3 { 55ms } else { 5ms }
     expect due - 5ms < Clock.now() < due + slack
   }
+}
+
+test "with a voice that never finishes, he takes three times as long to reach his verdict"
+    with test_tabs, Speaker = Voice { to_start: 24h } {
+  tab = hand_over_aloud()
+
+  // The first six lines take 10.68 seconds to read.
+  wait(32s)
+  expect speech(tab) == "And on the back?"
+  wait(100ms)
+  expect speech(tab).starts_with("Well, I never!") and tab.is_visible("Back to the desk")
+}
+
+test "Hurry him up and closing the inspection stop a line that has run over"
+    with test_tabs, Speaker = Voice { to_start: 4s } {
+  tab = hand_over_aloud()
+  wait(3s)
+  hushes = Speaker.hush.calls.size
+  tab.click("Hurry him up")
+  expect Speaker.hush.calls.size == hushes + 1 and speech(tab) == flat_letter_lines[6]
+  wait(3800ms)
+  expect Speaker.is_speaking()
+  tab.press("escape")
+  expect not Speaker.is_speaking()
+  wait(20s)
+  expect Speaker.say.calls.map(call => call.args.line)
+    == [flat_letter_lines[0], flat_letter_lines[6]]
 }

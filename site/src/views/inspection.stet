@@ -20,7 +20,8 @@ pub view Inspection() {
     restart on @step
 
     sound.say(@beat.line)
-    await sleep(@beat.duration())
+    await sleep(@beat.least_time())
+    await race(() => await sound.hear_out(), () => await sleep(@beat.most_overtime()))
     if not @is_over { @step += 1 }
   }
 
