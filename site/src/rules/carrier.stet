@@ -1,7 +1,7 @@
 // What the carrier can see of a packet, and what he makes of it.
 import ./moves { Side }
 import ./packet { Packet }
-import ./sheet { Print, Sheet }
+import ./sheet { Print, Sheet, only_copy_has_one_face }
 import ./square { Square }
 
 // He takes a packet whose stamp isn't in front, but then the postage is due from its reader.
@@ -100,4 +100,26 @@ pub proof fn turn_swaps_what_shows(sheet: Sheet, packet: Packet, side: Side, pri
 
   // The page draws each side as the front of this packet.
   claim shows(sheet, packet.seen_from(side), :front, print) == shows(sheet, packet, side, print)
+}
+
+// If the sheet has a print just once, and it shows, then the face that has it isn't buried.
+pub proof fn only_copy_is_outermost(sheet: Sheet, packet: Packet, i: Int, side: Side) {
+  require packet.columns == sheet.columns and packet.rows == sheet.rows
+  require 0 <= i < packet.squares.size
+
+  spec print = sheet.print_toward(packet.squares[i], side)
+  spec is_only_copy = (sheet.front + sheet.back).count(it => it == print) == 1
+  claim every seen: Side {
+    if is_only_copy and shows(sheet, packet, seen, print) {
+      not packet.hides(packet.squares[i], side)
+    }
+  }
+
+  prove every seen: Side {
+    every j, other in packet.squares {
+      if is_only_copy and sheet.print_toward(other, seen) == print { j == i and seen == side }
+    }
+  } by {
+    only_copy_has_one_face(sheet, packet, i, side, j, seen)
+  }
 }

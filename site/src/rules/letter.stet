@@ -16,9 +16,7 @@ pub type Letter {
 // The sheet has one address, one stamp, one seal, one of each scrap, and no other gossip.
 spec fn is_fair_copy(sheet: Sheet, gossip: [Text]) -> Bool {
   prints = sheet.front + sheet.back
-  prints.count(it => it == :address) == 1
-    and prints.count(it => it == :stamp) == 1
-    and prints.count(it => it == :seal) == 1
+  sheet.has_one_cover()
     and every scrap in gossip {
       gossip.count(it => it == scrap) == 1 and prints.count(it => it == :gossip(scrap)) == 1
     }

@@ -318,3 +318,49 @@ pub proof fn buried_stays_buried(packet: Packet, fold: Fold, i: Int, side: Side)
   claim now.side_toward(new_side) == was.side_toward(side)
   claim if packet.hides(was, side) { folded.hides(now, new_side) }
 }
+
+// A fold buries the faces that it closes on: those of the flap, and those that it lands on.
+pub proof fn fold_buries_what_it_closes_on(packet: Packet, fold: Fold, i: Int) {
+  require packet.allows(fold) and 0 <= i < packet.squares.size
+  require packet.closes_on(packet.squares[i], fold)
+
+  spec (was, folded) = (packet.squares[i], packet.after(:fold(fold)))
+  spec new_side = if packet.is_in_flap(was, fold) { fold.onto.opposite() } else { fold.onto }
+  claim folded.hides(folded.squares[i], new_side)
+
+  // The stack that it meets is as far from the crease, on the other side.
+  spec across = 2 * (fold.depth - distance_from(fold.edge, was, packet)) - 1
+  spec (x, y) = match fold.edge {
+    :left => (was.x + across, was.y)
+    :right => (was.x - across, was.y)
+    :top => (was.x, was.y + across)
+    :bottom => (was.x, was.y - across)
+  }
+
+  prove has_stack(packet.squares, x, y)
+  prove every j, other in packet.squares {
+    if other.x == x and other.y == y { folded.squares[j].covers(folded.squares[i], new_side) }
+  }
+}
+
+pub proof fn two_turns_cancel(packet: Packet) { claim packet.after(:turn).after(:turn) == packet }
+
+// The same fold, for someone who makes it without turning the packet over first.
+pub spec fn mirrored(fold: Fold) -> Fold {
+  Fold { ..fold, edge: fold.edge.seen_from(:back), onto: fold.onto.opposite() }
+}
+
+pub proof fn turn_can_wait(packet: Packet, fold: Fold) {
+  claim packet.after(:turn).allows(fold) == packet.allows(mirrored(fold))
+  claim packet.after(:turn).after(:fold(fold)) == packet.after(:fold(mirrored(fold))).after(:turn)
+}
+
+pub proof fn first_move_then_the_rest(packet: Packet, moves: [Move]) {
+  require not moves.is_empty()
+
+  spec next = packet.after(moves[0])
+  claim packet.outcome_of(moves) == next.outcome_of(moves[1..])
+  claim if packet.can_follow(moves) { next.can_follow(moves[1..]) }
+
+  if moves.size > 1 { first_move_then_the_rest(packet, moves[..moves.size - 1]) }
+}

@@ -19,6 +19,14 @@ pub fn Sheet.blank(columns: Span, rows: Span) -> Sheet {
   Sheet { columns, rows, front: side, back: side }
 }
 
+// It has one address, one stamp and one seal.
+pub spec fn Sheet.has_one_cover(self) -> Bool {
+  prints = @front + @back
+  prints.count(it => it == :address) == 1
+    and prints.count(it => it == :stamp) == 1
+    and prints.count(it => it == :seal) == 1
+}
+
 pub fn Sheet.flat(self) -> Packet { Packet.flat(@columns, @rows) }
 
 // What's printed on the face that this square turns toward one side of its packet.
@@ -76,4 +84,35 @@ pub proof fn every_face_has_a_print(sheet: Sheet, packet: Packet, square: Square
   require packet.columns == sheet.columns and packet.rows == sheet.rows
   require packet.squares.has(square)
   claim sheet.print_toward(square, side) returns _
+}
+
+// A print that the sheet has once is on just one face of its packet.
+pub proof fn only_copy_has_one_face(
+  sheet: Sheet,
+  packet: Packet,
+  i: Int,
+  side: Side,
+  j: Int,
+  other_side: Side,
+) {
+  require packet.columns == sheet.columns and packet.rows == sheet.rows
+  require 0 <= i < packet.squares.size and 0 <= j < packet.squares.size
+
+  spec print = sheet.print_toward(packet.squares[i], side)
+  spec prints = sheet.front + sheet.back
+  claim if prints.count(it => it == print) == 1
+      and sheet.print_toward(packet.squares[j], other_side) == print {
+    i == j and side == other_side
+  }
+
+  spec a = if packet.squares[i].side_toward(side) == :front { i } else { sheet.front.size + i }
+  spec b = if packet.squares[j].side_toward(other_side) == :front {
+    j
+  } else {
+    sheet.front.size + j
+  }
+
+  prove prints[a] == print
+  prove prints[b] == sheet.print_toward(packet.squares[j], other_side)
+  prove if prints.count(it => it == print) == 1 and prints[b] == print { a == b }
 }

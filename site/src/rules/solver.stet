@@ -1,8 +1,13 @@
 // Searches for ways to fold a sheet shut.
-import ./carrier { is_shut, judge, shows }
-import ./moves { Move, Side }
-import ./packet { Packet }
-import ./sheet { Print, Sheet }
+import ./carrier { is_shut, judge, only_copy_is_outermost, shows, turn_swaps_what_shows }
+import ./moves { Fold, Move, Side, count_folds }
+import ./packet {
+  Packet, buried_stays_buried, first_move_then_the_rest, fold_buries_what_it_closes_on, mirrored,
+  turn_can_wait, turn_mirrors_the_packet, two_turns_cancel,
+}
+import ./sheet { Print, Sheet, prints_move_with_the_paper }
+
+part solver_proof
 
 pub type Goal = accepted | prepaid
 
@@ -13,17 +18,41 @@ pub spec fn is_met(sheet: Sheet, packet: Packet, goal: Goal) -> Bool {
   is_shut(sheet, packet) and (goal == :accepted or shows(sheet, packet, :front, :stamp))
 }
 
+// A route may turn the packet over anywhere, and as often as it likes.
+pub spec fn is_route(sheet: Sheet, packet: Packet, moves: [Move], goal: Goal) -> Bool {
+  packet.can_follow(moves) and is_met(sheet, packet.outcome_of(moves), goal)
+}
+
+// The search never buries an address, a seal or a stamp that it needs, so it would miss routes on a
+// sheet that had one to spare.
+pub spec fn is_searchable(sheet: Sheet, packet: Packet) -> Bool {
+  packet.columns == sheet.columns and packet.rows == sheet.rows and sheet.has_one_cover()
+}
+
 // A way from this packet to the goal with the fewest folds, or none if there's no way at all. It
 // ends by turning the packet over only if every way that's as short has to.
 pub fn shortest_route(sheet: Sheet, packet: Packet, goal: Goal) -> List<Move>? {
-  claim if result is some(route) {
-    packet.can_follow(route) and is_met(sheet, packet.outcome_of(route), goal)
+  claim if result is some(route) { is_route(sheet, packet, route, goal) }
+  claim if result is some(route) and route.first() == Move.turn { route.size == 1 }
+
+  // It misses no route, and none has fewer folds.
+  claim every other: List<Move> {
+    if is_searchable(sheet, packet) and is_route(sheet, packet, other, goal) {
+      result is some(route) and count_folds(route) <= count_folds(other)
+    }
   }
 
-  claim if result is some(route) and route.first() == Move.turn { route.size == 1 }
+  prove every other: List<Move> {
+    if is_searchable(sheet, packet) and is_route(sheet, packet, other, goal) {
+      can_finish(sheet, packet, goal, count_folds(other))
+    }
+  } by {
+    route_finishes(sheet, packet, :front, other, goal)
+  }
 
   var attempts: List<Attempt> = [Attempt { moves: [], packet }]
   spec var room = packet.width + packet.height
+  spec var made = 0
   while not attempts.is_empty() {
     invariant every it in attempts {
       packet.can_follow(it.moves) and it.packet == packet.outcome_of(it.moves)
@@ -31,27 +60,92 @@ pub fn shortest_route(sheet: Sheet, packet: Packet, goal: Goal) -> List<Move>? {
 
     invariant every it in attempts { it.moves.first() != Move.turn }
     invariant every it in attempts { it.packet.width + it.packet.height <= room }
+    invariant every it in attempts { count_folds(it.moves) == made }
+
+    // Whatever could be done at the start can still be done from one of the attempts.
+    invariant every folds: Int {
+      if can_finish(sheet, packet, goal, folds) {
+        any it in attempts { can_finish(sheet, it.packet, goal, folds - made) }
+      }
+    }
+
     decreases room
 
-    discreet = attempts.filter(it => not shows_gossip(sheet, it.packet))
-    if discreet.first_where(it => meets(sheet, it.packet, goal)) is some(found) {
-      return found.moves
+    if first_finished(sheet, attempts, goal) is some(route) { return route }
+    prove every it in attempts { goes_on(sheet, it.packet, goal) } by {
+      unfinished_goes_on(sheet, it.packet, goal)
     }
 
-    if discreet.first_where(it => meets(sheet, it.packet.after(:turn), goal)) is some(found) {
-      return found.moves + [Move.turn]
-    }
-
-    attempts = attempts.flat_map(attempt => {
-      careful_folds(sheet, attempt.packet, goal).map(move => {
-        Attempt { moves: attempt.moves + [move], packet: attempt.packet.after(move) }
-      })
-    })
-
+    attempts = one_fold_further(sheet, attempts, goal)
     spec room -= 1
+    spec made += 1
   }
 
   none
+}
+
+// The moves of an attempt that meets the goal, or else of one that will when it's turned over.
+fn first_finished(sheet: Sheet, attempts: [Attempt], goal: Goal) -> List<Move>? {
+  claim match result {
+    some(route) => any it in attempts {
+      (route == it.moves and is_met(sheet, it.packet, goal))
+        or (route == it.moves + [Move.turn] and is_met(sheet, it.packet.after(:turn), goal))
+    }
+    none => every it in attempts {
+      if is_searchable(sheet, it.packet) { not is_finished(sheet, it.packet, goal) }
+    }
+  }
+
+  prove every it in attempts {
+    if is_searchable(sheet, it.packet) and shows_gossip(sheet, it.packet) {
+      not is_finished(sheet, it.packet, goal)
+    }
+  } by {
+    gossip_is_unfinished(sheet, it.packet, goal)
+  }
+
+  discreet = attempts.filter(it => not shows_gossip(sheet, it.packet))
+  if discreet.first_where(it => meets(sheet, it.packet, goal)) is some(found) {
+    prove attempts.has(found)
+    prove is_met(sheet, found.packet, goal)
+    return found.moves
+  }
+
+  prove every it in discreet { not is_met(sheet, it.packet, goal) }
+  if discreet.first_where(it => meets(sheet, it.packet.after(:turn), goal)) is some(found) {
+    prove attempts.has(found)
+    prove is_met(sheet, found.packet.after(:turn), goal)
+    return found.moves + [Move.turn]
+  }
+
+  prove every it in discreet { not is_met(sheet, it.packet.after(:turn), goal) }
+  prove every it in attempts { shows_gossip(sheet, it.packet) or discreet.has(it) }
+  none
+}
+
+fn one_fold_further(sheet: Sheet, attempts: [Attempt], goal: Goal) -> List<Attempt> {
+  claim every next in result {
+    any it in attempts {
+      next.moves.last() is some(:fold(fold))
+        and it.packet.allows(fold)
+        and next.moves == it.moves + [Move.fold(fold)]
+        and next.packet == it.packet.after(:fold(fold))
+    }
+  }
+
+  claim every it in attempts {
+    every fold: Fold {
+      if is_careful(sheet, it.packet, fold, goal) {
+        any next in result { next.packet == it.packet.after(:fold(fold)) }
+      }
+    }
+  }
+
+  attempts.flat_map(attempt => {
+    careful_folds(sheet, attempt.packet, goal).map(move => {
+      Attempt { moves: attempt.moves + [move], packet: attempt.packet.after(move) }
+    })
+  })
 }
 
 // The chance of shutting the sheet for someone who takes care not to bury the address or the seal,
@@ -91,12 +185,23 @@ fn meets(sheet: Sheet, packet: Packet, goal: Goal) -> Bool {
 // the others lead nowhere.
 fn careful_folds(sheet: Sheet, packet: Packet, goal: Goal) -> List<Move> {
   claim every move in result { move is :fold(fold) and packet.allows(fold) }
+  claim every fold: Fold {
+    if is_careful(sheet, packet, fold, goal) { result.has(:fold(fold)) }
+  }
 
   var folds = packet.allowed_folds()
   for side in Side.all {
     invariant every fold in folds { packet.allows(fold) }
+    invariant every fold: Fold {
+      if is_careful(sheet, packet, fold, goal) { folds.has(fold) }
+    }
 
     for square in packet.squares {
+      invariant every fold in folds { packet.allows(fold) }
+      invariant every fold: Fold {
+        if is_careful(sheet, packet, fold, goal) { folds.has(fold) }
+      }
+
       if not is_needed(sheet.print_toward(square, side), goal) { continue }
       if packet.hides(square, side) { return [] }
       folds.retain(fold => fold.onto != side or not packet.closes_on(square, fold))

@@ -105,3 +105,11 @@ test "Unfold lifts each flap in turn, starting with the last" {
     expect tab.count(css("#front .paper .from-{edge}")) == 1
   }
 }
+
+test "a hint finds the way on from a wide letter that has been folded narrow" {
+  tab = open_tab("/?letter=7")
+  fold(tab, "front", "left column")
+  fold(tab, "back", "left 2 columns")
+  tab.click("Hint")
+  expect remark(tab) == "On the front, fold in the left column. You didn’t hear it from me."
+}
