@@ -46,7 +46,7 @@ pub fn unfold() {
 
 pub fn ask_for_hint() {
   @game.accept_help()
-  @help = :hint(advise(@sheet, @game.moves))
+  @help = :hint(advise(@game.letter, @game.moves))
 }
 
 pub fn show_solution() {

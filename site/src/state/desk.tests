@@ -16,10 +16,26 @@ test "a hint names a fold and marks its arrow, until the next move" {
 
 test "a hint says how far to go back from a dead end" {
   tab = open_tab("/")
-  fold(tab, "front", "left column")
-  fold(tab, "front", "top row")
+  for (flap, undos) in [("left column", "1 move"), ("top row", "2 moves")] {
+    fold(tab, "front", flap)
+    tab.click("Hint")
+    expect remark(tab) == "It can’t be done from here. Undo {undos}."
+  }
+}
+
+test "a hint names both ways back, if the stamp was lost before the letter was" {
+  tab = open_tab("/?letter=4")
+  for flap in ["right column", "left column", "top row", "top row"] { fold(tab, "front", flap) }
+
   tab.click("Hint")
-  expect remark(tab) == "It can’t be done from here. Undo 2 moves."
+  expect remark(tab)
+    == "It can’t be done from here. "
+      + "Undo 1 move to send it postage due, or 4 to get the stamp in front."
+  press(tab, "Turn over")
+  tab.click("Hint")
+  expect remark(tab)
+    == "It can’t be done from here. "
+      + "Undo 2 moves to send it postage due, or 5 to get the stamp in front."
 }
 
 test "a hint says when to turn the packet over, and when to hand it over" {

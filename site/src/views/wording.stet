@@ -14,6 +14,12 @@ pub fn describe_advice(advice: Advice) -> Text {
     :play(:fold(fold)) => "{describe_fold(fold)}. You didn’t hear it from me."
     :play(:turn) => "It only wants turning over."
     :hand_over => "It’s shut already, worse luck. Hand it over."
-    :undo(count) => "It can’t be done from here. Undo {count.with_noun("move", "moves")}."
+    :undo(nearer, farther) => "It can’t be done from here. {describe_ways_back(nearer, farther)}."
   }
+}
+
+fn describe_ways_back(nearer: Int, farther: Int) -> Text {
+  undo = "Undo {nearer.with_noun("move", "moves")}"
+  if nearer == farther { return undo }
+  "{undo} to send it postage due, or {farther} to get the stamp in front"
 }
