@@ -19,7 +19,7 @@ pub fn Marks.stars(self) -> Stars {
 pub type Game {
   pub readonly letter: Letter,
   pub readonly moves: List<Move> = [],
-  is_unaided: Bool = true,
+  pub readonly is_unaided: Bool = true,
 }
   // No fold is counted against the player unless it was really made.
   claim @letter.sheet.flat().can_follow(@moves)
@@ -28,6 +28,17 @@ pub fn Game.new(take letter: Letter) -> Game {
   claim result.letter == letter and result.moves.is_empty() and result.is_unaided
 
   Game { letter }
+}
+
+// None if any of the moves can't be made on this letter.
+pub fn Game.resumed(letter: Letter, moves: [Move], is_unaided: Bool) -> Game? {
+  claim (result is not none) == letter.sheet.flat().can_follow(moves)
+  claim if result is some(game) {
+    game.letter == letter and game.moves == moves and game.is_unaided == is_unaided
+  }
+
+  if letter.sheet.flat().follow(moves) is none { return none }
+  Game { letter, moves, is_unaided }
 }
 
 pub fn Game.packet(self) -> Packet {

@@ -2,18 +2,18 @@
 import ../drawing/motion { Flap, Motion }
 import ../post/pick { Pick }
 import ../rules/advice { Advice, advise }
-import ../rules/game { Game }
 import ../rules/moves { Move }
 import ./address
 import ./animation
 import ./hand
 import ./progress
 import ./sound
+import ./tries
 
 pub type Help = hint(Advice) | demonstration
 
 pub var pick = address.requested()
-pub var game = Game(@pick.letter())
+pub var game = tries.resume(@pick)
 pub var help: Help? = none
 pub var is_handed_over = false
 
@@ -23,7 +23,7 @@ pub live packet = @game.packet()
 
 pub fn open(chosen: Pick) {
   @pick = chosen
-  @game = Game(chosen.letter())
+  @game = tries.resume(chosen)
   take_letter_back()
   follow_up([])
 }
@@ -45,13 +45,13 @@ pub fn unfold() {
 }
 
 pub fn ask_for_hint() {
-  @game.accept_help()
+  accept_help()
   @help = :hint(advise(@game.letter, @game.moves))
 }
 
 pub fn show_solution() {
   unfold()
-  @game.accept_help()
+  accept_help()
   @help = :demonstration
 }
 
@@ -79,6 +79,11 @@ pub fn take_letter_back() {
   sound.hush()
 }
 
+fn accept_help() {
+  @game.accept_help()
+  tries.keep(@pick, @game)
+}
+
 fn retract_move() -> Motion? {
   move = try @game.undo()
   :undoing(@game.packet(), move)
@@ -88,6 +93,12 @@ fn retract_move() -> Motion? {
 fn follow_up(take motions: List<Motion>) {
   hand.let_go()
   @help = none
-  if not motions.is_empty() { sound.rustle() }
+
+  // If nothing moved, as when a letter is only opened, then it hasn't been played.
+  if not motions.is_empty() {
+    tries.keep(@pick, @game)
+    sound.rustle()
+  }
+
   animation.show(motions, 500ms + 200ms * motions.size)
 }

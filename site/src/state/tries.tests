@@ -1,0 +1,128 @@
+import test_tabs { BrowserTab, css, open_blank_tab, open_tab, wait }
+import ../helpers { fold, hand_over, picture, press, tally }
+
+with test_tabs
+
+fn both_sides(tab: BrowserTab) -> (Text, Text) { (picture(tab, "front"), picture(tab, "back")) }
+
+fn is_flat(tab: BrowserTab) -> Bool {
+  tab.is_disabled("Undo") and tally(tab).starts_with("0 folds")
+}
+
+// Shuts letter 1 from flat, and gives the mark that says whether help was taken.
+fn deliver(tab: BrowserTab) -> Text? {
+  fold(tab, "front", "right column")
+  hand_over(tab)
+  tab.texts(css(".marks li")).last()
+}
+
+test "a letter comes back as it was left, and Undo goes back through every move" {
+  tab = open_tab("/?letter=2")
+  flat = both_sides(tab)
+  fold(tab, "back", "right column")
+  folded = both_sides(tab)
+  press(tab, "Turn over")
+  turned = both_sides(tab)
+  tab.click("Letter 3, The Bun")
+  expect is_flat(tab)
+  tab.back()
+  expect both_sides(tab) == turned
+  tab.reload()
+  expect both_sides(tab) == turned and tally(tab) == "1 fold · par 2"
+  expect tab.address() == "/?letter=2"
+  press(tab, "Undo")
+  expect both_sides(tab) == folded
+  press(tab, "Undo")
+  expect both_sides(tab) == flat and is_flat(tab)
+}
+
+test "help stays with a try that has no folds" {
+  tab = open_tab("/")
+  tab.click(each("Hint", "Show me"))
+  tab.reload()
+  expect deliver(tab) == "With some help" and tab.count(css(".marks .won")) == 2
+}
+
+test "a packet that's handed back keeps its folds and its help" {
+  tab = open_tab("/")
+  tab.click("Hint")
+  fold(tab, "front", "left column")
+  hand_over(tab)
+  tab.reload()
+  expect tally(tab) == "1 fold · par 1" and tab.count(css("dialog")) == 0
+  press(tab, "Unfold")
+  expect deliver(tab) == "With some help" and tab.count(css(".marks .won")) == 2
+}
+
+test "Show me leaves the folds that it has made, and doesn't resume" {
+  tab = open_tab("/?letter=2")
+  tab.click("Show me")
+  wait(2s)
+  tab.reload()
+  wait(4s)
+  expect tally(tab) == "1 fold · par 2"
+}
+
+test "two tabs on different letters keep each other's tries" {
+  tabs = each(["2", "3"], ["short-1", "short-2"]).map(code => open_tab("/?letter={code}"))
+  for flap in ["left column", "top row"] {
+    for tab in tabs { tab.click("On the front, fold in the {flap}") }
+    wait(1s)
+  }
+
+  for tab in tabs {
+    tab.reload()
+    expect tally(tab).starts_with("2 folds")
+  }
+}
+
+test "a damaged try opens flat and can be played, and nothing else is lost" {
+  (whole, damaged) = each(
+    (`"depth":1`, `"depth":5`),
+    (`"depth":1`, `"depth":0`),
+    (`"depth":1`, `"depth":9223372036854775807`),
+    (`"left"`, `"middle"`),
+    (`"is_unaided"`, `"is_undone"`),
+    ("]", ""),
+  )
+  tab = open_tab("/")
+  _ = deliver(tab)
+  for number in [3, 2] {
+    tab.visit("/?letter={number}")
+    fold(tab, "front", "left column")
+  }
+
+  tab.store(:local, "try/2", tab.stored(:local, "try/2")?.replace(whole, damaged))
+  tab.store(:local, "sound", "true")
+  tab.reload()
+  expect is_flat(tab) and tab.texts(css("nav .delivered")) == ["1 ★★★"]
+  expect tab.attribute("Sound", "aria-pressed") == "true"
+  tab.click("Sound")
+  fold(tab, "front", "top row")
+  for number in [2, 3] {
+    tab.visit("/?letter={number}")
+    expect tally(tab) == "1 fold · par 2"
+  }
+}
+
+test "a try from an earlier visit opens only if each move can be made in its turn" {
+  // Letter 1 has two rows, so its top row can be folded in just once.
+  (edge, folds) = each(("left", 2), ("top", 0))
+  text = `{"moves":[{"fold":{"edge":"top","depth":1,"onto":"front"}},"turn",`
+    + `{"fold":{"edge":"?","depth":1,"onto":"back"}}],"is_unaided":true}`
+  tab = open_blank_tab()
+  tab.store(:local, "try/1", text.replace("?", edge))
+  tab.visit("/")
+  expect tally(tab) == "{folds} folds · par 1"
+}
+
+test "the game plays where the browser keeps nothing" {
+  tab = open_blank_tab()
+  tab.set_storage_full(true)
+  tab.visit("/?letter=short-1")
+  fold(tab, "front", "left column")
+  expect tally(tab) == "1 fold · par 3"
+  tab.click("Letter 1, The Wig")
+  tab.click("Hint")
+  expect deliver(tab) == "With some help" and tab.stored_keys(:local).is_empty()
+}
