@@ -69,9 +69,9 @@ pub fn hand_over() {
   hand.let_go()
   @help = none
   @is_handed_over = true
-  if @pick is :round(number) and @game.marks() is some(marks) {
-    progress.record(number, marks.stars())
-  }
+  marks = @game.marks() else return
+  tries.end(@pick)
+  if @pick is :round(number) { progress.record(number, marks.stars()) }
 }
 
 pub fn take_letter_back() {

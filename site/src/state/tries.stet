@@ -14,4 +14,6 @@ pub fn resume(pick: Pick) -> Game {
 // A browser may refuse to keep it, and the game plays on all the same.
 pub fn keep(pick: Pick, game: Game) { _ = Storage.set(:local, key_of(pick), write_try(game)) }
 
+pub fn end(pick: Pick) { _ = Storage.set(:local, key_of(pick), none) }
+
 fn key_of(pick: Pick) -> Text { "try/{pick.code()}" }

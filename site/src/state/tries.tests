@@ -36,11 +36,14 @@ test "a letter comes back as it was left, and Undo goes back through every move"
   expect both_sides(tab) == flat and is_flat(tab)
 }
 
-test "help stays with a try that has no folds" {
+test "help stays with a try that has no folds, until it's delivered" {
   tab = open_tab("/")
   tab.click(each("Hint", "Show me"))
   tab.reload()
   expect deliver(tab) == "With some help" and tab.count(css(".marks .won")) == 2
+  tab.reload()
+  expect is_flat(tab)
+  expect deliver(tab) == "Without help" and tab.count(css(".marks .won")) == 3
 }
 
 test "a packet that's handed back keeps its folds and its help" {
@@ -125,4 +128,30 @@ test "the game plays where the browser keeps nothing" {
   tab.click("Letter 1, The Wig")
   tab.click("Hint")
   expect deliver(tab) == "With some help" and tab.stored_keys(:local).is_empty()
+}
+
+test "a delivery with postage due ends the try too" {
+  tab = open_tab("/?letter=2")
+  fold(tab, "back", "right column")
+  fold(tab, "back", "left column")
+  hand_over(tab)
+  expect tab.texts(css(".postage")) == ["DUE"]
+  tab.click("Back to the desk")
+  expect tally(tab) == "2 folds · par 2"
+  tab.click("Letter 3, The Bun")
+  tab.back()
+  expect is_flat(tab)
+}
+
+test "after a delivery, a move or help makes the game the kept try again, help included" {
+  (button, folds) = each(("Turn over", 1), ("Undo", 0), ("Unfold", 0), ("Hint", 1), ("Show me", 0))
+  tab = open_tab("/")
+  tab.click("Hint")
+  _ = deliver(tab)
+  tab.click("Back to the desk")
+  tab.click(button)
+  tab.reload()
+  expect tally(tab).starts_with("{folds} fold")
+  if folds > 0 { press(tab, "Unfold") }
+  expect deliver(tab) == "With some help"
 }
