@@ -45,15 +45,17 @@ pub fn advise(letter: Letter, moves: [Move]) -> Advice {
     return if route.first() is some(move) { :play(move) } else { :hand_over }
   }
 
-  :undo(moves_astray(letter, moves, :accepted), moves_astray(letter, moves, :prepaid))
+  nearer = moves_astray(letter, moves, :accepted)
+  :undo(nearer, moves_astray(letter, moves, :prepaid, at_least: nearer))
 }
 
 // How many moves have been made since the goal could last be met.
-fn moves_astray(letter: Letter, moves: [Move], goal: Goal) -> Int {
-  proved require not can_be_met(letter.sheet, moves, 0, goal)
+fn moves_astray(letter: Letter, moves: [Move], goal: Goal, at_least: Int = 1) -> Int {
+  proved require at_least >= 1
+  proved require every fewer in 0..at_least { not can_be_met(letter.sheet, moves, fewer, goal) }
   claim is_way_back(letter.sheet, moves, result, goal)
 
-  for count in 1..moves.size {
+  for count in at_least..moves.size {
     invariant every fewer in 0..count { not can_be_met(letter.sheet, moves, fewer, goal) }
 
     earlier = letter.sheet.flat().after_all(moves[..moves.size - count])
