@@ -113,6 +113,5 @@ pub proof fn only_copy_has_one_face(
   }
 
   prove prints[a] == print
-  prove prints[b] == sheet.print_toward(packet.squares[j], other_side)
   prove if prints.count(it => it == print) == 1 and prints[b] == print { a == b }
 }

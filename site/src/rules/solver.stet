@@ -191,11 +191,6 @@ fn careful_folds(sheet: Sheet, packet: Packet, goal: Goal) -> List<Move> {
 
   var folds = packet.allowed_folds()
   for side in Side.all {
-    invariant every fold in folds { packet.allows(fold) }
-    invariant every fold: Fold {
-      if is_careful(sheet, packet, fold, goal) { folds.has(fold) }
-    }
-
     for square in packet.squares {
       invariant every fold in folds { packet.allows(fold) }
       invariant every fold: Fold {

@@ -53,8 +53,6 @@ spec fn goes_on(sheet: Sheet, packet: Packet, goal: Goal) -> Bool {
 proof fn route_finishes(sheet: Sheet, packet: Packet, side: Side, route: List<Move>, goal: Goal) {
   require is_searchable(sheet, packet) and is_route(sheet, packet.seen_from(side), route, goal)
   claim can_finish(sheet, packet, goal, count_folds(route))
-
-  prove finishes(sheet, packet, goal, side, route, count_folds(route))
 }
 
 proof fn met_is_unspoiled(sheet: Sheet, packet: Packet, goal: Goal) {
