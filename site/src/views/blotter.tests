@@ -1,4 +1,5 @@
-import test_tabs { css, open_tab }
+import test_tabs { BrowserTab, css, open_tab }
+import ../helpers { fold }
 
 with test_tabs
 
@@ -12,15 +13,8 @@ test "in a narrow window, the arrow that has the focus isn't behind the tools" {
   expect not tab.bounding_box(arrow).overlaps(tab.bounding_box(css(".blotter footer")))
 }
 
-test "Tab reaches every arrow, and the tools cover no control that it stops at" {
-  set_time_limit(120s)
-  (width, height) = each((320, 256), (390, 700), (620, 400))
-  tab = open_tab("/?letter=10")
-  tab.resize(width, height)
-
-  // A hint makes the tools taller.
-  if each(false, true) { tab.press("h") }
-
+// Tabs as far as the tools, and expects each stop to be clear of them.
+fn count_arrows_by_tab(tab: BrowserTab) -> Int {
   var arrows = 0
   tab.press_in("How to play", "tab")
   while tab.count(css(".blotter footer :focus")) == 0 {
@@ -30,5 +24,28 @@ test "Tab reaches every arrow, and the tools cover no control that it stops at" 
     tab.press("tab")
   }
 
-  expect arrows == 16
+  arrows
+}
+
+test "Tab reaches every arrow, and the tools cover no control that it stops at" {
+  set_time_limit(120s)
+  (width, height) = each((320, 256), (390, 700), (620, 400))
+  tab = open_tab("/?letter=10")
+  tab.resize(width, height)
+
+  // A hint makes the tools taller.
+  if each(false, true) { tab.press("h") }
+
+  expect count_arrows_by_tab(tab) == 16
+}
+
+test "the tools cover no control that Tab stops at, even with his longest hint" {
+  set_time_limit(120s)
+  tab = open_tab("/?letter=4")
+  tab.resize(320, each(256, 568))
+  for flap in ["right column", "top row"] { fold(tab, "front", flap) }
+
+  tab.press("h")
+  expect tab.has_text(css(".hint"), "postage due")
+  expect count_arrows_by_tab(tab) == 8
 }
