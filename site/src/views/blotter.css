@@ -36,6 +36,6 @@ footer button:enabled:hover { background: #fff2 }
   footer button { flex: 1; flex-direction: column; gap: 0.1rem; padding: 0.5rem 0; font-size: 0.85rem }
   .hint { padding: 0.4rem 0.6rem 0; line-height: 1.2 }
 
-  /* What takes the focus is scrolled clear of the tools and their hint. */
-  .stages :global(button) { scroll-margin-bottom: 7rem }
+  /* What takes the focus is scrolled clear of the tools and three lines of hint. */
+  .stages :global(button) { scroll-margin-bottom: 8.25rem }
 }
