@@ -46,19 +46,22 @@ It's written in Stet, and needs Node 22.15 or later. Stet's pages are experiment
 | The carrier reads only faces that are really outermost, and anything that still shows. | He quotes a scrap from a side exactly when it's outermost there. He accepts a packet exactly when the address is outermost in front, the seal is outermost behind, and no gossip is outermost. The fault that he finds is a real one, and he finds a packet the wrong way up only if nothing else is wrong. | That he quotes each scrap just once and in the story's order, the words of his verdict, and that the page draws the faces that he sees. |
 | Each letter dealt comes with a folding sequence that hides all its gossip. | Every letter has one address, one stamp, one seal, one of each scrap of its story, and no other gossip. Its moves can all be made, bury all the gossip, and leave the address and stamp in front and the seal behind. That holds because it's checked on every deal, and a draft that fails is thrown away. The check is proved to pass just such letters, and every deal is proved to end. | That the dealer finds a letter, that its limit on gossip is just what a format can bury, and that par is the fewest folds. The last two are compared with plain searches. |
 | A move does what was asked. | Any flap of up to half the packet can be folded, and no other. It hinges on the crease that was asked for, takes every layer, and turns over nothing else. Turn over mirrors the packet, and swaps what shows in front with what shows behind. Neither can panic. Undo takes back just the last move. | Which move a drag, an arrow or a key asks for. |
-| A hint is good advice. | A hinted fold begins a way to shut the letter, a hinted turn shuts it, and "Hand it over" is said only of a shut one. Undoing as far as it says leads back to the start, or to a packet that can be shut. | That "It can't be done from here" is true, that it goes back no further than the stamp needs, and that following hints gets to the end. |
-| Stars are earned. | A game has marks exactly when its letter is shut. It has the stamp's exactly when that's in front, and par's exactly when no more folds were made than the solution has. It starts with the third mark, which accepting help takes away, and no move or undo gives back. Each mark is one star. | That Hint and Show me count as help, and saving the stars. |
+| The solver misses nothing. | On any packet of any letter, it finds a route exactly when some moves would shut it, with turns anywhere among them, and no such moves have fewer folds. The same goes for shutting it with the stamp in front. | That it doesn't panic, and which of several equally short routes it picks. |
+| A hint is good advice. | A hinted fold begins a way to shut the letter, a hinted turn shuts it, and "Hand it over" is said only of a shut one. "It can't be done from here" is said exactly when no moves would shut it. One count of Undos is the fewest to a packet that can be shut, and the other is the fewest to one that can be shut with the stamp in front. | The words that the counts are put in, that hints go for the stamp while it can be had, and that following them gets to the end. |
+| A letter comes back as its try was left. | The text that's written for a game reads back as just that game, help included. Any text at all gives either no game, or one whose moves can all be made on that letter. | When a try is saved and ended, that it's kept under its own letter, which 20 of the sack's are kept, and two tabs. |
+| Mr. Pry finishes each line. | Nothing. | How long each line shows, with stand-in voices of any speed, and in a Chromium that has no voice. |
+| Stars are earned. | A game has marks exactly when its letter is shut. It has the stamp's exactly when that's in front, and par's exactly when no more folds were made than the solution has. A new game starts with the third mark, which accepting help takes away, and no move or undo gives back. Each mark is one star. | That Hint and Show me count as help, and saving the stars. |
 | A link always opens the same puzzle. | A letter's code reads back as that letter. A draw from the sack differs from the letter that it follows. | That the letter hasn't changed. post/pick.tests pins the sheet and par of all ten in the round, and of the sack's first fifty of each length. |
 
 The dealer refuses a repeated scrap, or more gossip than the format can bury, and gives up after 2,000 tries. The page would panic if that happened to one of its own letters. The sack's long letters take about 110 tries, and the worst of the 9,999 takes 406.
 
-The proofs stop at rules/ and post/, and say nothing about a call that panics. All that the page draws is only tested, as is what it passes to the rules. A test checks the lines that are sent to the browser's voice, but nobody has listened to the sound.
+The proofs stop at rules/ and post/, and say nothing about a call that panics. All that the page draws is only tested, as is what it passes to the rules. Tests check the lines that are sent to the browser's voice, but none hears a real voice end one, and nobody has listened to the sound.
 
 ## The code
 
 | In site/src | What it has |
 |-|-|
-| rules/ | The paper, the carrier's judgment, the solver and the dealer. Start with packet.stet and physics.stet |
+| rules/ | The paper, the carrier's judgment, the solver, the dealer, and a try's saved form. Start with packet.stet and physics.stet |
 | post/ | The letters' words, and the carrier's script |
 | drawing/ | Plain functions for tiles, motion, drags and cross sections |
 | state/ | The vars that views share, and all that changes them |
