@@ -11,9 +11,18 @@ It's written in Stet, and needs Node 22.15 or later. Stet's pages are experiment
 ## How to play
 
 - You see both sides of one sheet. Drag the paper, or press the arrow at a crease. The front folds forward, and the back folds backward.
-- The tray below counts the layers in each stack, and shows the packet edge on.
-- The ten numbered letters tell one story and get harder. The sack makes up more, and the page's address is a link to the letter that's open.
+- The tray below counts the layers in each stack, and shows the packet edge on, with its front at the top and a key to the colors.
+- Letters 1 to 10 tell one story and get harder. Letters 11 to 16 tell another, and the mice have eaten holes in them. The sack makes up more, and the page's address is a link to the letter that's open.
 - **Hint** gives the next move from where you are, or says how far to undo. **Show me** plays the letter's own solution. The **?** button lists the keys.
+
+## Holes
+
+- **A hole is a square with its middle eaten away,** and no print on either side. Its rim folds, stacks and counts as a layer like any square.
+- **From each side, a stack shows the near face of its first square that isn't a hole,** however many holes lie over that. This is what "outermost" means. A stack of nothing but holes shows no face, only the desk. A face is *uncovered* if not even a hole lies over it, and *buried* if a whole square does.
+- **Gossip seen through a hole is showing.** On each side, Mr. Pry reads the uncovered scraps first. If any show through holes, he then says "And through this little hole…" once, and reads those. Each group is in the story's order.
+- **The address and the seal count through a hole, and the stamp doesn't,** since he can't postmark it. On either side, the checklist calls it "under a hole". A shut letter whose stamp shows like that in front goes postage due.
+- **The holes always matter.** No letter with holes can be delivered unless its address or its seal shows through one. Its par is the fewest folds that deliver it at all, and can be met prepaid.
+- **The sack's nibbled letters,** nibbled-1 to nibbled-9999, are 4 by 4, with three holes, 11 scraps and par 4. Each opens within a second, and they share the sack's 20 places for tries.
 
 ## What the owner has settled
 
@@ -21,8 +30,10 @@ It's written in Stet, and needs Node 22.15 or later. Stet's pages are experiment
 - **The browser keeps one try** for each numbered letter, and for the 20 sack letters most recently played. A try is its moves, turns included, and whether help was taken. A letter opens as it was left, and Undo goes back through every move. Show me and an inspection don't resume, and a link carries only the letter.
 - **A damaged try opens as a flat sheet,** and so does one with a move that can't be made. Where the browser keeps nothing, the game still plays.
 - **Help stays with the try,** through reloads, other letters, Undo and Unfold.
-- **A delivery ends the try,** prepaid or postage due, so the letter next opens flat and with no help counted. A packet that's handed back ends nothing. Back to the desk still shows the delivered game, and a move or help there makes it the kept try again.
+- **A delivery ends the try,** prepaid or postage due, so the letter next opens flat and with no help counted. A packet that's handed back ends nothing. Back to the desk still shows the delivered game, and a move or help there makes it the kept try again. Until then, choosing that letter in the rack opens it afresh.
 - **At a dead end, Hint names both ways back** if they differ: the fewest Undos to a packet that can be shut at all, and the fewest to one that can be shut with the stamp in front.
+- **Once the address or the seal is buried, his small talk says which,** and points to Undo. That isn't help.
+- **On a phone, Hand it over stays in view** with Undo.
 - **The address may be upside down.**
 
 ## Where the brief was silent
@@ -34,7 +45,9 @@ It's written in Stet, and needs Node 22.15 or later. Stet's pages are experiment
 - The browser keeps the best stars for each numbered letter, and whether the sound is on.
 - Playing a letter is making a move, taking one back, or taking help. Opening it or having it handed back isn't. A delivered sack letter has no try, so it doesn't use up one of the 20 places.
 - A damaged try is dropped whole, with its help. If the browser refuses a save, nothing is said, and the letter next opens as it was last saved.
-- Choosing the letter that's already on the desk doesn't open it again, even after a delivery.
+- Choosing the letter that's already on the desk doesn't open it again, unless a delivery has ended its try.
+- A face seen through a hole is never mirrored, and lies as its own square does, whichever way up the hole is. So it may be upside down, like any other.
+- The last numbered letter, now 16, leads to a middling letter from the sack.
 - Two tabs on the same letter each have their own game, and the one played last is kept.
 
 ## The rules that it keeps
