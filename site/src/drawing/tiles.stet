@@ -16,7 +16,7 @@ pub data Ply { key level: Int, tiles: List<Tile> }
 // Lowest first. These are the very faces that the carrier sees.
 pub fn plies(sheet: Sheet, packet: Packet) -> List<Ply> {
   var by_level = Map<Int, List<Tile>>()
-  for square in outer_squares(packet, :front) {
+  for square in outer_squares(sheet, packet, :front) {
     by_level.get_or_insert(square.level, []).push(Tile {
       x: square.x,
       y: square.y,
@@ -36,6 +36,7 @@ pub table print_name(print: Print) -> Literal {
   :stamp     => "stamp"
   :seal      => "seal"
   :gossip(_) => "gossip"
+  :hole      => "hole"
 }
 
 // The same picture in words, for a screen reader.

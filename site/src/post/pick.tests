@@ -21,14 +21,15 @@ test "the carrier reads all of a flat letter from the sack, and none once it's s
   expect not script(letter, flat.after_all(letter.solution)).any(beat => beat.is_quote)
 }
 
-// One side of a sheet, row by row. A is the address, P the penny stamp, S the seal, and a number
-// is a scrap's place in the story.
+// One side of a sheet, row by row. A is the address, P the penny stamp, S the seal, O a hole, and
+// a number is a scrap's place in the story.
 fn sketch(prints: [Print], columns: Int, story: Story) -> Text {
   marks = prints.map(print => match print {
     :blank => "."
     :address => "A"
     :stamp => "P"
     :seal => "S"
+    :hole => "O"
     :gossip(words) => "{1 + (story.gossip.find(words) else panic("that's not in the story"))}"
   })
 

@@ -57,10 +57,11 @@ fn quotes(letter: Letter, packet: Packet, side: Side) -> List<Beat> {
 }
 
 table last_word(verdict: Verdict) -> (Mood, Str) {
-  :gossip_shows => (:gleeful, "Well, I never! Have it back. I’ve got it by heart.")
-  :wrong_way_up => (:puzzled, "Seal in front, address behind? Turn it over, if you please.")
-  :no_address   => (:puzzled, "And who is this for? I want an address on the front.")
-  :no_seal      => (:puzzled, "No seal on the back? Why, anybody might read it!")
-  :postage_due  => (:sulking, "Nothing to read, and no stamp in front. I’ll take it, postage due.")
-  :prepaid      => (:sulking, "Not one word. I suppose I shall just have to deliver it.")
+  :gossip_shows     => (:gleeful, "Well, I never! Have it back. I’ve got it by heart.")
+  :wrong_way_up     => (:puzzled, "Seal in front, address behind? Turn it over, if you please.")
+  :no_address       => (:puzzled, "And who is this for? I want an address on the front.")
+  :no_seal          => (:puzzled, "No seal on the back? Why, anybody might read it!")
+  :postage_due      => (:sulking, "Nothing to read, and no stamp in front. I’ll take it, postage due.")
+  :stamp_under_hole => (:sulking, "I can see the stamp, but I can’t postmark it. Postage due.")
+  :prepaid          => (:sulking, "Not one word. I suppose I shall just have to deliver it.")
 }

@@ -4,23 +4,44 @@ import ./packet { Packet }
 import ./sheet { Print, Sheet, only_copy_has_one_face }
 import ./square { Square }
 
-// He takes a packet whose stamp isn't in front, but then the postage is due from its reader.
-pub type Verdict = gossip_shows | wrong_way_up | no_address | no_seal | postage_due | prepaid
+// He takes a packet whose stamp isn't in front, or is under a hole where he can't postmark it, but
+// then the postage is due from its reader.
+pub type Verdict =
+  | gossip_shows
+  | wrong_way_up
+  | no_address
+  | no_seal
+  | postage_due
+  | stamp_under_hole
+  | prepaid
 
-pub fn Verdict.is_accepted(self) -> Bool { self is :postage_due | :prepaid }
+pub fn Verdict.is_accepted(self) -> Bool { self is :postage_due | :stamp_under_hole | :prepaid }
 
-// These three say what the brief asks for. The claims below hold the code to them.
-spec fn is_outermost(packet: Packet, square: Square, side: Side) -> Bool {
-  every other in packet.squares {
-    if other.x == square.x and other.y == square.y {
-      if side == :front { square.level >= other.level } else { square.level <= other.level }
-    }
+// These five say what the owner asks for. The claims below hold the code to them.
+spec fn lies_over(other: Square, square: Square, side: Side) -> Bool {
+  other.x == square.x
+    and other.y == square.y
+    and if side == :front { other.level > square.level } else { other.level < square.level }
+}
+
+// It's the first square of its stack that isn't a hole.
+pub spec fn is_outermost(sheet: Sheet, packet: Packet, square: Square, side: Side) -> Bool {
+  sheet.print_toward(square, side) != :hole and every other in packet.squares {
+    if lies_over(other, square, side) { sheet.print_toward(other, side) == :hole }
   }
 }
 
 pub spec fn shows(sheet: Sheet, packet: Packet, side: Side, print: Print) -> Bool {
   any square in packet.squares {
-    is_outermost(packet, square, side) and sheet.print_toward(square, side) == print
+    is_outermost(sheet, packet, square, side) and sheet.print_toward(square, side) == print
+  }
+}
+
+// It shows, and not through a hole.
+pub spec fn shows_uncovered(sheet: Sheet, packet: Packet, side: Side, print: Print) -> Bool {
+  print != :hole and any square in packet.squares {
+    sheet.print_toward(square, side) == print
+      and every other in packet.squares { not lies_over(other, square, side) }
   }
 }
 
@@ -32,23 +53,36 @@ pub spec fn is_shut(sheet: Sheet, packet: Packet) -> Bool {
     }
 }
 
-// The squares that can be seen from one side of the packet.
-pub fn outer_squares(packet: Packet, side: Side) -> List<Square> {
+// The squares whose faces can be seen from one side of the packet.
+pub fn outer_squares(sheet: Sheet, packet: Packet, side: Side) -> List<Square> {
   claim every square in result {
-    packet.squares.has(square) and is_outermost(packet, square, side)
+    packet.squares.has(square) and is_outermost(sheet, packet, square, side)
   }
 
   claim every square in packet.squares {
-    if is_outermost(packet, square, side) { result.has(square) }
+    if is_outermost(sheet, packet, square, side) { result.has(square) }
   }
 
-  packet.squares.filter(square => not packet.hides(square, side))
+  packet.squares.filter(
+    square => not sheet.is_buried(packet, square, side) and not sheet.is_hole(square)
+  )
 }
 
 pub fn outer_prints(sheet: Sheet, packet: Packet, side: Side) -> List<Print> {
   claim every print: Print { result.has(print) == shows(sheet, packet, side, print) }
 
-  outer_squares(packet, side).map(square => sheet.print_toward(square, side))
+  outer_squares(sheet, packet, side).map(square => sheet.print_toward(square, side))
+}
+
+// The outer prints that aren't seen through a hole.
+pub fn uncovered_prints(sheet: Sheet, packet: Packet, side: Side) -> List<Print> {
+  claim every print: Print {
+    result.has(print) == shows_uncovered(sheet, packet, side, print)
+  }
+
+  packet.squares
+    .filter(square => not packet.is_covered(square, side) and not sheet.is_hole(square))
+    .map(square => sheet.print_toward(square, side))
 }
 
 // The scraps that he reads out from one side: all that are outermost, and no others.
@@ -62,7 +96,8 @@ pub fn read_aloud(sheet: Sheet, packet: Packet, side: Side) -> List<Text> {
 
 pub fn judge(sheet: Sheet, packet: Packet) -> Verdict {
   claim result.is_accepted() == is_shut(sheet, packet)
-  claim (result == :prepaid) == (is_shut(sheet, packet) and shows(sheet, packet, :front, :stamp))
+  claim (result == :prepaid)
+    == (is_shut(sheet, packet) and shows_uncovered(sheet, packet, :front, :stamp))
 
   // What he complains of is really wrong.
   claim match result {
@@ -76,14 +111,18 @@ pub fn judge(sheet: Sheet, packet: Packet) -> Verdict {
       }
     :no_address => not shows(sheet, packet, :front, :address)
     :no_seal => not shows(sheet, packet, :back, :seal)
-    :postage_due | :prepaid => true
+    :postage_due => not shows(sheet, packet, :front, :stamp)
+    :stamp_under_hole => shows(sheet, packet, :front, :stamp)
+    :prepaid => true
   }
 
   front = outer_prints(sheet, packet, :front)
   back = outer_prints(sheet, packet, :back)
   if has_gossip(front) or has_gossip(back) { return :gossip_shows }
   if front.has(:address) and back.has(:seal) {
-    return if front.has(:stamp) { :prepaid } else { :postage_due }
+    if not front.has(:stamp) { return :postage_due }
+    is_uncovered = uncovered_prints(sheet, packet, :front).has(:stamp)
+    return if is_uncovered { :prepaid } else { :stamp_under_hole }
   }
 
   if back.has(:address) and front.has(:seal) { return :wrong_way_up }
@@ -111,7 +150,7 @@ pub proof fn only_copy_is_outermost(sheet: Sheet, packet: Packet, i: Int, side: 
   spec is_only_copy = (sheet.front + sheet.back).count(it => it == print) == 1
   claim every seen: Side {
     if is_only_copy and shows(sheet, packet, seen, print) {
-      not packet.hides(packet.squares[i], side)
+      not packet.is_covered(packet.squares[i], side)
     }
   }
 

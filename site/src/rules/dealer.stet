@@ -66,7 +66,7 @@ fn draft(format: Format, gossip: [Text], edit rng: Rng) -> Letter? {
 
   packet = try fold_at_random(format, edit rng)
   var sheet = try print_cover(packet, edit rng)
-  hiding_places = rng.sample(buried_faces(packet), gossip.size)
+  hiding_places = rng.sample(buried_faces(sheet, packet), gossip.size)
   if hiding_places.size < gossip.size { return none }
   for i, (square, side) in hiding_places { sheet.write(square, side, :gossip(gossip[i])) }
 
@@ -86,20 +86,21 @@ fn fold_at_random(format: Format, edit rng: Rng) -> Packet? {
 
 // None if there's no room to put both the address and the stamp the right way up.
 fn print_cover(packet: Packet, edit rng: Rng) -> Sheet? {
-  upright = outer_squares(packet, :front).filter(square => not square.is_flipped_y)
-  [address, stamp] = rng.sample(upright, 2) else return none
   var sheet = Sheet.blank(packet.columns, packet.rows)
+  upright = outer_squares(sheet, packet, :front).filter(square => not square.is_flipped_y)
+  [address, stamp] = rng.sample(upright, 2) else return none
   sheet.write(address, :front, :address)
   sheet.write(stamp, :front, :stamp)
-  sheet.write(try one_of(outer_squares(packet, :back), edit rng), :back, :seal)
+  sheet.write(try one_of(outer_squares(sheet, packet, :back), edit rng), :back, :seal)
   sheet
 }
 
 // A face is named by its square, and the side of the packet that it's turned toward.
-fn buried_faces(packet: Packet) -> List<(Square, Side)> {
+fn buried_faces(sheet: Sheet, packet: Packet) -> List<(Square, Side)> {
   Side.all.flat_map(side => {
-    outer = outer_squares(packet, side)
-    packet.squares.filter(square => not outer.has(square)).map(square => (square, side))
+    packet.squares
+      .filter(square => sheet.is_buried(packet, square, side) and not sheet.is_hole(square))
+      .map(square => (square, side))
   })
 }
 

@@ -51,7 +51,10 @@ test "a repeated scrap is refused" {
 // from make no difference to how much it buries.
 fn most_buried_by_hand(packet: Packet, folds: Int) -> Int? {
   if packet.width * packet.height < 2 { return none }
-  if folds == 0 { return buried_faces(packet).size }
+  if folds == 0 {
+    return buried_faces(Sheet.blank(packet.columns, packet.rows), packet).size
+  }
+
   packet.allowed_folds()
     .filter(fold => fold.onto == :back and fold.edge is :left | :top)
     .filter_map(fold => most_buried_by_hand(packet.after(:fold(fold)), folds - 1))

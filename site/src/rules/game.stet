@@ -1,5 +1,5 @@
 // One try at one letter.
-import ./carrier { is_shut, judge, shows }
+import ./carrier { is_shut, judge, shows_uncovered }
 import ./letter { Letter }
 import ./moves { Move, count_folds }
 import ./packet { Packet }
@@ -78,7 +78,7 @@ pub fn Game.accept_help(edit self) {
 pub fn Game.marks(self) -> Marks? {
   claim (result is not none) == is_shut(@letter.sheet, @packet())
   claim if result is some(marks) {
-    marks.is_prepaid == shows(@letter.sheet, @packet(), :front, :stamp)
+    marks.is_prepaid == shows_uncovered(@letter.sheet, @packet(), :front, :stamp)
       and marks.is_within_par
         == (@moves.count(move => move != :turn) <= @letter.solution.count(move => move != :turn))
       and marks.is_unaided == @is_unaided

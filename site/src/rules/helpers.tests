@@ -1,7 +1,7 @@
 import ./letter { Letter }
 import ./moves { Edge, Fold, Move }
-import ./packet { Packet }
-import ./sheet { Sheet }
+import ./packet { Packet, Span }
+import ./sheet { Print, Sheet }
 
 pub fn forward(edge: Edge, depth: Int = 1) -> Move { :fold(Fold { edge, depth, onto: :front }) }
 
@@ -27,4 +27,14 @@ pub const sample_gossip: List<Text> = ["gin", "goose", "duel", "wig", "debt"]
 pub fn sample_letter() -> Letter {
   letter = Letter.checked(sample_sheet, sample_gossip, [backward(:right), backward(:bottom)])
   letter else panic("that's the solution")
+}
+
+// Each face has a scrap of its own, but for the squares that any generated numbers make holes of.
+pub fn chatty_sheet(columns: Span, rows: Span, bites: [u8]) -> Sheet {
+  size = columns * rows
+  [front, back] = ["front", "back"].map(side => List.filled_by(size, i => {
+    if bites.any(bite => Int(bite) % size == i) { Print.hole } else { Print.gossip("{side} {i}") }
+  })) else panic("a sheet has two sides")
+
+  Sheet { columns, rows, front, back }
 }

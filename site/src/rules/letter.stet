@@ -1,5 +1,5 @@
 // A puzzle, together with its answer.
-import ./carrier { is_shut, judge, shows }
+import ./carrier { is_shut, judge, shows_uncovered }
 import ./moves { Move, count_folds }
 import ./sheet { Print, Sheet }
 
@@ -25,10 +25,12 @@ spec fn is_fair_copy(sheet: Sheet, gossip: [Text]) -> Bool {
     }
 }
 
-// Each move can be made, and together they shut the sheet with its stamp in front.
+// Each move can be made, and together they shut the sheet with its stamp uncovered in front.
 spec fn solves(sheet: Sheet, moves: [Move]) -> Bool {
   packet = sheet.flat().outcome_of(moves)
-  sheet.flat().can_follow(moves) and is_shut(sheet, packet) and shows(sheet, packet, :front, :stamp)
+  sheet.flat().can_follow(moves)
+    and is_shut(sheet, packet)
+    and shows_uncovered(sheet, packet, :front, :stamp)
 }
 
 pub fn Letter.checked(sheet: Sheet, gossip: [Text], solution: [Move]) -> Letter? {
@@ -53,7 +55,7 @@ fn has_everything_once(sheet: Sheet, gossip: [Text]) -> Bool {
   prove every scrap in gossip { wanted.has(:gossip(scrap)) }
   are_all_different(gossip)
     and wanted.all(print => prints.count(it => it == print) == 1)
-    and prints.all(print => print == :blank or wanted.has(print))
+    and prints.all(print => print is :blank | :hole or wanted.has(print))
 }
 
 pub fn are_all_different(gossip: [Text]) -> Bool {

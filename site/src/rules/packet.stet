@@ -151,7 +151,8 @@ pub fn Packet.seen_from(self, side: Side) -> Packet {
   if side == :front { self } else { @turned() }
 }
 
-pub fn Packet.hides(self, square: Square, side: Side) -> Bool {
+// Whether any square at all lies over this one, even a hole.
+pub fn Packet.is_covered(self, square: Square, side: Side) -> Bool {
   @squares.any(other => other.covers(square, side))
 }
 
@@ -316,7 +317,7 @@ pub proof fn buried_stays_buried(packet: Packet, fold: Fold, i: Int, side: Side)
   spec (was, now) = (packet.squares[i], folded.squares[i])
   spec new_side = if packet.is_in_flap(was, fold) { side.opposite() } else { side }
   claim now.side_toward(new_side) == was.side_toward(side)
-  claim if packet.hides(was, side) { folded.hides(now, new_side) }
+  claim if packet.is_covered(was, side) { folded.is_covered(now, new_side) }
 }
 
 // A fold buries the faces that it closes on: those of the flap, and those that it lands on.
@@ -326,7 +327,7 @@ pub proof fn fold_buries_what_it_closes_on(packet: Packet, fold: Fold, i: Int) {
 
   spec (was, folded) = (packet.squares[i], packet.after(:fold(fold)))
   spec new_side = if packet.is_in_flap(was, fold) { fold.onto.opposite() } else { fold.onto }
-  claim folded.hides(folded.squares[i], new_side)
+  claim folded.is_covered(folded.squares[i], new_side)
 
   // The stack that it meets is as far from the crease, on the other side.
   spec across = 2 * (fold.depth - distance_from(fold.edge, was, packet)) - 1

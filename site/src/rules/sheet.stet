@@ -3,16 +3,19 @@ import ./moves { Move, Side }
 import ./packet { Packet, Span }
 import ./square { Square }
 
-pub type Print = blank | address | stamp | seal | gossip(words: Text)
+// A hole is a square that has only its rim left, and so no room for any other print.
+pub type Print = blank | address | stamp | seal | gossip(words: Text) | hole
 
 pub fn Print.gossip_words(self) -> Text? {
   if self is :gossip(words) { words } else { none }
 }
 
 // Each side has one print for each square. Both are listed in the front's reading order, so
-// `back[i]` is behind `front[i]`.
+// `back[i]` is behind `front[i]`. A hole goes right through.
 pub data Sheet { columns: Span, rows: Span, front: List<Print>, back: List<Print> }
-  where front.size == columns * rows and back.size == front.size
+  where front.size == columns * rows
+    and back.size == front.size
+    and every i in 0..front.size { (front[i] is :hole) == (back[i] is :hole) }
 
 pub fn Sheet.blank(columns: Span, rows: Span) -> Sheet {
   side = List.filled(columns * rows, Print.blank)
@@ -40,6 +43,13 @@ pub fn Sheet.print_toward(self, square: Square, side: Side) -> Print {
 
   index = @index_of(square)
   if square.side_toward(side) == :front { @front[index] } else { @back[index] }
+}
+
+pub fn Sheet.is_hole(self, square: Square) -> Bool { @front[@index_of(square)] is :hole }
+
+// Whether a whole square lies over this one, so that it can't be seen from that side of the packet.
+pub fn Sheet.is_buried(self, packet: Packet, square: Square, side: Side) -> Bool {
+  packet.squares.any(other => other.covers(square, side) and not @is_hole(other))
 }
 
 pub fn Sheet.write(edit self, square: Square, side: Side, take print: Print) {

@@ -170,7 +170,7 @@ pub fn beginners_luck(sheet: Sheet, packet: Packet) -> F64 {
 // Nearly every packet in a search fails here, which is far quicker than asking the carrier.
 fn shows_gossip(sheet: Sheet, packet: Packet) -> Bool {
   Side.all.any(side => packet.squares.any(square => {
-    sheet.print_toward(square, side) is :gossip(_) and not packet.hides(square, side)
+    sheet.print_toward(square, side) is :gossip(_) and not packet.is_covered(square, side)
   }))
 }
 
@@ -198,7 +198,7 @@ fn careful_folds(sheet: Sheet, packet: Packet, goal: Goal) -> List<Move> {
       }
 
       if not is_needed(sheet.print_toward(square, side), goal) { continue }
-      if packet.hides(square, side) { return [] }
+      if packet.is_covered(square, side) { return [] }
       folds.retain(fold => fold.onto != side or not packet.closes_on(square, fold))
     }
   }

@@ -32,7 +32,7 @@ spec fn is_finished(sheet: Sheet, packet: Packet, goal: Goal) -> Bool {
 spec fn is_spoiled(sheet: Sheet, packet: Packet, goal: Goal) -> Bool {
   any side: Side {
     any square in packet.squares {
-      is_needed(sheet.print_toward(square, side), goal) and packet.hides(square, side)
+      is_needed(sheet.print_toward(square, side), goal) and packet.is_covered(square, side)
     }
   }
 }
@@ -61,7 +61,7 @@ proof fn met_is_unspoiled(sheet: Sheet, packet: Packet, goal: Goal) {
 
   prove every side: Side {
     every i, square in packet.squares {
-      if is_needed(sheet.print_toward(square, side), goal) { not packet.hides(square, side) }
+      if is_needed(sheet.print_toward(square, side), goal) { not packet.is_covered(square, side) }
     }
   } by {
     only_copy_is_outermost(sheet, packet, i, side)
@@ -159,7 +159,7 @@ proof fn gossip_is_unfinished(sheet: Sheet, packet: Packet, goal: Goal) {
 
   prove every side: Side {
     every square in packet.squares {
-      if sheet.print_toward(square, side) is :gossip(_) and not packet.hides(square, side) {
+      if sheet.print_toward(square, side) is :gossip(_) and not packet.is_covered(square, side) {
         not is_finished(sheet, packet, goal)
       }
     }

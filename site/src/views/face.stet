@@ -53,7 +53,7 @@ view PrintedTile(tile: Tile, story: Story, spoken: Str) {
     <rect class="sheet-{tile.side.name}" x="-50" y="-50" width="100" height="100"/>
     <rect class="creases" x="-50" y="-50" width="100" height="100"/>
     match tile.print {
-      :blank => {}
+      :blank | :hole => {}
       :address => <Address name={story.to} house={story.house}/>
       :stamp => <Stamp/>
       :seal => <Seal/>
