@@ -97,6 +97,17 @@ pub fn Packet.closes_on(self, square: Square, fold: Fold) -> Bool {
   @is_in_flap(square, Fold { ..fold, depth: 2 * fold.depth })
 }
 
+// Whether the fold lays one of these squares' stacks on the other's. They're then as far from the
+// crease as each other, on opposite sides of it.
+pub fn Packet.brings_together(self, a: Square, b: Square, fold: Fold) -> Bool {
+  crease = if fold.edge is :left | :top { fold.depth } else { @span_from(fold.edge) - fold.depth }
+  if fold.edge.is_upright() {
+    a.y == b.y and a.x + b.x + 1 == 2 * crease
+  } else {
+    a.x == b.x and a.y + b.y + 1 == 2 * crease
+  }
+}
+
 // A fold that isn't allowed leaves the packet as it was.
 pub fn Packet.after(self, move: Move) -> Packet {
   claim result.columns == @columns and result.rows == @rows

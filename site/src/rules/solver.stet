@@ -1,11 +1,14 @@
 // Searches for ways to fold a sheet shut.
-import ./carrier { is_shut, judge, only_copy_is_outermost, shows, turn_swaps_what_shows }
+import ./carrier {
+  is_shut, judge, only_copy_is_outermost, shows, shows_uncovered, turn_swaps_what_shows,
+}
 import ./moves { Fold, Move, Side, count_folds }
 import ./packet {
   Packet, buried_stays_buried, first_move_then_the_rest, fold_buries_what_it_closes_on, mirrored,
   turn_can_wait, turn_mirrors_the_packet, two_turns_cancel,
 }
 import ./sheet { Print, Sheet, prints_move_with_the_paper }
+import ./square { Square }
 
 part solver_proof
 
@@ -15,7 +18,7 @@ pub type Goal = accepted | prepaid
 data Attempt { moves: List<Move>, packet: Packet }
 
 pub spec fn is_met(sheet: Sheet, packet: Packet, goal: Goal) -> Bool {
-  is_shut(sheet, packet) and (goal == :accepted or shows(sheet, packet, :front, :stamp))
+  is_shut(sheet, packet) and (goal == :accepted or shows_uncovered(sheet, packet, :front, :stamp))
 }
 
 // A route may turn the packet over anywhere, and as often as it likes.
@@ -170,7 +173,7 @@ pub fn beginners_luck(sheet: Sheet, packet: Packet) -> F64 {
 // Nearly every packet in a search fails here, which is far quicker than asking the carrier.
 fn shows_gossip(sheet: Sheet, packet: Packet) -> Bool {
   Side.all.any(side => packet.squares.any(square => {
-    sheet.print_toward(square, side) is :gossip(_) and not packet.is_covered(square, side)
+    sheet.print_toward(square, side) is :gossip(_) and not sheet.is_buried(packet, square, side)
   }))
 }
 
@@ -181,8 +184,8 @@ fn meets(sheet: Sheet, packet: Packet, goal: Goal) -> Bool {
   if goal == :prepaid { verdict == :prepaid } else { verdict.is_accepted() }
 }
 
-// The folds that bury nothing the goal needs. No later fold could bring such a face back out, so
-// the others lead nowhere.
+// The folds that put nothing in the way of a face that the goal needs. No later fold could take it
+// off again, so the others lead nowhere.
 fn careful_folds(sheet: Sheet, packet: Packet, goal: Goal) -> List<Move> {
   claim every move in result { move is :fold(fold) and packet.allows(fold) }
   claim every fold: Fold {
@@ -198,12 +201,29 @@ fn careful_folds(sheet: Sheet, packet: Packet, goal: Goal) -> List<Move> {
       }
 
       if not is_needed(sheet.print_toward(square, side), goal) { continue }
-      if packet.is_covered(square, side) { return [] }
-      folds.retain(fold => fold.onto != side or not packet.closes_on(square, fold))
+      if is_lost(sheet, packet, square, side, goal) { return [] }
+      folds.retain(fold => fold.onto != side or not would_lose(sheet, packet, square, fold, goal))
     }
   }
 
   folds.map(fold => Move.fold(fold))
+}
+
+fn is_lost(sheet: Sheet, packet: Packet, square: Square, side: Side, goal: Goal) -> Bool {
+  print = sheet.print_toward(square, side)
+  packet.squares.any(other => other.covers(square, side) and blocks(sheet, other, print, goal))
+}
+
+fn would_lose(sheet: Sheet, packet: Packet, square: Square, fold: Fold, goal: Goal) -> Bool {
+  print = sheet.print_toward(square, fold.onto)
+  packet.closes_on(square, fold) and packet.squares.any(other => {
+    packet.brings_together(square, other, fold) and blocks(sheet, other, print, goal)
+  })
+}
+
+// Whether the goal can't be met with this square lying over that print.
+fn blocks(sheet: Sheet, cover: Square, print: Print, goal: Goal) -> Bool {
+  is_needed(print, goal) and (print is :stamp or not sheet.is_hole(cover))
 }
 
 table is_needed(print: Print, goal: Goal) -> Bool {

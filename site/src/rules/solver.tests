@@ -30,7 +30,8 @@ test "luck is the share of careful play that wins" {
 // Tries every sequence of folds, including those that the solver skips.
 fn fewest_folds(sheet: Sheet, packet: Packet, goal: Goal) -> Int? {
   verdicts = [judge(sheet, packet), judge(sheet, packet.after(:turn))]
-  if verdicts.has(:prepaid) or (goal == :accepted and verdicts.has(:postage_due)) { return 0 }
+  is_due = verdicts.has(:postage_due) or verdicts.has(:stamp_under_hole)
+  if verdicts.has(:prepaid) or (goal == :accepted and is_due) { return 0 }
   counts = packet.allowed_folds()
     .filter_map(fold => { fewest_folds(sheet, packet.after(:fold(fold)), goal) })
   1 + (try counts.min())
@@ -75,6 +76,36 @@ test "it agrees on oblong sheets with deep flaps too, and partway through a game
   }
 
   expect 20 < solved < 220
+}
+
+test "it agrees on sheets with holes, where a fold may close on the address or the seal" {
+  set_time_limit(120s)
+  (columns, rows, holes) = each((3, 3, 2), (3, 3, 4), (6, 1, 2), (4, 2, 3), (2, 5, 4))
+  var rng = random.new(7), solved = 0
+  for _ in 0..40 {
+    var prints: List<Print> = [:address, :stamp, :seal, :gossip("wig"), :gossip("gin")]
+    whole = columns * rows - holes
+    prints.grow_by(2 * whole - prints.size, :blank)
+    rng.shuffle(edit prints)
+    var front: List<Print> = prints[..whole], back: List<Print> = prints[whole..]
+    for _ in 0..holes {
+      at = rng.below(front.size + 1)
+      front.insert(at, :hole)
+      back.insert(at, :hole)
+    }
+
+    sheet = Sheet { columns, rows, front, back }
+    flat = sheet.flat()
+    for packet in [flat, flat.after(chosen_move(flat, u8(rng.below(256))))] {
+      for goal in Goal.all {
+        route = shortest_route(sheet, packet, goal)
+        expect route.map(moves => count_folds(moves)) == fewest_folds(sheet, packet, goal)
+        if route is not none { solved += 1 }
+      }
+    }
+  }
+
+  expect 15 < solved < 145
 }
 
 // Whether any play with no more than that many folds is accepted, with a turn anywhere.

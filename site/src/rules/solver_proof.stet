@@ -28,19 +28,17 @@ spec fn is_finished(sheet: Sheet, packet: Packet, goal: Goal) -> Bool {
   is_met(sheet, packet, goal) or is_met(sheet, packet.after(:turn), goal)
 }
 
-// A face that the goal needs has been buried.
+// A face that the goal needs has something in its way.
 spec fn is_spoiled(sheet: Sheet, packet: Packet, goal: Goal) -> Bool {
   any side: Side {
-    any square in packet.squares {
-      is_needed(sheet.print_toward(square, side), goal) and packet.is_covered(square, side)
-    }
+    any square in packet.squares { is_lost(sheet, packet, square, side, goal) }
   }
 }
 
 spec fn is_careful(sheet: Sheet, packet: Packet, fold: Fold, goal: Goal) -> Bool {
-  packet.allows(fold) and not is_spoiled(sheet, packet, goal) and every square in packet.squares {
-    if packet.closes_on(square, fold) { not is_needed(sheet.print_toward(square, fold.onto), goal) }
-  }
+  packet.allows(fold)
+    and not is_spoiled(sheet, packet, goal)
+    and every square in packet.squares { not would_lose(sheet, packet, square, fold, goal) }
 }
 
 // Whatever can be done from here can be done by starting with a careful fold.
