@@ -1,5 +1,5 @@
 // What the carrier says and does when he's handed a packet.
-import ../rules/carrier { Verdict, judge, read_aloud, shows }
+import ../rules/carrier { Verdict, judge, read_aloud, shows, uncovered_prints }
 import ../rules/letter { Letter }
 import ../rules/moves { Side }
 import ../rules/packet { Packet }
@@ -35,16 +35,20 @@ pub fn script(letter: Letter, packet: Packet) -> List<Beat> {
 
   (mood, line) = last_word(judge(letter.sheet, packet))
   var beats: List<Beat> = [Beat { side: :front, mood: :peering, line: "What have we here?" }]
-  beats.append(quotes(letter, packet, :front))
+  beats.append(reading(letter, packet, :front))
   beats.push(Beat { side: :back, mood: :peering, line: "And on the back?" })
-  beats.append(quotes(letter, packet, :back))
+  beats.append(reading(letter, packet, :back))
   beats.push(Beat { side: :front, mood, line })
   beats
 }
 
-// He has had enough practice to put the scraps in their proper order.
-fn quotes(letter: Letter, packet: Packet, side: Side) -> List<Beat> {
-  claim every beat in result { shows(letter.sheet, packet, beat.side, :gossip(beat.line)) }
+// He reads what's uncovered, and then what shows through holes. He has had enough practice to put
+// each lot in its proper order.
+fn reading(letter: Letter, packet: Packet, side: Side) -> List<Beat> {
+  claim every beat in result {
+    if beat.is_quote { shows(letter.sheet, packet, beat.side, :gossip(beat.line)) }
+  }
+
   claim every words: Text {
     if shows(letter.sheet, packet, side, :gossip(words)) { is_quoted(result, side, words) }
   }
@@ -53,7 +57,16 @@ fn quotes(letter: Letter, packet: Packet, side: Side) -> List<Beat> {
   in_order = letter.gossip.filter(line => scraps.has(line))
   prove every words in scraps { (letter.sheet.front + letter.sheet.back).has(:gossip(words)) }
   prove every words in scraps { in_order.has(words) }
-  in_order.map(line => Beat { side, mood: :gleeful, line, is_quote: true })
+
+  uncovered = uncovered_prints(letter.sheet, packet, side)
+  plain = quotes(in_order.filter(line => uncovered.has(:gossip(line))), side)
+  peeped = quotes(in_order.filter(line => not uncovered.has(:gossip(line))), side)
+  if peeped.is_empty() { return plain }
+  plain + [Beat { side, mood: :peering, line: "And through this little hole…" }] + peeped
+}
+
+fn quotes(scraps: [Text], side: Side) -> List<Beat> {
+  scraps.map(line => Beat { side, mood: :gleeful, line, is_quote: true })
 }
 
 table last_word(verdict: Verdict) -> (Mood, Str) {
