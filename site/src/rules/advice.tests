@@ -24,8 +24,9 @@ test "a letter whose stamp is lost can still be handed over" {
 test "whatever has been played, following the hints gets the letter accepted" (
   seed: Int,
   choices: List<u8>,
-  goal: Goal,
+  wants_stamp: Bool,
 ) {
+  goal = if wants_stamp { Goal.prepaid } else { Goal.accepted }
   letter = deal(Format { columns: 4, rows: 3, folds: 3 }, sample_gossip, seed)
   sheet = letter.sheet
   var moves = List<Move>()

@@ -3,10 +3,11 @@
 import random { Rng }
 import ./carrier { outer_squares }
 import ./letter { Letter, are_all_different }
-import ./moves { Side, count_folds }
+import ./moves { Side }
 import ./packet { Packet, Span }
+import ./puzzle { is_puzzle, puzzle_from }
 import ./sheet { Sheet }
-import ./solver { beginners_luck, shortest_route }
+import ./solver { beginners_luck }
 import ./square { Square }
 
 const drafts_per_deal = 6
@@ -44,6 +45,7 @@ spec fn fills_order(letter: Letter, format: Format, gossip: [Text]) -> Bool {
   letter.gossip == gossip
     and letter.sheet.columns == format.columns
     and letter.sheet.rows == format.rows
+    and is_puzzle(letter, format.folds)
 }
 
 // Each square has two faces, and each stack shows two.
@@ -70,9 +72,7 @@ fn draft(format: Format, gossip: [Text], edit rng: Rng) -> Letter? {
   if hiding_places.size < gossip.size { return none }
   for i, (square, side) in hiding_places { sheet.write(square, side, :gossip(gossip[i])) }
 
-  quickest = try shortest_route(sheet, sheet.flat(), :accepted)
-  if count_folds(quickest) < format.folds { return none }
-  Letter.checked(sheet, gossip, try shortest_route(sheet, sheet.flat(), :prepaid))
+  puzzle_from(sheet, gossip, format.folds)
 }
 
 fn fold_at_random(format: Format, edit rng: Rng) -> Packet? {

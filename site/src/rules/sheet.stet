@@ -45,6 +45,8 @@ pub fn Sheet.print_toward(self, square: Square, side: Side) -> Print {
   if square.side_toward(side) == :front { @front[index] } else { @back[index] }
 }
 
+pub fn Sheet.has_holes(self) -> Bool { @front.has(:hole) }
+
 pub fn Sheet.is_hole(self, square: Square) -> Bool { @front[@index_of(square)] is :hole }
 
 // Whether a whole square lies over this one, so that it can't be seen from that side of the packet.

@@ -1,6 +1,7 @@
 // Searches for ways to fold a sheet shut.
 import ./carrier {
   is_shut, judge, only_copy_is_outermost, shows, shows_uncovered, turn_swaps_what_shows,
+  uncovered_prints,
 }
 import ./moves { Fold, Move, Side, count_folds }
 import ./packet {
@@ -12,13 +13,20 @@ import ./square { Square }
 
 part solver_proof
 
-pub type Goal = accepted | prepaid
+// No player aims for `uncovered`, which is to be accepted with no hole over the address or the
+// seal. The dealer looks for it, to be sure that a letter's holes matter.
+pub type Goal = accepted | prepaid | uncovered
 
 // Some moves, and the packet that they lead to.
 data Attempt { moves: List<Move>, packet: Packet }
 
 pub spec fn is_met(sheet: Sheet, packet: Packet, goal: Goal) -> Bool {
-  is_shut(sheet, packet) and (goal == :accepted or shows_uncovered(sheet, packet, :front, :stamp))
+  is_shut(sheet, packet) and match goal {
+    :accepted => true
+    :prepaid => shows_uncovered(sheet, packet, :front, :stamp)
+    :uncovered => shows_uncovered(sheet, packet, :front, :address)
+      and shows_uncovered(sheet, packet, :back, :seal)
+  }
 }
 
 // A route may turn the packet over anywhere, and as often as it likes.
@@ -181,7 +189,12 @@ fn meets(sheet: Sheet, packet: Packet, goal: Goal) -> Bool {
   claim result == is_met(sheet, packet, goal)
 
   verdict = judge(sheet, packet)
-  if goal == :prepaid { verdict == :prepaid } else { verdict.is_accepted() }
+  verdict.is_accepted() and match goal {
+    :accepted => true
+    :prepaid => verdict == :prepaid
+    :uncovered => uncovered_prints(sheet, packet, :front).has(:address)
+      and uncovered_prints(sheet, packet, :back).has(:seal)
+  }
 }
 
 // The folds that put nothing in the way of a face that the goal needs. No later fold could take it
@@ -223,7 +236,7 @@ fn would_lose(sheet: Sheet, packet: Packet, square: Square, fold: Fold, goal: Go
 
 // Whether the goal can't be met with this square lying over that print.
 fn blocks(sheet: Sheet, cover: Square, print: Print, goal: Goal) -> Bool {
-  is_needed(print, goal) and (print is :stamp or not sheet.is_hole(cover))
+  is_needed(print, goal) and (print is :stamp or goal == :uncovered or not sheet.is_hole(cover))
 }
 
 table is_needed(print: Print, goal: Goal) -> Bool {

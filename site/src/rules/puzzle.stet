@@ -1,0 +1,47 @@
+// What makes a printed sheet a puzzle worth setting.
+import ./carrier { is_shut, shows_uncovered }
+import ./letter { Letter }
+import ./moves { Move, count_folds }
+import ./sheet { Sheet }
+import ./solver { shortest_route }
+
+spec fn delivers(sheet: Sheet, moves: [Move]) -> Bool {
+  sheet.flat().can_follow(moves) and is_shut(sheet, sheet.flat().outcome_of(moves))
+}
+
+// Nothing delivers it in fewer folds than its own solution has, even with postage due.
+pub spec fn has_true_par(letter: Letter) -> Bool {
+  every moves: List<Move> {
+    if delivers(letter.sheet, moves) { count_folds(moves) >= count_folds(letter.solution) }
+  }
+}
+
+// However it's delivered, its address or its seal shows through a hole.
+pub spec fn needs_its_holes(sheet: Sheet) -> Bool {
+  every moves: List<Move> {
+    if delivers(sheet, moves) {
+      not shows_uncovered(sheet, sheet.flat().outcome_of(moves), :front, :address)
+        or not shows_uncovered(sheet, sheet.flat().outcome_of(moves), :back, :seal)
+    }
+  }
+}
+
+pub spec fn is_puzzle(letter: Letter, par: Int) -> Bool {
+  count_folds(letter.solution) == par
+    and has_true_par(letter)
+    and if letter.sheet.has_holes() { needs_its_holes(letter.sheet) }
+}
+
+// None if the sheet can't be sent prepaid in par, has a shortcut, or can do without its holes.
+pub fn puzzle_from(sheet: Sheet, gossip: [Text], par: Int) -> Letter? {
+  claim if result is some(letter) {
+    letter.sheet == sheet and letter.gossip == gossip and is_puzzle(letter, par)
+  }
+
+  flat = sheet.flat()
+  if count_folds(try shortest_route(sheet, flat, :accepted)) < par { return none }
+  if sheet.has_holes() and shortest_route(sheet, flat, :uncovered) is not none { return none }
+  solution = try shortest_route(sheet, flat, :prepaid)
+  if count_folds(solution) > par { return none }
+  Letter.checked(sheet, gossip, solution)
+}
