@@ -1,14 +1,15 @@
 // A name for each letter, which is short enough to go in a link.
 import ../rules/dealer { deal }
 import ../rules/letter { Letter }
-import ./round { stops }
+import ../rules/puzzle { has_true_par, needs_its_holes, puzzle_from }
+import ./round { Paper, stops }
 import ./sack { Length }
 import ./story { Story }
 
 // The sack draws from this many letters of each length, though a link can name any number.
 pub const sack_size = 9999
 
-// The round's letters are numbered from 1.
+// The rounds' letters are numbered from 1.
 pub type Pick = round(number: Int) | sack(length: Length, number: Int)
 
 pub fn Pick.code(self) -> Text {
@@ -48,14 +49,21 @@ pub fn Pick.story(self) -> Story {
 
 pub fn Pick.letter(self) -> Letter {
   claim result.gossip == @story().gossip
+  claim has_true_par(result)
+  claim if result.sheet.has_holes() { needs_its_holes(result.sheet) }
 
-  (format, seed) = match self {
-    :round(number) => (stops[number - 1].format, stops[number - 1].seed)
-    :sack(length, number) => (length.format, number)
+  paper = match self {
+    :round(number) => stops[number - 1].paper
+    :sack(length, number) => Paper.dealt(length.format, seed: number)
   }
 
-  deal(format, @story().gossip, seed) catch refusal {
-    panic("can't deal {@code()}: {refusal.name}")
+  gossip = @story().gossip
+  match paper {
+    :dealt(format, seed) => deal(format, gossip, seed) catch refusal {
+      panic("can't deal {@code()}: {refusal.name}")
+    }
+    :sketched(sketch) => puzzle_from(sketch.sheet(gossip), gossip, sketch.par)
+      else panic("the sketch of {@code()} isn't a puzzle")
   }
 }
 

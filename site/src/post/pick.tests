@@ -9,7 +9,7 @@ test "a code names the letter that it was made from" (length: Length, number: In
   }
 }
 
-expect Pick.from_code(each("", "0", "11", "-1", "long-", "huge-3", "wig")) is none
+expect Pick.from_code(each("", "0", "17", "-1", "long-", "huge-3", "wig")) is none
 
 test "the carrier reads all of a flat letter from the sack, and none once it's solved" {
   set_time_limit(120s)
@@ -61,6 +61,9 @@ test puzzle {
   "8"                         => ("A . 3 . / . . 2 P / 9 4 10 . / 7 S 12 .", "11 . . . / . . 1 5 / . . 6 . / . . 8 .", 4)
   "9"                         => (". . 8 1 / . 9 S 13 / 11 . 6 . / A P 10 2", ". . . . / . . . 4 / . . 5 12 / . 3 . 7", 5)
   "10"                        => ("P . . 15 . / A . 16 . . / . 9 1 . 2 / . 3 . 10 .", "S . 6 . . / . . . 7 11 / 8 . 5 14 4 / 13 . . . 12", 5)
+  "11"                        => (". A O / . 1 2", ". S O / . . P", 1)
+  "12"                        => ("O . . . / 1 . . . / O A . .", "O . 3 2 / P . 5 4 / O S 7 6", 2)
+  "13"                        => ("1 O . . / . O . 2 / . P 3 4", ". O 5 . / . O 6 . / 8 S 7 A", 3)
   "short-1"                   => ("1 . . 7 / A P S . / 2 . . .", "5 . . 3 / 4 . . . / 9 . 8 6", 3)
   "short-9223372036854775807" => ("5 A . P / . . . S / 9 . . .", "3 . . 7 / 8 . . 1 / . 4 2 6", 3)
   "middling-9999"             => (". . . . / 9 3 . 12 / . 1 . 10 / . . 7 5", "S . A 6 / . . P . / 13 11 4 . / 8 . 2 .", 4)

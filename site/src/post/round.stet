@@ -1,14 +1,18 @@
-// The carrier's round: ten letters that tell one story, and get harder as it goes.
+// The carrier's rounds. Each tells one story, and gets harder as it goes.
 import ../rules/dealer { Format }
+import ./sketch { Sketch }
 import ./story { Story }
 
-// Each seed was picked so that beginner's luck falls from one letter to the next.
-pub data Stop { format: Format, seed: Int, story: Story }
+// Each seed was picked so that beginner's luck falls from one letter of a round to the next.
+pub type Paper = dealt(format: Format, seed: Int) | sketched(Sketch)
+pub data Stop { paper: Paper, story: Story }
 
-pub const stops: List<Stop> = [
+// The letters are numbered straight through.
+pub const stops: List<Stop> = first_round + second_round
+
+const first_round: List<Stop> = [
   Stop {
-    format: Format { columns: 3, rows: 2, folds: 1 },
-    seed: 7,
+    paper: :dealt(Format { columns: 3, rows: 2, folds: 1 }, seed: 7),
     story: Story {
       title: "The Wig",
       from: "Mrs. Tibbs",
@@ -23,8 +27,7 @@ pub const stops: List<Stop> = [
     },
   },
   Stop {
-    format: Format { columns: 3, rows: 2, folds: 2 },
-    seed: 1,
+    paper: :dealt(Format { columns: 3, rows: 2, folds: 2 }, seed: 1),
     story: Story {
       title: "The Tea Cozy",
       from: "Mrs. Quill",
@@ -41,8 +44,7 @@ pub const stops: List<Stop> = [
     },
   },
   Stop {
-    format: Format { columns: 4, rows: 3, folds: 2 },
-    seed: 6,
+    paper: :dealt(Format { columns: 4, rows: 3, folds: 2 }, seed: 6),
     story: Story {
       title: "The Bun",
       from: "Miss Lark",
@@ -61,8 +63,7 @@ pub const stops: List<Stop> = [
     },
   },
   Stop {
-    format: Format { columns: 3, rows: 3, folds: 3 },
-    seed: 5,
+    paper: :dealt(Format { columns: 3, rows: 3, folds: 3 }, seed: 5),
     story: Story {
       title: "The Marrow",
       from: "Dr. Leech",
@@ -81,8 +82,7 @@ pub const stops: List<Stop> = [
     },
   },
   Stop {
-    format: Format { columns: 4, rows: 3, folds: 3 },
-    seed: 10,
+    paper: :dealt(Format { columns: 4, rows: 3, folds: 3 }, seed: 10),
     story: Story {
       title: "The Duel",
       from: "Major Huff",
@@ -103,8 +103,7 @@ pub const stops: List<Stop> = [
     },
   },
   Stop {
-    format: Format { columns: 4, rows: 3, folds: 4 },
-    seed: 8,
+    paper: :dealt(Format { columns: 4, rows: 3, folds: 4 }, seed: 8),
     story: Story {
       title: "The Snail",
       from: "Lady Prune",
@@ -125,8 +124,7 @@ pub const stops: List<Stop> = [
     },
   },
   Stop {
-    format: Format { columns: 5, rows: 3, folds: 4 },
-    seed: 6,
+    paper: :dealt(Format { columns: 5, rows: 3, folds: 4 }, seed: 6),
     story: Story {
       title: "The Ladder",
       from: "Mr. Crumb",
@@ -149,8 +147,7 @@ pub const stops: List<Stop> = [
     },
   },
   Stop {
-    format: Format { columns: 4, rows: 4, folds: 4 },
-    seed: 12,
+    paper: :dealt(Format { columns: 4, rows: 4, folds: 4 }, seed: 12),
     story: Story {
       title: "The Goslings",
       from: "The Vicar",
@@ -173,8 +170,7 @@ pub const stops: List<Stop> = [
     },
   },
   Stop {
-    format: Format { columns: 4, rows: 4, folds: 5 },
-    seed: 1,
+    paper: :dealt(Format { columns: 4, rows: 4, folds: 5 }, seed: 1),
     story: Story {
       title: "The Wedding",
       from: "Mr. Tally",
@@ -198,8 +194,7 @@ pub const stops: List<Stop> = [
     },
   },
   Stop {
-    format: Format { columns: 5, rows: 4, folds: 5 },
-    seed: 2,
+    paper: :dealt(Format { columns: 5, rows: 4, folds: 5 }, seed: 2),
     story: Story {
       title: "The Truth",
       from: "Mrs. Tibbs",
@@ -222,6 +217,57 @@ pub const stops: List<Stop> = [
         "I am rather fond of him.",
         "He must never find out.",
         "The wig is true, though.",
+      ],
+    },
+  },
+]
+
+// The mice have been at these.
+const second_round: List<Stop> = [
+  Stop {
+    paper: :sketched(Sketch { front: ".AO .gg", back: "OS. P..", par: 1 }),
+    story: Story {
+      title: "The Moths",
+      from: "Mrs. Tibbs",
+      to: "Mrs. Quill",
+      house: "Rose Cottage",
+      gossip: ["There are mice in the mailbag!", "Mr. Pry swears it is moths."],
+    },
+  },
+  Stop {
+    paper: :sketched(Sketch { front: "O... g... OA..", back: "gg.O gg.P ggSO", par: 2 }),
+    story: Story {
+      title: "The Stilton",
+      from: "Mrs. Quill",
+      to: "Mr. Crumb",
+      house: "The Bakery",
+      gossip: [
+        "The mice are all my fault.",
+        "I posted a Stilton",
+        "to my sister in Bath.",
+        "It never left the bag.",
+        "Six mice moved into it.",
+        "They have sent for their aunts.",
+        "If asked, say moths.",
+      ],
+    },
+  },
+  Stop {
+    paper: :sketched(Sketch { front: "gO.. .O.g .Pgg", back: ".gO. .gO. AgSg", par: 3 }),
+    story: Story {
+      title: "The Cat",
+      from: "Mr. Crumb",
+      to: "Major Huff",
+      house: "The Barracks",
+      gossip: [
+        "The parish has hired a cat.",
+        "He is called Wellington.",
+        "He costs a herring a day.",
+        "He met one mouse",
+        "and fainted in my flour.",
+        "They now sleep in his fur.",
+        "I bake them tiny buns.",
+        "Send the army.",
       ],
     },
   },

@@ -1,5 +1,6 @@
 import random
 import ../post/pick { Pick }
+import ../post/round { stops }
 import ./helpers { backward, chosen_move, forward, sample_sheet }
 import ./sheet { Print }
 
@@ -133,8 +134,8 @@ fn can_be_shut(sheet: Sheet, packet: Packet, folds: Int) -> Bool {
   })
 }
 
-test "no letter of the round can be shut in fewer folds than par" {
+test "no numbered letter can be shut in fewer folds than par" {
   set_time_limit(5m)
-  letter = Pick.round(each(1..11)).letter()
+  letter = Pick.round(each(1..=stops.size)).letter()
   expect not can_be_shut(letter.sheet, letter.sheet.flat(), letter.par() - 1)
 }

@@ -1,5 +1,6 @@
 import test_tabs { BrowserTab, css, open_tab, wait }
 import ../helpers { fold, press, tally }
+import ../post/round { stops }
 
 with test_tabs
 
@@ -58,9 +59,9 @@ test "following the hints shuts a letter in par" {
   expect tab.count(css(".checklist .done")) == 4 and tally(tab) == "3 folds · par 3"
 }
 
-test "Show me shuts every letter of the round, whatever was folded before" {
+test "Show me shuts every numbered letter, whatever was folded before" {
   set_time_limit(120s)
-  number = each(1..11)
+  number = each(1..=stops.size)
   tab = open_tab("/?letter={number}")
   tab.set_frame_rate(4)
   fold(tab, "front", "left column")

@@ -1,5 +1,6 @@
 import test_tabs { BrowserTab, css, open_tab, wait }
-import ../helpers { fold, hand_over, press, title }
+import ../helpers { fold, hand_over, press, tally, title }
+import ../post/round { stops }
 
 with test_tabs
 
@@ -68,15 +69,19 @@ test "a delivery counts even if the carrier isn't heard out" {
   expect stars_in_rack(tab) == ["★★★"]
 }
 
-test "the last letter leads on to the sack" {
+test "the first round leads on to the second, and the last letter to the sack" {
   set_time_limit(120s)
-  tab = open_tab("/?letter=10")
+  (number, button, next) = each(
+    (10, "Next letter", "The Moths"),
+    (stops.size, "That’s the last. Open the sack", "A middling letter"),
+  )
+  tab = open_tab("/?letter={number}")
   tab.set_frame_rate(4)
   tab.click("Show me")
   wait(9s)
   hand_over(tab)
-  tab.click("That’s the last. Open the sack")
-  expect title(tab).starts_with("A middling letter")
+  tab.click(button)
+  expect title(tab).starts_with(next)
 }
 
 test "a letter whose stamp isn't in front is delivered with postage due" {
@@ -112,12 +117,30 @@ test "a letter from the sack earns no stars for the round's letter of the same n
   expect stars_in_rack(tab).is_empty()
 }
 
-test "once the whole round is delivered, the page opens at the first letter" {
-  tab = open_tab("/")
-  stars = List.filled_by(10, i => "[{i + 1},3]")
+fn store_deliveries(tab: BrowserTab, count: Size) {
+  stars = List.filled_by(count, i => "[{i + 1},3]")
   tab.store(:local, "deliveries", "\{\"stars\":[{stars.join(",")}]}")
+}
+
+test "once both rounds are delivered, the page opens at the first letter" {
+  tab = open_tab("/")
+  store_deliveries(tab, stops.size)
   tab.visit("/")
-  expect title(tab) == "The Wig" and stars_in_rack(tab).size == 10
+  expect title(tab) == "The Wig" and stars_in_rack(tab).size == stops.size
+}
+
+test "someone who finished the first round before the mice came starts at 11, and loses nothing" {
+  tab = open_tab("/")
+  store_deliveries(tab, 10)
+  tab.store(
+    :local,
+    "try/2",
+    `{"moves":[{"fold":{"edge":"left","depth":1,"onto":"back"}}],"is_unaided":true,"recency":1}`,
+  )
+  tab.visit("/")
+  expect tab.address() == "/?letter=11" and stars_in_rack(tab) == List.filled(10, "★★★")
+  tab.click("Letter 2, The Tea Cozy, delivered with 3 stars")
+  expect tally(tab) == "1 fold · par 2"
 }
 
 test "Another from the sack is never the letter that was just delivered" {

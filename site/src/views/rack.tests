@@ -29,7 +29,7 @@ test "Back returns to the last letter, even from the carrier's hands" {
 }
 
 test "an address that names no letter opens the first" {
-  expect title(open_tab(each("/?letter=11", "/?letter=long-x"))) == "The Wig"
+  expect title(open_tab(each("/?letter=17", "/?letter=long-x"))) == "The Wig"
 }
 
 test "a friend who follows the link to a letter from the sack gets the same one" {
