@@ -13,10 +13,12 @@ pub data Tile { x: Int, y: Int, print: Print, side: Side, is_upside_down: Bool, 
 // The tiles that lie at one level, and so cast one shadow on those below.
 pub data Ply { key level: Int, tiles: List<Tile> }
 
-// Lowest first. These are the very faces that the carrier sees.
+// Lowest first. These are the very faces that the carrier sees, and the holes that lie over them or
+// over the desk.
 pub fn plies(sheet: Sheet, packet: Packet) -> List<Ply> {
+  holes = packet.squares.filter(it => sheet.is_hole(it) and not sheet.is_buried(packet, it, :front))
   var by_level = Map<Int, List<Tile>>()
-  for square in outer_squares(sheet, packet, :front) {
+  for square in outer_squares(sheet, packet, :front) + holes {
     by_level.get_or_insert(square.level, []).push(Tile {
       x: square.x,
       y: square.y,
@@ -41,13 +43,25 @@ pub table print_name(print: Print) -> Literal {
 
 // The same picture in words, for a screen reader.
 pub fn describe(sheet: Sheet, packet: Packet) -> Text {
-  tiles = plies(sheet, packet).flat_map(ply => ply.tiles).sorted_by(tile => (tile.y, tile.x))
+  tiles = plies(sheet, packet).flat_map(ply => ply.tiles)
   rows = List.filled_by(packet.height, y => {
-    names = tiles.filter(tile => tile.y == y).map(tile => "{print_name(tile.print)}")
+    names = List.filled_by(
+      packet.width,
+      x => describe_stack(tiles.filter(tile => tile.x == x and tile.y == y)),
+    )
     "Row {y + 1}: {names.join(", ")}."
   })
 
   rows.join(" ")
+}
+
+fn describe_stack(tiles: [Tile]) -> Text {
+  seen = if tiles[0].print == :hole { "the desk" } else { print_name(tiles[0].print) }
+  match tiles.count(tile => tile.print == :hole) {
+    0 => "{seen}"
+    1 => "{seen} through a hole"
+    holes => "{seen} through {holes} holes"
+  }
 }
 
 // SVG doesn't wrap text by itself.

@@ -13,6 +13,9 @@ text { text-anchor: middle; fill: var(--ink); text-rendering: geometricPrecision
   stroke-dashoffset: 1;
 }
 
+.rim { fill-rule: evenodd }
+.bites { fill: none; stroke: #7a5a30; stroke-width: 1.1; stroke-linejoin: round }
+
 .wash { fill: #d45fb8; opacity: 0.19 }
 .spoken .wash { fill: #ffd84d; stroke: var(--gossip); stroke-width: 2; opacity: 1 }
 .scrap { fill: var(--gossip); font-size: 14.5px; font-style: italic }

@@ -6,6 +6,13 @@ import ../rules/sheet { Sheet }
 
 const most_edges_drawn = 5
 
+// The edge of a hole, about its square's middle. It clears the longest scrap.
+const bites = "M-36 -39A9 9 0 0 1 -21 -40A8 8 0 0 1 -9 -38A11 11 0 0 1 8 -40A8 8 0 0 1 20 -38"
+  + "A9 9 0 0 1 35 -39A9 9 0 0 1 42 -27A9 9 0 0 1 41 -13A10 10 0 0 1 42 3A7 7 0 0 1 41 15"
+  + "A8 8 0 0 1 42 28A9 9 0 0 1 34 40A10 10 0 0 1 18 39A8 8 0 0 1 6 41A10 10 0 0 1 -10 39"
+  + "A8 8 0 0 1 -22 41A8 8 0 0 1 -35 39A9 9 0 0 1 -42 27A10 10 0 0 1 -41 11A8 8 0 0 1 -42 -2"
+  + "A9 9 0 0 1 -41 -16A7 7 0 0 1 -42 -28A8 8 0 0 1 -36 -39Z"
+
 // A scrap lights up while its words are being `spoken`.
 pub view Face(sheet: Sheet, story: Story, packet: Packet, spoken: Str = "") {
   drawn = plies(sheet, packet)
@@ -15,11 +22,13 @@ pub view Face(sheet: Sheet, story: Story, packet: Packet, spoken: Str = "") {
     role="img"
     aria-label={describe(sheet, packet)}
   >
-    for tile in drawn.flat_map(ply => ply.tiles) key (tile.x, tile.y) { <Thickness tile={tile}/> }
+    for ply in drawn {
+      for tile in ply.tiles key (tile.x, tile.y) { <Thickness tile={tile}/> }
+    }
     for ply in drawn {
       <g class="shadow">
         for tile in ply.tiles key (tile.x, tile.y) {
-          <rect x={tile.x * 100} y={tile.y * 100 + 1} width="100" height="100"/>
+          <g transform="translate(0 1) {placing(tile)}"><Outline tile={tile}/></g>
         }
       </g>
       for tile in ply.tiles key (tile.x, tile.y) {
@@ -32,32 +41,45 @@ pub view Face(sheet: Sheet, story: Story, packet: Packet, spoken: Str = "") {
 // The layers under a tile, whose edges peep out to its right and below it.
 view Thickness(tile: Tile) {
   for depth in reverse 1..min(tile.layers, most_edges_drawn) {
-    <rect
-      class="edge"
-      x={tile.x * 100 + depth}
-      y={tile.y * 100 + depth}
-      width="100.5"
-      height="100.5"
-    />
+    <g class="edge" transform="translate({depth} {depth}) {placing(tile)} scale(1.01)">
+      <Outline tile={tile}/>
+    </g>
   }
 }
 
-view PrintedTile(tile: Tile, story: Story, spoken: Str) {
+fn placing(tile: Tile) -> Text {
   turn = if tile.is_upside_down { 180 } else { 0 }
+  "translate({tile.x * 100 + 50} {tile.y * 100 + 50}) rotate({turn})"
+}
 
+// All the paper that a tile has. A hole's bites go right through, so they're mirrored on the back.
+view Outline(tile: Tile) {
+  if tile.print == :hole {
+    <path class="rim" d="M-50-50H50V50H-50Z{bites}" transform={mirroring(tile)}/>
+  } else {
+    <rect x="-50" y="-50" width="100" height="100"/>
+  }
+}
+
+fn mirroring(tile: Tile) -> Text? {
+  if tile.side == :back { "scale(-1 1)" } else { none }
+}
+
+view PrintedTile(tile: Tile, story: Story, spoken: Str) {
   <g
     class="tile {print_name(tile.print)}"
     class.spoken={tile.print == :gossip(spoken)}
-    transform="translate({tile.x * 100 + 50} {tile.y * 100 + 50}) rotate({turn})"
+    transform={placing(tile)}
   >
-    <rect class="sheet-{tile.side.name}" x="-50" y="-50" width="100" height="100"/>
+    <g class="sheet-{tile.side.name}"><Outline tile={tile}/></g>
     <rect class="creases" x="-50" y="-50" width="100" height="100"/>
     match tile.print {
-      :blank | :hole => {}
+      :blank => {}
       :address => <Address name={story.to} house={story.house}/>
       :stamp => <Stamp/>
       :seal => <Seal/>
       :gossip(words) => <Scrap words={words}/>
+      :hole => <path class="bites" d={bites} transform={mirroring(tile)}/>
     }
   </g>
 }
