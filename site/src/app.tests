@@ -1,5 +1,5 @@
-import test_tabs { css, open_tab, wait }
-import ./helpers { flat_back, flat_front, fold, picture, press, tally }
+import test_tabs { BrowserTab, css, open_tab, wait }
+import ./helpers { flat_back, flat_front, fold, hand_over, picture, press, remark, speech, tally }
 
 with test_tabs
 
@@ -73,7 +73,7 @@ test "nothing swings for someone who has asked for less motion" {
 test "the instructions open, list the keys and close" {
   tab = open_tab("/")
   tab.click("How to play")
-  expect tab.is_visible("Cancel a drag")
+  expect tab.is_visible("Cancel a drag") and tab.is_visible("A hole hides nothing.")
   tab.click("To the desk")
   expect not tab.is_visible("Cancel a drag")
 }
@@ -119,4 +119,89 @@ test "no run of random clicks breaks the page" {
   tab = open_tab("/")
   tab.set_frame_rate(4)
   tab.run_random_steps(150)
+}
+
+fn marks_won(tab: BrowserTab) -> List<Text> { tab.texts(css(".marks .won")) }
+
+test "letter 11 is prepaid with its address showing through a hole" {
+  tab = open_tab("/?letter=11")
+  fold(tab, "front", "right column")
+  expect tab.is_visible("Row 1, column 2: 2 layers")
+  expect picture(tab, "front").starts_with("Row 1: blank, address through a hole.")
+  hand_over(tab)
+  expect tab.texts(css(".postage")) == ["PAID"] and marks_won(tab).size == 3
+}
+
+test "on letter 12, he reads one uncovered scrap, and then two through holes" {
+  tab = open_tab("/?letter=12")
+  fold(tab, "back", "left 2 columns")
+  expect tab.is_visible("3 showing")
+  tab.click("Hand it over")
+  var heard = List<Text>()
+  for _ in 0..40 {
+    if heard.last() != speech(tab) { heard.push(speech(tab)) }
+    wait(500ms)
+  }
+
+  expect heard == [
+    "What have we here?",
+    "The mice are all my fault.",
+    "And through this little hole…",
+    "I posted a Stilton",
+    "They have sent for their aunts.",
+    "And on the back?",
+    "Well, I never! Have it back. I’ve got it by heart.",
+  ]
+}
+
+test "on letter 12, one scrap through a hole has the packet handed back" {
+  tab = open_tab("/?letter=12")
+  fold(tab, "back", "left column")
+  fold(tab, "front", "top row")
+  expect tab.texts(css(".checklist small"))[..3] == ["done", "done", "1 showing"]
+  expect picture(tab, "front").starts_with("Row 1: gossip through a hole,")
+  hand_over(tab)
+  expect speech(tab).starts_with("Well, I never!") and tab.count(css(".delivery")) == 0
+  tab.click("Back to the desk")
+  press(tab, "Undo")
+  fold(tab, "front", "left column")
+  hand_over(tab)
+  expect marks_won(tab).size == 3
+}
+
+test "on letter 12, a stamp that shows through a hole can't be postmarked" {
+  tab = open_tab("/?letter=12")
+  for flap in ["left column", "top row"] { fold(tab, "back", flap) }
+
+  fold(tab, "front", "left column")
+  for print in ["address", "stamp"] { expect picture(tab, "front").contains("{print} through") }
+
+  hand_over(tab)
+  expect speech(tab) == "I can see the stamp, but I can’t postmark it. Postage due."
+  expect tab.texts(css(".postage")) == ["DUE"] and marks_won(tab) == ["Without help"]
+}
+
+test "on letter 12, a hint names both ways back" {
+  tab = open_tab("/?letter=12")
+  for flap in ["left column", "top row"] { fold(tab, "back", flap) }
+
+  fold(tab, "front", "right column")
+  tab.click("Hint")
+  expect remark(tab)
+    == "It can’t be done from here. "
+      + "Undo 1 move to send it postage due, or 2 to get the stamp in front."
+}
+
+test "on letter 13, a hint leads to a seal that shows through two holes" {
+  tab = open_tab("/?letter=13")
+  fold(tab, "front", "right column")
+  tab.click("Hint")
+  expect remark(tab) == "On the back, fold in the top row. You didn’t hear it from me."
+  fold(tab, "back", "top row")
+  expect tab.is_visible("Row 1, column 2: 2 layers")
+  tab.reload()
+  fold(tab, "back", "top row")
+  expect picture(tab, "back") == "Row 1: blank, seal through 2 holes, blank."
+  hand_over(tab)
+  expect marks_won(tab) == ["Stamp in front", "Folded in par"]
 }

@@ -12,6 +12,9 @@ pub fn tally(tab: BrowserTab) -> Text { tab.texts(css(".tally")).join("") }
 // What the carrier is saying, while he has the packet.
 pub fn speech(tab: BrowserTab) -> Text { tab.texts(css("dialog .speech")).join("") }
 
+// What he's saying while he waits.
+pub fn remark(tab: BrowserTab) -> Text { tab.texts(css("aside .speech")).join("") }
+
 // Clicks, and waits for the paper to stop moving.
 pub fn press(tab: BrowserTab, button: Str) {
   tab.click(button)

@@ -94,6 +94,24 @@ pub fn read_aloud(sheet: Sheet, packet: Packet, side: Side) -> List<Text> {
   outer_prints(sheet, packet, side).filter_map(print => print.gossip_words())
 }
 
+pub type Whereabouts = uncovered(Side) | under_hole(Side) | buried
+
+// Where to look for a print that the sheet has once.
+pub fn whereabouts(sheet: Sheet, packet: Packet, print: Print) -> Whereabouts {
+  claim match result {
+    :uncovered(side) => shows_uncovered(sheet, packet, side, print)
+    :under_hole(side) => shows(sheet, packet, side, print) and not shows_uncovered(sheet, packet, side, print)
+    :buried => every side: Side { not shows(sheet, packet, side, print) }
+  }
+
+  for side in Side.all {
+    if uncovered_prints(sheet, packet, side).has(print) { return :uncovered(side) }
+    if outer_prints(sheet, packet, side).has(print) { return :under_hole(side) }
+  }
+
+  :buried
+}
+
 pub fn judge(sheet: Sheet, packet: Packet) -> Verdict {
   claim result.is_accepted() == is_shut(sheet, packet)
   claim (result == :prepaid)

@@ -1,10 +1,8 @@
-import test_tabs { BrowserTab, css, open_tab, wait }
-import ../helpers { fold, press, tally }
+import test_tabs { css, open_tab, wait }
+import ../helpers { fold, press, remark, tally }
 import ../post/round { stops }
 
 with test_tabs
-
-fn remark(tab: BrowserTab) -> Text { tab.texts(css("aside .speech")).join("") }
 
 test "a hint names a fold and marks its arrow, until the next move" {
   tab = open_tab("/")

@@ -1,6 +1,6 @@
 // Where the carrier waits, with a list of what he'll look for.
 import icons { Icon }
-import ../rules/carrier { outer_prints, read_aloud }
+import ../rules/carrier { read_aloud, whereabouts }
 import ../rules/moves { Side }
 import ../rules/sheet { Print }
 import ../state/desk
@@ -52,12 +52,10 @@ view Placed(label: Str, print: Print, side: Side) {
 }
 
 fn misplacement(print: Print, side: Side) -> Text? {
-  if outer_prints(desk.sheet, desk.packet, side).has(print) { return none }
-  other = side.opposite()
-  if outer_prints(desk.sheet, desk.packet, other).has(print) {
-    "on the {other.name}"
-  } else {
-    "buried"
+  match whereabouts(desk.sheet, desk.packet, print) {
+    :buried => "buried"
+    :under_hole(_) if print == :stamp => "under a hole"
+    :uncovered(seen) | :under_hole(seen) => if seen == side { none } else { "on the {seen.name}" }
   }
 }
 

@@ -20,3 +20,14 @@ test "the carrier sulks once there's nothing to read" {
   expect tab.count(css(".checklist .done")) == 4
   expect tab.is_visible("Not a word showing. How very unneighborly.")
 }
+
+test "the checklist counts the address through a hole, and on neither side the stamp" {
+  tab = open_tab("/?letter=12")
+  notes = css(".checklist small")
+  for flap in ["left column", "top row"] { fold(tab, "back", flap) }
+
+  fold(tab, "front", "left column")
+  expect tab.texts(notes) == ["done", "done", "done", "under a hole"]
+  press(tab, "Turn over")
+  expect tab.texts(notes) == ["on the back", "on the front", "done", "under a hole"]
+}
