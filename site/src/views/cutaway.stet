@@ -2,6 +2,7 @@
 import ../drawing/section { Cut, End, Strip, strips }
 import ../drawing/tiles { print_name }
 import ../rules/moves { Side }
+import ../rules/sheet { Print }
 import ../state/desk
 
 const width = 260.0
@@ -10,6 +11,9 @@ const height = 120.0
 // A square is drawn straight for this share of its stack's width on each side of the middle. The
 // rest is left for bends.
 const straight = 0.3
+
+// A print or a hole takes up this share on each side of the middle.
+const marked = 0.22
 
 // How many stacks and lines have to fit in the picture.
 data Grid { stacks: Int, lines: Int }
@@ -33,7 +37,8 @@ pub view Cutaway(cut: Cut, chosen_stack: Int, caption: Str) {
 
   <figure>
     <figcaption>{caption}</figcaption>
-    <svg viewBox="0 0 {width} {height}" role="img" aria-label={caption}>
+    <small aria-hidden="true">"front"</small>
+    <svg viewBox="0 0 {width} {height}" role="img" aria-label="{caption}, with the front at the top">
       <rect
         class="chosen"
         x={grid.x(chosen_stack) - grid.stack_width() / 2.0}
@@ -43,38 +48,61 @@ pub view Cutaway(cut: Cut, chosen_stack: Int, caption: Str) {
       />
       for i, strip in pieces key i { <EdgeOn strip={strip} grid={grid}/> }
     </svg>
+    <small aria-hidden="true">"back"</small>
   </figure>
+}
+
+pub view CutawayKey() {
+  <ul class="key" aria-label="Key to the edge-on pictures">
+    for print in [Print.address, :stamp, :seal, :gossip(""), :hole] key print_name(print) {
+      <li>
+        <svg viewBox="0 0 24 8" aria-hidden="true">
+          if print == :hole {
+            <path d="M1 4H4M20 4H23"/>
+            <path class="gap" d="M4 4H20"/>
+          } else {
+            <rect class="ink-{print_name(print)}" width="24" height="8"/>
+          }
+        </svg>
+        {print_name(print)}
+      </li>
+    }
+  </ul>
 }
 
 view EdgeOn(strip: Strip, grid: Grid) {
   thickness = grid.line_gap() * 0.28
+  reach = grid.stack_width() * marked
+  is_hole = desk.sheet.is_hole(strip.square)
+  from = if is_hole { reach } else { 0.0 }
 
   <g transform="translate({grid.x(strip.stack)} {grid.y(strip.line)})">
-    for side in Side.all {
+    if is_hole { <path class="gap" d="M{-reach} 0H{reach}"/> }
+    for side in Side.all if not is_hole {
       <rect
         class="ink-{print_name(desk.sheet.print_toward(strip.square, side))}"
-        x={grid.stack_width() * -0.22}
+        x={-reach}
         y={if side == :front { -thickness } else { 0.0 }}
-        width={grid.stack_width() * 0.44}
+        width={2.0 * reach}
         height={thickness}
       />
     }
-    <path d={half_path(strip.start, strip.line, grid)} transform="scale(-1 1)"/>
-    <path d={half_path(strip.finish, strip.line, grid)}/>
+    <path d={half_path(from, strip.start, strip.line, grid)} transform="scale(-1 1)"/>
+    <path d={half_path(from, strip.finish, strip.line, grid)}/>
   </g>
 }
 
-// From the middle of a square rightward. Each of a bend's two squares draws half of it, and a bend
+// From the middle of a square, or the edge of its hole, rightward. Each of a bend's two squares draws half of it, and a bend
 // round more layers reaches out further, so that bends nest without touching.
-fn half_path(end: End, line: Int, grid: Grid) -> Text {
+fn half_path(from: F64, end: End, line: Int, grid: Grid) -> Text {
   across = grid.stack_width()
   match end {
-    :stops => "M0 0H{across * straight}"
-    :runs_on => "M0 0H{across / 2.0}"
+    :stops => "M{from} 0H{across * straight}"
+    :runs_on => "M{from} 0H{across / 2.0}"
     :bends(to_line) => {
       drop = (grid.y(to_line) - grid.y(line)) / 2.0
       reach = across * (0.5 - straight) * F64((to_line - line).abs()) / F64(grid.lines)
-      "M0 0H{across * straight}a{reach} {drop.abs()} 0 0 {if drop > 0.0 { 1 } else { 0 }} {reach} {drop}"
+      "M{from} 0H{across * straight}a{reach} {drop.abs()} 0 0 {if drop > 0.0 { 1 } else { 0 }} {reach} {drop}"
     }
   }
 }

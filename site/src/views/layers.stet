@@ -3,7 +3,7 @@ import ../drawing/tiles { print_name }
 import ../rules/moves { Side }
 import ../rules/packet { Packet }
 import ../state/desk
-import ./cutaway { Cutaway }
+import ./cutaway { Cutaway, CutawayKey }
 
 // A choice only lasts while the packet stays the same, since a fold renumbers the stacks.
 data Choice { packet: Packet, stack: (Int, Int) }
@@ -27,6 +27,7 @@ pub view Layers() {
     <Thicknesses/>
     <Cutaway cut={:along_row(y)} chosen_stack={x} caption="Row {y + 1}, edge on"/>
     <Cutaway cut={:along_column(x)} chosen_stack={y} caption="Column {x + 1}, edge on"/>
+    <div class="legend"><CutawayKey/></div>
     <Contents x={x} y={y}/>
   </section>
 }
@@ -58,9 +59,13 @@ view Contents(x: Int, y: Int) {
     <ol>
       for square in desk.packet.stack(x, y) key square.level {
         <li>
-          for side in Side.all {
-            name = print_name(desk.sheet.print_toward(square, side))
-            <span class="sheet-{square.side_toward(side).name} print-{name}">"{name} "</span>
+          if desk.sheet.is_hole(square) {
+            <span class="print-hole">"hole"</span>
+          } else {
+            for side in Side.all {
+              name = print_name(desk.sheet.print_toward(square, side))
+              <span class="sheet-{square.side_toward(side).name} print-{name}">"{name} "</span>
+            }
           }
         </li>
       }

@@ -43,3 +43,28 @@ test "the cuts draw each print on its own side of its own layer" {
   expect tab.attribute(css("{row} .ink-stamp ~ path:last-child"), "d")
     == "M0 0H39a13 12 0 0 1 13 12"
 }
+
+test "a hole is listed as a layer, and is a gap in the cuts" {
+  tab = open_tab("/?letter=11")
+  fold(tab, "front", "right column")
+  expect tab.texts(css(".contents li")) == ["hole", "address seal"]
+  for cut in ["figure:first-of-type", "figure:last-of-type"] {
+    expect tab.count(css("{cut} g:has(.gap)")) == 1 and tab.count(css("{cut} .gap ~ rect")) == 0
+  }
+
+  // The hole is the front layer of the second stack, and its paper starts 28.6 from the middle.
+  hole = "figure:first-of-type g:has(.gap)"
+  expect tab.attribute(css(hole), "transform") == "translate(195 48)"
+  expect (tab.attribute(css("{hole} path:last-child"), "d") else "").starts_with("M28.6 0H39")
+}
+
+test "the cuts have a key to their colors, and say which side is the front" {
+  tab = open_tab("/")
+  expect tab.texts(css(".key li")) == ["address", "stamp", "seal", "gossip", "hole"]
+  for name in ["address", "stamp", "seal", "gossip"] {
+    expect tab.texts(css(".key li:has(.ink-{name})")) == [name]
+  }
+
+  expect tab.texts(css(".layers figure small:has(+ svg)")) == ["front", "front"]
+  expect tab.texts(css(".layers figure svg + small")) == ["back", "back"]
+}
