@@ -13,12 +13,20 @@ expect Pick.from_code(each("", "0", "17", "-1", "long-", "huge-3", "wig")) is no
 
 test "the carrier reads all of a flat letter from the sack, and none once it's solved" {
   set_time_limit(120s)
-  pick = Pick.sack(each(Length.short, Length.middling, Length.long), each(1, Int.max_value()))
+  pick = Pick.sack(each(Length.all), each(1, Int.max_value()))
   (letter, story) = (pick.letter(), pick.story())
   flat = letter.sheet.flat()
   heard = script(letter, flat).filter(beat => beat.is_quote).map(beat => beat.line)
   expect heard.sorted() == story.gossip.sorted()
   expect not script(letter, flat.after_all(letter.solution)).any(beat => beat.is_quote)
+}
+
+test "a nibbled letter is 4 by 4, with three holes, 11 scraps and par 4" (number: Int) {
+  set_time_limit(120s)
+  letter = Pick.sack(:nibbled, number).letter()
+  sheet = letter.sheet
+  expect (sheet.columns, sheet.rows, sheet.front.count(print => print == :hole)) == (4, 4, 3)
+  expect letter.gossip.size == 11 and letter.par() == 4
 }
 
 // One side of a sheet, row by row. A is the address, P the penny stamp, S the seal, O a hole, and
@@ -68,6 +76,7 @@ test puzzle {
   "short-9223372036854775807" => ("5 A . P / . . . S / 9 . . .", "3 . . 7 / 8 . . 1 / . 4 2 6", 3)
   "middling-9999"             => (". . . . / 9 3 . 12 / . 1 . 10 / . . 7 5", "S . A 6 / . . P . / 13 11 4 . / 8 . 2 .", 4)
   "long-9999"                 => (". . . 12 . / . A P . . / 10 16 14 . 8 / 5 . . . .", ". 1 9 17 . / 13 . . 15 . / 2 3 . . . / 7 4 S 6 11", 5)
+  "nibbled-9999"              => ("2 . P O / . 3 S . / 8 . 5 A / . 10 O O", "7 4 11 O / 9 . . . / . . . 6 / 1 . O O", 4)
 }
 
 // One short sum of the puzzles and the words of the sack's first fifty letters of a length.
@@ -84,5 +93,5 @@ fn fingerprint(length: Length) -> Text {
 test "the sack deals the letters that it always has" {
   set_time_limit(120s)
   expect Length.all.map(length => fingerprint(length))
-    == ["9b681ddd3b4a27c0", "7fac38c6ed4ffd1d", "5889711e9ae54d61"]
+    == ["9b681ddd3b4a27c0", "7fac38c6ed4ffd1d", "5889711e9ae54d61", "e2269799db5ebf1a"]
 }

@@ -3,10 +3,11 @@ import random
 import ../rules/dealer { Format }
 import ./story { Story }
 
-pub table Length | format: Format                           | scraps: Size {
-  short          | Format { columns: 4, rows: 3, folds: 3 } | 9
-  middling       | Format { columns: 4, rows: 4, folds: 4 } | 13
-  long           | Format { columns: 5, rows: 4, folds: 5 } | 17
+pub table Length | format: Format                                     | scraps: Size {
+  short          | Format { columns: 4, rows: 3, folds: 3 }           | 9
+  middling       | Format { columns: 4, rows: 4, folds: 4 }           | 13
+  long           | Format { columns: 5, rows: 4, folds: 5 }           | 17
+  nibbled        | Format { columns: 4, rows: 4, folds: 4, holes: 3 } | 11
 }
 
 const households: List<(Text, Text)> = [

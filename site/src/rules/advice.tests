@@ -25,9 +25,11 @@ test "whatever has been played, following the hints gets the letter accepted" (
   seed: Int,
   choices: List<u8>,
   wants_stamp: Bool,
+  has_holes: Bool,
 ) {
   goal = if wants_stamp { Goal.prepaid } else { Goal.accepted }
-  letter = deal(Format { columns: 4, rows: 3, folds: 3 }, sample_gossip, seed)
+  format = Format { columns: 4, rows: 3, folds: 3, holes: if has_holes { 2 } else { 0 } }
+  letter = deal(format, sample_gossip, seed)
   sheet = letter.sheet
   var moves = List<Move>()
   for choice in choices {

@@ -100,7 +100,8 @@ pub type Whereabouts = uncovered(Side) | under_hole(Side) | buried
 pub fn whereabouts(sheet: Sheet, packet: Packet, print: Print) -> Whereabouts {
   claim match result {
     :uncovered(side) => shows_uncovered(sheet, packet, side, print)
-    :under_hole(side) => shows(sheet, packet, side, print) and not shows_uncovered(sheet, packet, side, print)
+    :under_hole(side) =>
+      shows(sheet, packet, side, print) and not shows_uncovered(sheet, packet, side, print)
     :buried => every side: Side { not shows(sheet, packet, side, print) }
   }
 

@@ -38,9 +38,10 @@ pub fn puzzle_from(sheet: Sheet, gossip: [Text], par: Int) -> Letter? {
     letter.sheet == sheet and letter.gossip == gossip and is_puzzle(letter, par)
   }
 
+  // Most drafts with holes fail the first of these, which is also the narrowest search.
   flat = sheet.flat()
-  if count_folds(try shortest_route(sheet, flat, :accepted)) < par { return none }
   if sheet.has_holes() and shortest_route(sheet, flat, :uncovered) is not none { return none }
+  if count_folds(try shortest_route(sheet, flat, :accepted)) < par { return none }
   solution = try shortest_route(sheet, flat, :prepaid)
   if count_folds(solution) > par { return none }
   Letter.checked(sheet, gossip, solution)

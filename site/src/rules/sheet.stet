@@ -17,8 +17,9 @@ pub data Sheet { columns: Span, rows: Span, front: List<Print>, back: List<Print
     and back.size == front.size
     and every i in 0..front.size { (front[i] is :hole) == (back[i] is :hole) }
 
-pub fn Sheet.blank(columns: Span, rows: Span) -> Sheet {
-  side = List.filled(columns * rows, Print.blank)
+// The holes are numbered in the front's reading order, from 0.
+pub fn Sheet.blank(columns: Span, rows: Span, holes: [Int] = []) -> Sheet {
+  side = List.filled_by(columns * rows, i => if holes.has(i) { Print.hole } else { Print.blank })
   Sheet { columns, rows, front: side, back: side }
 }
 

@@ -139,3 +139,9 @@ test "no numbered letter can be shut in fewer folds than par" {
   letter = Pick.round(each(1..=stops.size)).letter()
   expect not can_be_shut(letter.sheet, letter.sheet.flat(), letter.par() - 1)
 }
+
+test "a search that skips nothing agrees that a nibbled letter needs its holes, and four folds" {
+  set_time_limit(5m)
+  sheet = Pick.sack(:nibbled, each(1, 9999)).letter().sheet
+  expect Goal.all.map(goal => fewest_folds(sheet, sheet.flat(), goal)) == [some(4), some(4), none]
+}

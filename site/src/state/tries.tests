@@ -251,3 +251,18 @@ test "with the sack full, what's kept agrees with a plain list, from the oldest 
     }
   }
 }
+
+test "nibbled letters share the sack's twenty places" {
+  set_time_limit(120s)
+  codes = ["short-1"] + List.filled_by(20, i => "nibbled-{i + 1}")
+  tab = open_blank_tab()
+  for code in codes {
+    tab.visit("/?letter={code}")
+    tab.click("On the front, fold in the left column")
+  }
+
+  for code in codes {
+    tab.visit("/?letter={code}")
+    expect tally(tab) == if code == "short-1" { "0 folds · par 3" } else { "1 fold · par 4" }
+  }
+}

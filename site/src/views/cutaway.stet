@@ -38,7 +38,11 @@ pub view Cutaway(cut: Cut, chosen_stack: Int, caption: Str) {
   <figure>
     <figcaption>{caption}</figcaption>
     <small aria-hidden="true">"front"</small>
-    <svg viewBox="0 0 {width} {height}" role="img" aria-label="{caption}, with the front at the top">
+    <svg
+      viewBox="0 0 {width} {height}"
+      role="img"
+      aria-label="{caption}, with the front at the top"
+    >
       <rect
         class="chosen"
         x={grid.x(chosen_stack) - grid.stack_width() / 2.0}
@@ -92,8 +96,9 @@ view EdgeOn(strip: Strip, grid: Grid) {
   </g>
 }
 
-// From the middle of a square, or the edge of its hole, rightward. Each of a bend's two squares draws half of it, and a bend
-// round more layers reaches out further, so that bends nest without touching.
+// From the middle of a square, or the edge of its hole, rightward. Each of a bend's two squares
+// draws half of it, and a bend round more layers reaches out further, so that bends nest without
+// touching.
 fn half_path(from: F64, end: End, line: Int, grid: Grid) -> Text {
   across = grid.stack_width()
   match end {

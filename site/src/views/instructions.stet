@@ -33,7 +33,10 @@ pub view Instructions() {
           "The front folds forward and the back folds backward. A fold takes every layer with it, "
           "and moves up to half of the packet."
         </li>
-        <li><b>"What’s buried stays buried, "</b>"so never fold whole paper over the address or the seal."</li>
+        <li>
+          <b>"What’s buried stays buried, "</b>
+          "so never fold whole paper over the address or the seal."
+        </li>
         <li>
           <b>"A hole hides nothing. "</b>
           "It folds like any square, but shows the first whole one beneath it. The address and the "

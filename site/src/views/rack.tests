@@ -1,5 +1,5 @@
 import test_tabs { css, open_tab, wait }
-import ../helpers { flat_front, fold, picture, tally, title }
+import ../helpers { flat_front, fold, hand_over, picture, tally, title }
 
 with test_tabs
 
@@ -55,4 +55,20 @@ test "an old link opens the puzzle that it always did" {
     "Our lodger kissed the scarecrow.",
     "The beadle borrows my teeth.",
   ]
+}
+
+test "the sack has nibbled letters, which Show me sends prepaid by way of a hole" {
+  tab = open_tab("/")
+  tab.click("The sack")
+  tab.click(css("[role=menuitem]", showing: "A nibbled letter"))
+  expect title(tab).starts_with("A nibbled letter, No. ") and tab.count(css("#front .hole")) == 3
+  tab.visit("/?letter=nibbled-9999")
+  tab.set_frame_rate(4)
+  tab.click("Show me")
+  wait(9s)
+  expect tally(tab) == "4 folds · par 4"
+  expect picture(tab, "front").contains("address through")
+    or picture(tab, "back").contains("seal through")
+  hand_over(tab)
+  expect tab.texts(css(".postage")) == ["PAID"]
 }
