@@ -72,6 +72,9 @@ test puzzle {
   "11"                        => (". A O / . 1 2", ". S O / . . P", 1)
   "12"                        => ("O . . . / 1 . . . / O A . .", "O . 3 2 / P . 5 4 / O S 7 6", 2)
   "13"                        => ("1 O . . / . O . 2 / . P 3 4", ". O 5 . / . O 6 . / 8 S 7 A", 3)
+  "14"                        => ("S O 1 6 / 4 . 9 O / . 5 3 .", "7 O 2 . / . P . O / 8 A . .", 4)
+  "15"                        => (". O 2 5 / . P S O / O O . . / . . 3 1", "4 O . 9 / 6 8 . O / O O A 10 / . . 7 .", 4)
+  "16"                        => ("12 S 5 A . / . . . . O / . 10 7 O P / 1 . 6 O .", ". 9 . . . / 13 3 . 11 O / 8 2 . O . / . . 4 O 14", 5)
   "short-1"                   => ("1 . . 7 / A P S . / 2 . . .", "5 . . 3 / 4 . . . / 9 . 8 6", 3)
   "short-9223372036854775807" => ("5 A . P / . . . S / 9 . . .", "3 . . 7 / 8 . . 1 / . 4 2 6", 3)
   "middling-9999"             => (". . . . / 9 3 . 12 / . 1 . 10 / . . 7 5", "S . A 6 / . . P . / 13 11 4 . / 8 . 2 .", 4)

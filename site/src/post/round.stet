@@ -271,4 +271,70 @@ const second_round: List<Stop> = [
       ],
     },
   },
+  Stop {
+    paper: :dealt(Format { columns: 4, rows: 3, folds: 4, holes: 2 }, seed: 8),
+    story: Story {
+      title: "The Siege",
+      from: "Major Huff",
+      to: "Lady Prune",
+      house: "Prune Hall",
+      gossip: [
+        "I laid siege to the mailbag.",
+        "I had forty traps",
+        "and a plan of attack.",
+        "I caught the vicar twice.",
+        "I ate the bait myself.",
+        "At dawn the enemy squeaked.",
+        "I spent all day on a chair.",
+        "They have taken my hat.",
+        "I have asked for terms.",
+      ],
+    },
+  },
+  Stop {
+    paper: :dealt(Format { columns: 4, rows: 4, folds: 4, holes: 4 }, seed: 4),
+    story: Story {
+      title: "The Pupils",
+      from: "Miss Lark",
+      to: "Dr. Leech",
+      house: "The Surgery",
+      gossip: [
+        "The mice have come to school.",
+        "They sit in the Major’s hat.",
+        "They ate the spelling book",
+        "and now they can spell.",
+        "One is top of the class.",
+        "She corrects my Latin.",
+        "I have promised her a prize.",
+        "Today they borrowed a pen.",
+        "Whatever can it be for?",
+        "Send me something for nerves.",
+      ],
+    },
+  },
+  Stop {
+    paper: :dealt(Format { columns: 5, rows: 4, folds: 5, holes: 3 }, seed: 13),
+    story: Story {
+      title: "The Reply",
+      from: "The Mice",
+      to: "Mrs. Tibbs",
+      house: "Pump Lane",
+      gossip: [
+        "Dear Madam, we are the mice.",
+        "We do not care for paper.",
+        "It tastes of ink and thumbs.",
+        "We do it for Mr. Pry.",
+        "You all fold so well now",
+        "that he has nothing to read.",
+        "He sighs into our bag all day.",
+        "So we cut him little windows.",
+        "He has never asked us to.",
+        "He only drops a bit of cheese",
+        "just where he would like one.",
+        "There never were any moths.",
+        "The Major may have his hat.",
+        "Please post more Stilton.",
+      ],
+    },
+  },
 ]

@@ -140,8 +140,10 @@ test "no numbered letter can be shut in fewer folds than par" {
   expect not can_be_shut(letter.sheet, letter.sheet.flat(), letter.par() - 1)
 }
 
-test "a search that skips nothing agrees that a nibbled letter needs its holes, and four folds" {
+test "a search that skips nothing agrees that the mice's letters need their holes, and their par" {
   set_time_limit(5m)
-  sheet = Pick.sack(:nibbled, each(1, 9999)).letter().sheet
-  expect Goal.all.map(goal => fewest_folds(sheet, sheet.flat(), goal)) == [some(4), some(4), none]
+  code = each("11", "12", "13", "14", "15", "16", "nibbled-1", "nibbled-9999")
+  letter = (Pick.from_code(code) else panic("that's not a letter")).letter()
+  fewest = Goal.all.map(goal => fewest_folds(letter.sheet, letter.sheet.flat(), goal))
+  expect fewest == [some(letter.par()), some(letter.par()), none]
 }
