@@ -30,5 +30,11 @@ pub fn hand_over(tab: BrowserTab) {
   tab.click("Hurry him up")
 }
 
+// Gives three stars to that many letters, from the first on.
+pub fn store_deliveries(tab: BrowserTab, count: Size) {
+  stars = List.filled_by(count, i => "[{i + 1},3]")
+  tab.store(:local, "deliveries", "\{\"stars\":[{stars.join(",")}]}")
+}
+
 pub const flat_front = "Row 1: address, gossip, gossip. Row 2: blank, gossip, gossip."
 pub const flat_back = "Row 1: stamp, blank, blank. Row 2: blank, blank, seal."

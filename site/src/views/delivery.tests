@@ -1,5 +1,5 @@
 import test_tabs { BrowserTab, css, open_tab, wait }
-import ../helpers { fold, hand_over, press, tally, title }
+import ../helpers { fold, hand_over, press, store_deliveries, tally, title }
 import ../post/round { stops }
 
 with test_tabs
@@ -115,11 +115,6 @@ test "a letter from the sack earns no stars for the round's letter of the same n
   deliver_and_draw_another(tab)
   expect title(tab).starts_with("A short letter") and title(tab) != "A short letter, No. 1"
   expect stars_in_rack(tab).is_empty()
-}
-
-fn store_deliveries(tab: BrowserTab, count: Size) {
-  stars = List.filled_by(count, i => "[{i + 1},3]")
-  tab.store(:local, "deliveries", "\{\"stars\":[{stars.join(",")}]}")
 }
 
 test "once both rounds are delivered, the page opens at the first letter" {

@@ -30,3 +30,28 @@ small { margin-left: auto; padding-left: 1rem; color: var(--faded) }
   nav { order: 1; width: 100%; grid-auto-columns: minmax(0, 2.4rem); gap: 0.15rem; margin: 0 }
   a { width: auto }
 }
+
+/* Where one row won't fit, two rows of eight take up the room that a row of ten would. */
+@media (width <= 620px), (1080px < width < 1480px) {
+  nav {
+    grid-auto-flow: row;
+    grid-template-columns: repeat(8, minmax(0, 1fr));
+    gap: 0.15rem;
+    margin-block: -0.2rem;
+  }
+
+  a {
+    grid-auto-flow: column;
+    align-items: center;
+    gap: 1px;
+    width: auto;
+    height: 1.5rem;
+    outline-width: 3px;
+    font-size: min(0.95rem, 4vw);
+  }
+  .stars { margin: 0; font-size: min(0.6rem, 2.2vw) }
+}
+
+@media (1080px < width < 1480px) {
+  nav { width: 26.6rem }
+}

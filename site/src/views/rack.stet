@@ -8,7 +8,7 @@ import ../state/desk
 import ../state/progress
 
 pub view Rack() {
-  <nav aria-label="The round">
+  <nav aria-label="The rounds">
     for number in 1..=stops.size { <Slot number={number}/> }
   </nav>
   <menus.Menu class="ghost">

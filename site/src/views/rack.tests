@@ -1,5 +1,5 @@
 import test_tabs { css, open_tab, wait }
-import ../helpers { flat_front, fold, hand_over, picture, tally, title }
+import ../helpers { flat_front, fold, hand_over, picture, store_deliveries, tally, title }
 
 with test_tabs
 
@@ -71,4 +71,22 @@ test "the sack has nibbled letters, which Show me sends prepaid by way of a hole
     or picture(tab, "back").contains("seal through")
   hand_over(tab)
   expect tab.texts(css(".postage")) == ["PAID"]
+}
+
+test "sixteen letters and their stars push the paper no lower than ten did, nor the page sideways" {
+  set_time_limit(120s)
+  tab = open_tab("/?letter=10")
+  store_deliveries(tab, 16)
+
+  // Each window's width, and how far down the paper was when there were ten letters.
+  for (width, top) in [
+    (320, 238.3), (390, 225.8), (620, 247.9), (621, 223.8), (1080, 297.2), (1081, 264.1),
+    (1100, 242.9), (1280, 214.8), (1440, 196.0), (1920, 197.6),
+  ] {
+    tab.resize(width, 700)
+    expect tab.bounding_box(css("#front .paper")).y <= top
+    expect not tab.overflows_horizontally(css("html"))
+    last = css("nav .delivered:nth-child(16)")
+    expect tab.bounding_box(last).height >= 24.0 and not tab.overflows_horizontally(last)
+  }
 }
