@@ -19,7 +19,8 @@ p { margin: 0 }
 .stages { flex: 1; display: grid; grid-template-columns: 1fr 1fr; outline: none }
 
 footer { display: flex; flex-wrap: wrap; justify-content: center; gap: 0.3rem }
-footer button:enabled:hover { background: #fff2 }
+footer .ghost:enabled:hover { background: #fff2 }
+.hand-over { display: none }
 .hint { display: none; width: 100%; text-align: center; font-style: italic; color: var(--brass) }
 
 @media (max-width: 980px) {
@@ -33,7 +34,8 @@ footer button:enabled:hover { background: #fff2 }
   h2 { font-size: 1.2rem }
 
   footer { position: sticky; bottom: 0; gap: 0; border-radius: 0 0 14px 14px; background: #12281f }
-  footer button { flex: 1; flex-direction: column; gap: 0.1rem; padding: 0.5rem 0; font-size: 0.85rem }
+  footer button { flex: auto; flex-direction: column; gap: 0.1rem; padding: 0.5rem 0; font-size: min(0.85rem, 3.8vw) }
+  .hand-over { display: inline-flex; border-radius: 0 0 14px; color: #fff; background: var(--wax) }
   .hint { padding: 0.4rem 0.6rem 0; line-height: 1.2 }
 
   /* What takes the focus is scrolled clear of the tools and three lines of hint. */

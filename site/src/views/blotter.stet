@@ -41,5 +41,9 @@ view Tools() {
     <button class="ghost" on.click={desk.show_solution()}>
       <Icon name={icons.play}/>"Show me"
     </button>
+    // On a phone, this takes the place of the button on his counter.
+    <button class="hand-over" on.click={desk.hand_over()}>
+      <Icon name={icons.mail}/>"Hand it over"
+    </button>
   </footer>
 }

@@ -1,5 +1,5 @@
 import test_tabs { BrowserTab, css, open_tab }
-import ../helpers { fold }
+import ../helpers { fold, speech }
 
 with test_tabs
 
@@ -48,4 +48,20 @@ test "the tools cover no control that Tab stops at, even with his longest hint" 
   tab.press("h")
   expect tab.has_text(css(".hint"), "postage due")
   expect count_arrows_by_tab(tab) == 8
+}
+
+test "on a phone, Hand it over stays in view beside Undo, whichever side is being folded" {
+  set_time_limit(120s)
+  (width, height) = each((320, 568), (390, 700), (620, 400))
+  tab = open_tab("/?letter=10")
+  tab.resize(width, height)
+  for side in ["front", "back"] {
+    fold(tab, side, "top row")
+    (box, undo) = (tab.bounding_box("Hand it over"), tab.bounding_box("Undo"))
+    expect box.y == undo.y and 0.0 <= box.y and box.y + box.height <= F64(height)
+    expect box.width > 44.0 and box.x + box.width <= F64(width)
+  }
+
+  tab.click("Hand it over")
+  expect speech(tab) == "What have we here?"
 }

@@ -35,3 +35,8 @@ li small { margin-left: auto; font-size: 0.9rem; font-style: italic; white-space
   aside { display: grid; grid-template-columns: 1.2fr 1fr; column-gap: 2rem }
   .carrier { grid-row: span 2; align-content: center }
 }
+
+/* A phone has this button among the tools, which stay in view. */
+@media (max-width: 620px) {
+  button { display: none }
+}
