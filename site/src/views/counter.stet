@@ -12,7 +12,8 @@ live scraps_showing = Side.all.sum(side => read_aloud(desk.sheet, desk.packet, s
 live remark: Text = match desk.help {
   some(:hint(advice)) => describe_advice(advice)
   some(:demonstration) => "Oh, give it here. This is how the spoilsports do it."
-  none => small_talk(desk.game.folds(), @scraps_showing)
+  none => warning(is_buried(:address), is_buried(:seal))
+    else small_talk(desk.game.folds(), @scraps_showing)
 }
 
 pub view Counter() {
@@ -37,6 +38,15 @@ pub view Counter() {
       <Icon name={icons.mail}/>"Hand it over"
     </button>
   </aside>
+}
+
+fn is_buried(print: Print) -> Bool { whereabouts(desk.sheet, desk.packet, print) == :buried }
+
+table warning(is_address_buried: Bool, is_seal_buried: Bool) -> Str? {
+  true  | true  => "You’ve buried the address and the seal. Even I would press Undo."
+  true  | false => "You’ve buried the address. Even I would press Undo."
+  false | true  => "You’ve buried the seal. Even I would press Undo."
+  false | false => none
 }
 
 table small_talk(folds: Int, scraps: Int) -> Str {

@@ -1,5 +1,5 @@
 import test_tabs { css, open_tab }
-import ../helpers { fold, press }
+import ../helpers { fold, hand_over, press, remark }
 
 with test_tabs
 
@@ -30,4 +30,35 @@ test "the checklist counts the address through a hole, and on neither side the s
   expect tab.texts(notes) == ["done", "done", "done", "under a hole"]
   press(tab, "Turn over")
   expect tab.texts(notes) == ["on the back", "on the front", "done", "under a hole"]
+}
+
+test "he says which of the address and the seal is buried, and that isn't help" {
+  (side, buried) = each(("front", "the address"), ("back", "the seal"))
+  tab = open_tab("/")
+  fold(tab, side, "bottom row")
+  expect remark(tab) == "You’ve buried {buried}. Even I would press Undo."
+  press(tab, "Undo")
+  fold(tab, "front", "right column")
+  expect remark(tab) == "Not a word showing. How very unneighborly."
+  hand_over(tab)
+  expect tab.count(css(".marks .won")) == 3
+}
+
+test "he names both if both are buried" {
+  tab = open_tab("/")
+  fold(tab, "front", "left column")
+  fold(tab, "front", "bottom row")
+  expect remark(tab) == "You’ve buried the address and the seal. Even I would press Undo."
+}
+
+test "an address under a hole isn't buried, and one under a whole square is" {
+  (flap, line) = each(
+    ("left column", "Not a word showing. How very unneighborly."),
+    ("right column", "You’ve buried the address. Even I would press Undo."),
+  )
+  tab = open_tab("/?letter=12")
+  for first in ["left column", "top row"] { fold(tab, "back", first) }
+
+  fold(tab, "front", flap)
+  expect remark(tab) == line
 }
