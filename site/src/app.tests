@@ -130,6 +130,9 @@ test "letter 11 is prepaid with its address showing through a hole" {
   expect picture(tab, "front").starts_with("Row 1: blank, address through a hole.")
   hand_over(tab)
   expect tab.texts(css(".postage")) == ["PAID"] and marks_won(tab).size == 3
+  tab.click("Back to the desk")
+  tab.click("Letter 11, The Moths, delivered with 3 stars")
+  expect tally(tab) == "0 folds · par 1" and tab.is_disabled("Undo")
 }
 
 test "on letter 12, he reads one uncovered scrap, and then two through holes" {

@@ -17,6 +17,9 @@ pub var game = tries.resume(@pick)
 pub var help: Help? = none
 pub var is_handed_over = false
 
+// From a delivery until the game is played again, it's on the desk but isn't the letter's try.
+var is_try_ended = false
+
 pub live story = @pick.story()
 pub live sheet = @game.letter.sheet
 pub live packet = @game.packet()
@@ -24,8 +27,15 @@ pub live packet = @game.packet()
 pub fn open(chosen: Pick) {
   @pick = chosen
   @game = tries.resume(chosen)
+  @is_try_ended = false
   take_letter_back()
   follow_up([])
+}
+
+// Choosing the letter that's on the desk doesn't change the page's address, so nothing else would
+// open it.
+pub fn reopen_if_ended(chosen: Pick) {
+  if chosen == @pick and @is_try_ended { open(chosen) }
 }
 
 pub fn play(move: Move, held: Flap? = none) {
@@ -71,6 +81,7 @@ pub fn hand_over() {
   @is_handed_over = true
   marks = @game.marks() else return
   tries.end(@pick)
+  @is_try_ended = true
   if @pick is :round(number) { progress.record(number, marks.stars()) }
 }
 
@@ -81,6 +92,11 @@ pub fn take_letter_back() {
 
 fn accept_help() {
   @game.accept_help()
+  keep_try()
+}
+
+fn keep_try() {
+  @is_try_ended = false
   tries.keep(@pick, @game)
 }
 
@@ -96,7 +112,7 @@ fn follow_up(take motions: List<Motion>) {
 
   // If nothing moved, as when a letter is only opened, then it hasn't been played.
   if not motions.is_empty() {
-    tries.keep(@pick, @game)
+    keep_try()
     sound.rustle()
   }
 

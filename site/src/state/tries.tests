@@ -266,3 +266,30 @@ test "nibbled letters share the sack's twenty places" {
     expect tally(tab) == if code == "short-1" { "0 folds · par 3" } else { "1 fold · par 4" }
   }
 }
+
+test "choosing a delivered letter in the rack opens it afresh, and only that once" {
+  tab = open_blank_tab()
+  tab.set_storage_full(each(false, true))
+  tab.visit("/")
+  tab.click("Hint")
+  _ = deliver(tab)
+  tab.click("Back to the desk")
+  tab.click(css("nav [aria-current]"))
+  expect is_flat(tab)
+  fold(tab, "front", "top row")
+  tab.click(css("nav [aria-current]"))
+  expect tally(tab) == "1 fold · par 1"
+  press(tab, "Undo")
+  expect deliver(tab) == "Without help"
+}
+
+test "choosing it does nothing once a move or help has made the game a try again" {
+  tab = open_blank_tab()
+  tab.set_storage_full(each(false, true))
+  tab.visit("/")
+  _ = deliver(tab)
+  tab.click("Back to the desk")
+  press(tab, each("Turn over", "Hint"))
+  tab.click(css("nav [aria-current]"))
+  expect tally(tab) == "1 fold · par 1"
+}

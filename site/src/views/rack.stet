@@ -34,6 +34,10 @@ view Slot(number: Int) {
     href={address.link_to(:round(number))}
     aria-label="Letter {number}, {stops[number - 1].story.title}{result}"
     aria-current={if desk.pick == :round(number) { "page" }}
+    on.click={
+      is_for_another_tab = event.ctrl or event.meta or event.shift
+      if not is_for_another_tab { desk.reopen_if_ended(:round(number)) }
+    }
   >
     "{number}"
     if best is some(stars) {
