@@ -205,6 +205,8 @@ fn careful_folds(sheet: Sheet, packet: Packet, goal: Goal) -> List<Move> {
     if is_careful(sheet, packet, fold, goal) { result.has(:fold(fold)) }
   }
 
+  // Without holes, whatever a fold closes on is buried, and there's no need to look at what by.
+  has_holes = sheet.has_holes()
   var folds = packet.allowed_folds()
   for side in Side.all {
     for square in packet.squares {
@@ -215,7 +217,11 @@ fn careful_folds(sheet: Sheet, packet: Packet, goal: Goal) -> List<Move> {
 
       if not is_needed(sheet.print_toward(square, side), goal) { continue }
       if is_lost(sheet, packet, square, side, goal) { return [] }
-      folds.retain(fold => fold.onto != side or not would_lose(sheet, packet, square, fold, goal))
+      folds.retain(fold => {
+        fold.onto != side
+          or not packet.closes_on(square, fold)
+          or (has_holes and not meets_a_block(sheet, packet, square, fold, goal))
+      })
     }
   }
 
@@ -227,9 +233,9 @@ fn is_lost(sheet: Sheet, packet: Packet, square: Square, side: Side, goal: Goal)
   packet.squares.any(other => other.covers(square, side) and blocks(sheet, other, print, goal))
 }
 
-fn would_lose(sheet: Sheet, packet: Packet, square: Square, fold: Fold, goal: Goal) -> Bool {
+fn meets_a_block(sheet: Sheet, packet: Packet, square: Square, fold: Fold, goal: Goal) -> Bool {
   print = sheet.print_toward(square, fold.onto)
-  packet.closes_on(square, fold) and packet.squares.any(other => {
+  packet.squares.any(other => {
     packet.brings_together(square, other, fold) and blocks(sheet, other, print, goal)
   })
 }

@@ -36,9 +36,11 @@ spec fn is_spoiled(sheet: Sheet, packet: Packet, goal: Goal) -> Bool {
 }
 
 spec fn is_careful(sheet: Sheet, packet: Packet, fold: Fold, goal: Goal) -> Bool {
-  packet.allows(fold)
-    and not is_spoiled(sheet, packet, goal)
-    and every square in packet.squares { not would_lose(sheet, packet, square, fold, goal) }
+  packet.allows(fold) and not is_spoiled(sheet, packet, goal) and every square in packet.squares {
+    if packet.closes_on(square, fold) and is_needed(sheet.print_toward(square, fold.onto), goal) {
+      sheet.has_holes() and not meets_a_block(sheet, packet, square, fold, goal)
+    }
+  }
 }
 
 // Whatever can be done from here can be done by starting with a careful fold.
