@@ -1,8 +1,9 @@
 // What's drawn for the front of a packet. For the back, the packet is turned over first.
-import ../rules/carrier { outer_squares }
+import ../rules/carrier { is_outermost }
 import ../rules/moves { Side }
 import ../rules/packet { Packet }
 import ../rules/sheet { Print, Sheet }
+import ../rules/square { Square }
 
 // The most characters that fit across a square.
 pub const line_length = 12
@@ -13,12 +14,22 @@ pub data Tile { x: Int, y: Int, print: Print, side: Side, is_upside_down: Bool, 
 // The tiles that lie at one level, and so cast one shadow on those below.
 pub data Ply { key level: Int, tiles: List<Tile> }
 
-// Lowest first. These are the very faces that the carrier sees, and the holes that lie over them or
-// over the desk.
+// The very faces that the carrier sees, and the holes that lie over them or over the desk.
+fn squares_in_sight(sheet: Sheet, packet: Packet) -> List<Square> {
+  claim every square in result { packet.squares.has(square) }
+  claim every square in packet.squares {
+    if sheet.print_toward(square, :front) != :hole {
+      result.has(square) == is_outermost(sheet, packet, square, :front)
+    }
+  }
+
+  packet.squares.filter(square => not sheet.is_buried(packet, square, :front))
+}
+
+// Lowest first.
 pub fn plies(sheet: Sheet, packet: Packet) -> List<Ply> {
-  holes = packet.squares.filter(it => sheet.is_hole(it) and not sheet.is_buried(packet, it, :front))
   var by_level = Map<Int, List<Tile>>()
-  for square in outer_squares(sheet, packet, :front) + holes {
+  for square in squares_in_sight(sheet, packet) {
     by_level.get_or_insert(square.level, []).push(Tile {
       x: square.x,
       y: square.y,

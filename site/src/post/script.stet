@@ -1,5 +1,5 @@
 // What the carrier says and does when he's handed a packet.
-import ../rules/carrier { Verdict, judge, read_aloud, shows, uncovered_prints }
+import ../rules/carrier { Verdict, judge, read_aloud, shows, shows_uncovered, uncovered_prints }
 import ../rules/letter { Letter }
 import ../rules/moves { Side }
 import ../rules/packet { Packet }
@@ -42,8 +42,7 @@ pub fn script(letter: Letter, packet: Packet) -> List<Beat> {
   beats
 }
 
-// He reads what's uncovered, and then what shows through holes. He has had enough practice to put
-// each lot in its proper order.
+// He reads what's uncovered, and then what shows through holes.
 fn reading(letter: Letter, packet: Packet, side: Side) -> List<Beat> {
   claim every beat in result {
     if beat.is_quote { shows(letter.sheet, packet, beat.side, :gossip(beat.line)) }
@@ -53,21 +52,53 @@ fn reading(letter: Letter, packet: Packet, side: Side) -> List<Beat> {
     if shows(letter.sheet, packet, side, :gossip(words)) { is_quoted(result, side, words) }
   }
 
+  (uncovered, through_holes) = sort_scraps(letter, packet, side)
+  quotes(uncovered, through_holes, side)
+}
+
+// He has had enough practice to put each lot of scraps in their proper order.
+fn sort_scraps(letter: Letter, packet: Packet, side: Side) -> (List<Text>, List<Text>) {
+  claim every words: Text {
+    (result.0.has(words) or result.1.has(words))
+      == shows(letter.sheet, packet, side, :gossip(words))
+  }
+
+  claim every words: Text {
+    result.0.has(words) == shows_uncovered(letter.sheet, packet, side, :gossip(words))
+  }
+
+  claim every words in result.1 { not result.0.has(words) }
+
   scraps = read_aloud(letter.sheet, packet, side)
-  in_order = letter.gossip.filter(line => scraps.has(line))
   prove every words in scraps { (letter.sheet.front + letter.sheet.back).has(:gossip(words)) }
-  prove every words in scraps { in_order.has(words) }
-
+  prove every words in scraps { letter.gossip.has(words) }
   uncovered = uncovered_prints(letter.sheet, packet, side)
-  plain = quotes(in_order.filter(line => uncovered.has(:gossip(line))), side)
-  peeped = quotes(in_order.filter(line => not uncovered.has(:gossip(line))), side)
-  if peeped.is_empty() { return plain }
-  plain + [Beat { side, mood: :peering, line: "And through this little hole…" }] + peeped
+  (
+    letter.gossip.filter(line => uncovered.has(:gossip(line))),
+    letter.gossip.filter(line => scraps.has(line) and not uncovered.has(:gossip(line))),
+  )
 }
 
-fn quotes(scraps: [Text], side: Side) -> List<Beat> {
-  scraps.map(line => Beat { side, mood: :gleeful, line, is_quote: true })
+fn quotes(uncovered: [Text], through_holes: [Text], side: Side) -> List<Beat> {
+  claim every beat in result {
+    if beat.is_quote {
+      beat.side == side and (uncovered.has(beat.line) or through_holes.has(beat.line))
+    }
+  }
+
+  claim every words in uncovered { is_quoted(result, side, words) }
+  claim every words in through_holes { is_quoted(result, side, words) }
+
+  var beats = uncovered.map(line => quote(line, side))
+  if not through_holes.is_empty() {
+    beats.push(Beat { side, mood: :peering, line: "And through this little hole…" })
+    beats.append(through_holes.map(line => quote(line, side)))
+  }
+
+  beats
 }
+
+fn quote(line: Str, side: Side) -> Beat { Beat { side, mood: :gleeful, line, is_quote: true } }
 
 table last_word(verdict: Verdict) -> (Mood, Str) {
   :gossip_shows     => (:gleeful, "Well, I never! Have it back. I’ve got it by heart.")

@@ -51,7 +51,7 @@ pub fn advise(letter: Letter, moves: [Move]) -> Advice {
 
 // How many moves have been made since the goal could last be met.
 fn moves_astray(letter: Letter, moves: [Move], goal: Goal, at_least: Int = 1) -> Int {
-  proved require at_least >= 1
+  proved require at_least >= 1 and goal != :uncovered
   proved require every fewer in 0..at_least { not can_be_met(letter.sheet, moves, fewer, goal) }
   claim is_way_back(letter.sheet, moves, result, goal)
 

@@ -150,17 +150,33 @@ pub fn judge(sheet: Sheet, packet: Packet) -> Verdict {
 
 fn has_gossip(prints: [Print]) -> Bool { prints.any(print => print is :gossip(_)) }
 
+// No stack shows two faces on one side, however many holes it has.
+pub proof fn one_face_to_a_stack(sheet: Sheet, packet: Packet, a: Square, b: Square, side: Side) {
+  require packet.columns == sheet.columns and packet.rows == sheet.rows
+  require packet.squares.has(a) and packet.squares.has(b) and a.is_stacked_with(b)
+  claim if is_outermost(sheet, packet, a, side) and is_outermost(sheet, packet, b, side) { a == b }
+}
+
+// So a letter without holes is judged as it was before there were any.
+pub proof fn whole_sheet_shows_its_top(sheet: Sheet, packet: Packet, side: Side, print: Print) {
+  require packet.columns == sheet.columns and packet.rows == sheet.rows and not sheet.has_holes()
+  claim shows(sheet, packet, side, print) == shows_uncovered(sheet, packet, side, print)
+}
+
 // Turning the packet over swaps what shows in front with what shows behind.
 pub proof fn turn_swaps_what_shows(sheet: Sheet, packet: Packet, side: Side, print: Print) {
   require packet.columns == sheet.columns and packet.rows == sheet.rows
   claim shows(sheet, packet.after(:turn), side, print)
     == shows(sheet, packet, side.opposite(), print)
+  claim shows_uncovered(sheet, packet.after(:turn), side, print)
+    == shows_uncovered(sheet, packet, side.opposite(), print)
 
   // The page draws each side as the front of this packet.
   claim shows(sheet, packet.seen_from(side), :front, print) == shows(sheet, packet, side, print)
 }
 
-// If the sheet has a print just once, and it shows, then the face that has it isn't buried.
+// If the sheet has a print just once, and it shows, then the face that has it isn't buried. If it
+// shows uncovered, nothing at all lies over that face.
 pub proof fn only_copy_is_outermost(sheet: Sheet, packet: Packet, i: Int, side: Side) {
   require packet.columns == sheet.columns and packet.rows == sheet.rows
   require 0 <= i < packet.squares.size
@@ -169,6 +185,12 @@ pub proof fn only_copy_is_outermost(sheet: Sheet, packet: Packet, i: Int, side: 
   spec is_only_copy = (sheet.front + sheet.back).count(it => it == print) == 1
   claim every seen: Side {
     if is_only_copy and shows(sheet, packet, seen, print) {
+      is_outermost(sheet, packet, packet.squares[i], side)
+    }
+  }
+
+  claim every seen: Side {
+    if is_only_copy and shows_uncovered(sheet, packet, seen, print) {
       not packet.is_covered(packet.squares[i], side)
     }
   }

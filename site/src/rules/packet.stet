@@ -355,6 +355,36 @@ pub proof fn fold_buries_what_it_closes_on(packet: Packet, fold: Fold, i: Int) {
   }
 }
 
+// No move parts two squares of a stack, or changes which of them lies over the other's face.
+pub proof fn cover_stays_on(packet: Packet, move: Move, i: Int, j: Int, side: Side) {
+  require 0 <= i < packet.squares.size and 0 <= j < packet.squares.size
+  require packet.squares[j].covers(packet.squares[i], side)
+
+  spec (was, now) = (packet.squares, packet.after(move).squares)
+  spec is_turned_over = match move {
+    :fold(fold) => packet.allows(fold) and packet.is_in_flap(was[i], fold)
+    :turn => true
+  }
+
+  claim now[j].covers(now[i], if is_turned_over { side.opposite() } else { side })
+}
+
+// Of two squares that a fold brings together, each then lies over the face that the other closed
+// on.
+pub proof fn fold_covers_with_what_it_brings(packet: Packet, fold: Fold, i: Int, j: Int) {
+  require packet.allows(fold) and 0 <= i < packet.squares.size and 0 <= j < packet.squares.size
+  require packet.brings_together(packet.squares[i], packet.squares[j], fold)
+
+  spec now = packet.after(:fold(fold)).squares
+  spec new_side = if packet.is_in_flap(packet.squares[i], fold) {
+    fold.onto.opposite()
+  } else {
+    fold.onto
+  }
+
+  claim now[j].covers(now[i], new_side)
+}
+
 pub proof fn two_turns_cancel(packet: Packet) { claim packet.after(:turn).after(:turn) == packet }
 
 // The same fold, for someone who makes it without turning the packet over first.

@@ -3,7 +3,7 @@ import ./carrier { is_shut, shows_uncovered }
 import ./letter { Letter }
 import ./moves { Move, count_folds }
 import ./sheet { Sheet }
-import ./solver { shortest_route }
+import ./solver { is_route, shortest_route }
 
 spec fn delivers(sheet: Sheet, moves: [Move]) -> Bool {
   sheet.flat().can_follow(moves) and is_shut(sheet, sheet.flat().outcome_of(moves))
@@ -44,5 +44,22 @@ pub fn puzzle_from(sheet: Sheet, gossip: [Text], par: Int) -> Letter? {
   if count_folds(try shortest_route(sheet, flat, :accepted)) < par { return none }
   solution = try shortest_route(sheet, flat, :prepaid)
   if count_folds(solution) > par { return none }
-  Letter.checked(sheet, gossip, solution)
+  letter = try Letter.checked(sheet, gossip, solution)
+  prove sheet.has_one_cover()
+  prove every moves: List<Move> {
+    if delivers(sheet, moves) { is_route(sheet, flat, moves, :accepted) }
+  }
+
+  prove every moves: List<Move> {
+    if delivers(sheet, moves) { count_folds(moves) >= par }
+  }
+
+  prove delivers(sheet, solution)
+  prove has_true_par(letter)
+  prove every moves: List<Move> {
+    if sheet.has_holes() { not is_route(sheet, flat, moves, :uncovered) }
+  }
+
+  prove if sheet.has_holes() { needs_its_holes(sheet) }
+  letter
 }

@@ -48,7 +48,11 @@ pub fn Sheet.print_toward(self, square: Square, side: Side) -> Print {
 
 pub fn Sheet.has_holes(self) -> Bool { @front.has(:hole) }
 
-pub fn Sheet.is_hole(self, square: Square) -> Bool { @front[@index_of(square)] is :hole }
+pub fn Sheet.is_hole(self, square: Square) -> Bool {
+  claim every side: Side { result == (@print_toward(square, side) == :hole) }
+
+  @front[@index_of(square)] is :hole
+}
 
 // Whether a whole square lies over this one, so that it can't be seen from that side of the packet.
 pub fn Sheet.is_buried(self, packet: Packet, square: Square, side: Side) -> Bool {

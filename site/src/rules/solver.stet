@@ -1,12 +1,13 @@
 // Searches for ways to fold a sheet shut.
 import ./carrier {
-  is_shut, judge, only_copy_is_outermost, shows, shows_uncovered, turn_swaps_what_shows,
-  uncovered_prints,
+  is_outermost, is_shut, judge, only_copy_is_outermost, shows, shows_uncovered,
+  turn_swaps_what_shows, uncovered_prints,
 }
 import ./moves { Fold, Move, Side, count_folds }
 import ./packet {
-  Packet, buried_stays_buried, first_move_then_the_rest, fold_buries_what_it_closes_on, mirrored,
-  turn_can_wait, turn_mirrors_the_packet, two_turns_cancel,
+  Packet, buried_stays_buried, first_move_then_the_rest, fold_buries_what_it_closes_on,
+  cover_stays_on, fold_covers_with_what_it_brings, mirrored, turn_can_wait, turn_mirrors_the_packet,
+  two_turns_cancel,
 }
 import ./sheet { Print, Sheet, prints_move_with_the_paper }
 import ./square { Square }
@@ -108,7 +109,7 @@ fn first_finished(sheet: Sheet, attempts: [Attempt], goal: Goal) -> List<Move>? 
   }
 
   prove every it in attempts {
-    if is_searchable(sheet, it.packet) and shows_gossip(sheet, it.packet) {
+    if is_searchable(sheet, it.packet) and is_indiscreet(sheet, it.packet) {
       not is_finished(sheet, it.packet, goal)
     }
   } by {
@@ -130,7 +131,7 @@ fn first_finished(sheet: Sheet, attempts: [Attempt], goal: Goal) -> List<Move>? 
   }
 
   prove every it in discreet { not is_met(sheet, it.packet.after(:turn), goal) }
-  prove every it in attempts { shows_gossip(sheet, it.packet) or discreet.has(it) }
+  prove every it in attempts { is_indiscreet(sheet, it.packet) or discreet.has(it) }
   none
 }
 
@@ -180,6 +181,8 @@ pub fn beginners_luck(sheet: Sheet, packet: Packet) -> F64 {
 
 // Nearly every packet in a search fails here, which is far quicker than asking the carrier.
 fn shows_gossip(sheet: Sheet, packet: Packet) -> Bool {
+  claim if result { is_indiscreet(sheet, packet) }
+
   Side.all.any(side => packet.squares.any(square => {
     sheet.print_toward(square, side) is :gossip(_) and not sheet.is_buried(packet, square, side)
   }))
@@ -230,19 +233,22 @@ fn careful_folds(sheet: Sheet, packet: Packet, goal: Goal) -> List<Move> {
 
 fn is_lost(sheet: Sheet, packet: Packet, square: Square, side: Side, goal: Goal) -> Bool {
   print = sheet.print_toward(square, side)
-  packet.squares.any(other => other.covers(square, side) and blocks(sheet, other, print, goal))
+  packet.squares.any(
+    other => other.covers(square, side) and blocks(sheet.print_toward(other, side), print, goal)
+  )
 }
 
 fn meets_a_block(sheet: Sheet, packet: Packet, square: Square, fold: Fold, goal: Goal) -> Bool {
   print = sheet.print_toward(square, fold.onto)
   packet.squares.any(other => {
-    packet.brings_together(square, other, fold) and blocks(sheet, other, print, goal)
+    packet.brings_together(square, other, fold)
+      and blocks(sheet.print_toward(other, fold.onto), print, goal)
   })
 }
 
-// Whether the goal can't be met with this square lying over that print.
-fn blocks(sheet: Sheet, cover: Square, print: Print, goal: Goal) -> Bool {
-  is_needed(print, goal) and (print is :stamp or goal == :uncovered or not sheet.is_hole(cover))
+// Whether the goal can't be met with one print lying over the other.
+fn blocks(cover: Print, print: Print, goal: Goal) -> Bool {
+  is_needed(print, goal) and (print is :stamp or goal == :uncovered or cover is not :hole)
 }
 
 table is_needed(print: Print, goal: Goal) -> Bool {
