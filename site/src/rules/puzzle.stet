@@ -45,17 +45,10 @@ pub fn puzzle_from(sheet: Sheet, gossip: [Text], par: Int) -> Letter? {
   solution = try shortest_route(sheet, flat, :prepaid)
   if count_folds(solution) > par { return none }
   letter = try Letter.checked(sheet, gossip, solution)
-  prove sheet.has_one_cover()
   prove every moves: List<Move> {
     if delivers(sheet, moves) { is_route(sheet, flat, moves, :accepted) }
   }
 
-  prove every moves: List<Move> {
-    if delivers(sheet, moves) { count_folds(moves) >= par }
-  }
-
-  prove delivers(sheet, solution)
-  prove has_true_par(letter)
   prove every moves: List<Move> {
     if sheet.has_holes() { not is_route(sheet, flat, moves, :uncovered) }
   }

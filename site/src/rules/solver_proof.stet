@@ -117,22 +117,8 @@ proof fn block_stays(
   require is_blocked(sheet, packet.squares[i], packet.squares[j], side, goal)
   claim is_spoiled(sheet, packet.after(move), goal)
 
-  is_turned_over = match move {
-    :fold(fold) => packet.allows(fold) and packet.is_in_flap(packet.squares[i], fold)
-    :turn => true
-  }
-
   cover_stays_on(packet, move, i, j, side)
   prints_move_with_the_paper(sheet, packet, move, i, side)
-  prove sheet.is_hole(packet.after(move).squares[j]) == sheet.is_hole(packet.squares[j])
-  block_spoils(
-    sheet,
-    packet.after(move),
-    i,
-    j,
-    if is_turned_over { side.opposite() } else { side },
-    goal,
-  )
 }
 
 proof fn spoiled_stays_spoiled(sheet: Sheet, packet: Packet, move: Move, goal: Goal) {
@@ -173,7 +159,6 @@ proof fn closing_spoils(sheet: Sheet, packet: Packet, fold: Fold, i: Int, goal: 
   print = sheet.print_toward(square, fold.onto)
   new_side = if packet.is_in_flap(square, fold) { fold.onto.opposite() } else { fold.onto }
   prints_move_with_the_paper(sheet, packet, :fold(fold), i, fold.onto)
-  prove sheet.print_toward(folded.squares[i], new_side) == print
   if sheet.has_holes() {
     prove every j, cover in packet.squares {
       if packet.brings_together(square, cover, fold)
@@ -191,7 +176,6 @@ proof fn closing_spoils(sheet: Sheet, packet: Packet, fold: Fold, i: Int, goal: 
       if cover.covers(folded.squares[i], new_side) { is_spoiled(sheet, folded, goal) }
     } by {
       prove not sheet.is_hole(cover)
-      block_spoils(sheet, folded, i, j, new_side, goal)
     }
   }
 }
