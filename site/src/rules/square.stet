@@ -22,6 +22,6 @@ pub fn Square.is_stacked_with(self, other: Square) -> Bool { @x == other.x and @
 
 // Whether this square hides the other from someone who looks at that side of the packet.
 pub fn Square.covers(self, other: Square, side: Side) -> Bool {
-  is_nearer = if side == :front { @level > other.level } else { @level < other.level }
-  @is_stacked_with(other) and is_nearer
+  @is_stacked_with(other)
+    and if side == :front { @level > other.level } else { @level < other.level }
 }
