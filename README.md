@@ -40,13 +40,14 @@ It's written in Stet, and needs Node 22.15 or later. Stet's pages are experiment
 
 - A fold takes every layer, and it's the smaller part that moves. Moving the larger part would give the same packet on its other side.
 - Each side of a square holds one print, so two prints may be back to back.
-- The stamp isn't needed for delivery. It earns a star if it's in front. So does using no more folds than par, and so does going without Hint and Show me for the whole try.
+- The stamp isn't needed for delivery. It earns a star if it's uncovered in front. So does using no more folds than par, and so does going without Hint and Show me for the whole try.
 - A shut packet that's face down is handed back. Turning over, undoing and being read aloud cost nothing.
 - The browser keeps the best stars for each numbered letter, and whether the sound is on.
 - Playing a letter is making a move, taking one back, or taking help. Opening it or having it handed back isn't. A delivered sack letter has no try, so it doesn't use up one of the 20 places.
 - A damaged try is dropped whole, with its help. If the browser refuses a save, nothing is said, and the letter next opens as it was last saved.
-- Choosing the letter that's already on the desk doesn't open it again, unless a delivery has ended its try.
+- Choosing the letter that's already on the desk doesn't open it again, unless a delivery has ended its try. If another tab has played that letter since, it opens as that tab left it.
 - A face seen through a hole is never mirrored, and lies as its own square does, whichever way up the hole is. So it may be upside down, like any other.
+- A window up to 620 px wide counts as a phone, and has Hand it over among the tools and not under the checklist. Where sixteen letters won't fit in a row, the rack has two rows of eight.
 - The last numbered letter, now 16, leads to a middling letter from the sack.
 - Two tabs on the same letter each have their own game, and the one played last is kept.
 
@@ -55,27 +56,29 @@ It's written in Stet, and needs Node 22.15 or later. Stet's pages are experiment
 | Rule | Proved | Only tested |
 |-|-|-|
 | Every square is in exactly one stack, with a known side up. | Every packet lists each square once, inside its bounds. No two share a place, and no stack is empty. The side that's up changes at each bend and nowhere else. Each print starts where the sheet has it, and changes sides only when its square is turned over. | The tray that shows the stacks. |
-| Paper never passes through paper. | In every packet, neighboring squares still meet along their seam, and nothing inside a bend is joined through it to anything outside. A flap lands outermost with its layers reversed, and a fold never uncovers a face. | The drawing of a flap in flight. |
-| The carrier reads only faces that are really outermost, and anything that still shows. | He quotes a scrap from a side exactly when it's outermost there. He accepts a packet exactly when the address is outermost in front, the seal is outermost behind, and no gossip is outermost. The fault that he finds is a real one, and he finds a packet the wrong way up only if nothing else is wrong. | That he quotes each scrap just once and in the story's order, the words of his verdict, and that the page draws the faces that he sees. |
-| Each letter dealt comes with a folding sequence that hides all its gossip. | Every letter has one address, one stamp, one seal, one of each scrap of its story, and no other gossip. Its moves can all be made, bury all the gossip, and leave the address and stamp in front and the seal behind. That holds because it's checked on every deal, and a draft that fails is thrown away. The check is proved to pass just such letters, and every deal is proved to end. | That the dealer finds a letter, that its limit on gossip is just what a format can bury, and that par is the fewest folds. The last two are compared with plain searches. |
+| Paper never passes through paper. | In every packet, neighboring squares still meet along their seam, and nothing inside a bend is joined through it to anything outside. A flap lands on the outside with its layers reversed, and a square that lies over a face stays over it. | The drawing of a flap in flight. |
+| A hole shows exactly the first whole square beneath it. | The faces that can be seen from a side are just the outermost, as that's defined above, and no stack has two. The whole squares that are picked to be drawn are the same ones. When the checklist is told that a print is uncovered, under a hole or buried, it is. On a sheet without holes, all that shows is uncovered. | Turning those squares into tiles, the nibbled edge, the words for a screen reader, the checklist's words, the small talk, and the tray. |
+| The carrier reads only faces that are really outermost, and anything that still shows. | He quotes a scrap from a side exactly when it's outermost there, and sorts it into the first group exactly when it's uncovered. He accepts a packet exactly when the address is outermost in front, the seal is outermost behind, and no gossip is outermost. It's then prepaid exactly when the stamp is uncovered in front, and he can't postmark it exactly when it shows there only through a hole. The fault that he finds is a real one, and he finds a packet the wrong way up only if nothing else is wrong. | That he quotes each scrap just once and in the story's order, with "And through this little hole…" between the groups, and the words of his verdict. |
+| Each letter dealt comes with a folding sequence that hides all its gossip. | Every letter has one address, one stamp, one seal, one of each scrap of its story, and no other gossip. Its moves can all be made, bury all the gossip, and leave the address in front, the stamp uncovered beside it and the seal behind. That holds because it's checked on every deal, and a draft that fails is thrown away. The check is proved to pass just such letters, and every deal is proved to end. | That the dealer finds a letter, and that its limit on gossip is just what a format without holes can bury, which is compared with a plain search. |
+| Par is true, and the holes always matter. | No moves deliver any letter, even postage due, in fewer folds than its own prepaid solution has. If it has holes, no moves deliver it with both the address and the seal uncovered. The solver checks both whenever a letter is made, and a sheet that fails is refused. | How many holes and scraps each letter has, what its par is, and that 11 to 13 are the owner's sheets. |
 | A move does what was asked. | Any flap of up to half the packet can be folded, and no other. It hinges on the crease that was asked for, takes every layer, and turns over nothing else. Turn over mirrors the packet, and swaps what shows in front with what shows behind. Neither can panic. Undo takes back just the last move. | Which move a drag, an arrow or a key asks for. |
-| The solver misses nothing. | On any packet of any letter, it finds a route exactly when some moves would shut it, with turns anywhere among them, and no such moves have fewer folds. The same goes for shutting it with the stamp in front. | That it doesn't panic, and which of several equally short routes it picks. |
-| A hint is good advice. | A hinted fold begins a way to shut the letter, a hinted turn shuts it, and "Hand it over" is said only of a shut one. "It can't be done from here" is said exactly when no moves would shut it. One count of Undos is the fewest to a packet that can be shut, and the other is the fewest to one that can be shut with the stamp in front. | The words that the counts are put in, that hints go for the stamp while it can be had, and that following them gets to the end. |
+| The solver misses nothing. | On any packet of any letter, with holes or without, it finds a route exactly when some moves would shut it, with turns anywhere among them, and no such moves have fewer folds. The same goes for sending it prepaid. | That it doesn't panic, and which of several equally short routes it picks. |
+| A hint is good advice. | A hinted fold begins a way to shut the letter, a hinted turn shuts it, and "Hand it over" is said only of a shut one. "It can't be done from here" is said exactly when no moves would shut it. One count of Undos is the fewest to a packet that can be shut, and the other is the fewest to one that can be sent prepaid. All of that holds with holes too. | The words that the counts are put in, that hints go for the stamp while it can be had, and that following them gets to the end. |
 | A letter comes back as its try was left. | The text that's written for a game reads back as just that game, help included. Any text at all gives either no game, or one whose moves can all be made on that letter. | When a try is saved and ended, that it's kept under its own letter, which 20 of the sack's are kept, and two tabs. |
 | Mr. Pry finishes each line. | Nothing. | How long each line shows, with stand-in voices of any speed, and in a Chromium that has no voice. |
-| Stars are earned. | A game has marks exactly when its letter is shut. It has the stamp's exactly when that's in front, and par's exactly when no more folds were made than the solution has. A new game starts with the third mark, which accepting help takes away, and no move or undo gives back. Each mark is one star. | That Hint and Show me count as help, and saving the stars. |
-| A link always opens the same puzzle. | A letter's code reads back as that letter. A draw from the sack differs from the letter that it follows. | That the letter hasn't changed. post/pick.tests pins the sheet and par of all ten in the round, and of the sack's first fifty of each length. |
+| Stars are earned. | A game has marks exactly when its letter is shut. It has the stamp's exactly when that's uncovered in front, and par's exactly when no more folds were made than the solution has. A new game starts with the third mark, which accepting help takes away, and no move or undo gives back. Each mark is one star. | That Hint and Show me count as help, and saving the stars. |
+| A link always opens the same puzzle. | A letter's code reads back as that letter. A draw from the sack differs from the letter that it follows. | That the letter hasn't changed. post/pick.tests pins the sheet and par of all sixteen numbered letters, and of the sack's first fifty of each kind. |
 
-The dealer refuses a repeated scrap, or more gossip than the format can bury, and gives up after 2,000 tries. The page would panic if that happened to one of its own letters. The sack's long letters take about 110 tries, and the worst of the 9,999 takes 406.
+The dealer refuses a repeated scrap, or more gossip than the format can bury, and gives up after 2,000 tries. The page would panic if that happened to one of its own letters. The sack's long letters take about 110 tries, and the worst of the 9,999 takes 406. All 9,999 nibbled letters were dealt and timed by hand, and the slowest six then opened in about half a second in Chromium. No test times them.
 
-The proofs stop at rules/ and post/, and say nothing about a call that panics. All that the page draws is only tested, as is what it passes to the rules. Tests check the lines that are sent to the browser's voice, but none hears a real voice end one, and nobody has listened to the sound.
+The proofs stop at rules/, post/ and the choice of squares to draw, and say nothing about a call that panics. How the page draws them is only tested, as is what it passes to the rules. Tests check the lines that are sent to the browser's voice, but none hears a real voice end one, and nobody has listened to the sound.
 
 ## The code
 
 | In site/src | What it has |
 |-|-|
-| rules/ | The paper, the carrier's judgment, the solver, the dealer, and a try's saved form. Start with packet.stet and physics.stet |
-| post/ | The letters' words, and the carrier's script |
+| rules/ | The paper, the carrier's judgment, the solver, the dealer, what makes a sheet a puzzle, and a try's saved form. Start with packet.stet and physics.stet |
+| post/ | The letters' words and the sheets that are laid out by hand, and the carrier's script |
 | drawing/ | Plain functions for tiles, motion, drags and cross sections |
 | state/ | The vars that views share, and all that changes them |
 | views/ | The markup, each with its style sheet |
