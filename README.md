@@ -59,8 +59,8 @@ It's written in Stet, and needs Node 22.15 or later. Stet's pages are experiment
 | Paper never passes through paper. | In every packet, neighboring squares still meet along their seam, and nothing inside a bend is joined through it to anything outside. A flap lands on the outside with its layers reversed, and a square that lies over a face stays over it. | The drawing of a flap in flight. |
 | A hole shows exactly the first whole square beneath it. | The faces that can be seen from a side are just the outermost, as that's defined above, and no stack has two. The whole squares that are picked to be drawn are the same ones. When the checklist is told that a print is uncovered, under a hole or buried, it is. On a sheet without holes, all that shows is uncovered. | Turning those squares into tiles, the nibbled edge, the words for a screen reader, the checklist's words, the small talk, and the tray. |
 | The carrier reads only faces that are really outermost, and anything that still shows. | He quotes a scrap from a side exactly when it's outermost there, and sorts it into the first group exactly when it's uncovered. He accepts a packet exactly when the address is outermost in front, the seal is outermost behind, and no gossip is outermost. It's then prepaid exactly when the stamp is uncovered in front, and he can't postmark it exactly when it shows there only through a hole. The fault that he finds is a real one, and he finds a packet the wrong way up only if nothing else is wrong. | That he quotes each scrap just once and in the story's order, with "And through this little hole…" between the groups, and the words of his verdict. |
-| Each letter dealt comes with a folding sequence that hides all its gossip. | Every letter has one address, one stamp, one seal, one of each scrap of its story, and no other gossip. Its moves can all be made, bury all the gossip, and leave the address in front, the stamp uncovered beside it and the seal behind. That holds because it's checked on every deal, and a draft that fails is thrown away. The check is proved to pass just such letters, and every deal is proved to end. | That the dealer finds a letter, and that its limit on gossip is just what a format without holes can bury, which is compared with a plain search. |
-| Par is true, and the holes always matter. | No moves deliver any letter, even postage due, in fewer folds than its own prepaid solution has. If it has holes, no moves deliver it with both the address and the seal uncovered. The solver checks both whenever a letter is made, and a sheet that fails is refused. | How many holes and scraps each letter has, what its par is, and that 11 to 13 are the owner's sheets. |
+| Each letter dealt comes with a folding sequence that hides all its gossip. | Every letter has one address, one stamp, one seal, one of each scrap of its story, and no other gossip. Its moves can all be made, bury all the gossip, and leave the address and the uncovered stamp in front, and the seal behind. That holds because it's checked on every deal, and a draft that fails is thrown away. The check is proved to pass just such letters, and every deal is proved to end. | That the dealer finds a letter, and that its limit on gossip is just what a format without holes can bury, which is compared with a plain search. |
+| Par is true, and the holes always matter. | No moves deliver any letter, even postage due, in fewer folds than its own prepaid solution has. If it has holes, no moves deliver it with both the address and the seal uncovered. Both hold because the solver checks them each time that a letter is opened, and a sheet that fails is refused. | How many holes and scraps each letter has, what its par is, and that 11 to 13 are the owner's sheets. |
 | A move does what was asked. | Any flap of up to half the packet can be folded, and no other. It hinges on the crease that was asked for, takes every layer, and turns over nothing else. Turn over mirrors the packet, and swaps what shows in front with what shows behind. Neither can panic. Undo takes back just the last move. | Which move a drag, an arrow or a key asks for. |
 | The solver misses nothing. | On any packet of any letter, with holes or without, it finds a route exactly when some moves would shut it, with turns anywhere among them, and no such moves have fewer folds. The same goes for sending it prepaid. | That it doesn't panic, and which of several equally short routes it picks. |
 | A hint is good advice. | A hinted fold begins a way to shut the letter, a hinted turn shuts it, and "Hand it over" is said only of a shut one. "It can't be done from here" is said exactly when no moves would shut it. One count of Undos is the fewest to a packet that can be shut, and the other is the fewest to one that can be sent prepaid. All of that holds with holes too. | The words that the counts are put in, that hints go for the stamp while it can be had, and that following them gets to the end. |
