@@ -24,15 +24,27 @@ It's written in Stet, and needs Node 22.15 or later. Stet's pages are experiment
 - **The holes always matter.** No letter with holes can be delivered unless its address or its seal shows through one. Its par is the fewest folds that deliver it at all, and can be met prepaid.
 - **The sack's nibbled letters,** nibbled-1 to nibbled-9999, are 4 by 4, with three holes, 11 scraps and par 4. Each opens within a second, and they share the sack's 20 places for tries.
 
+## A P.S.
+
+- **While there's no move to undo, any letter offers Add a P.S.** Type your words, choose a blank face on either side, and send the page's address to a friend. Cancelling changes nothing.
+- **Spaces at both ends are dropped, and 1 to 30 characters must be left.** The face reads "P.S. " and just those words, as plain text, and they fit inside the square.
+- **It's gossip like any scrap,** and comes last in the story's order, for Mr. Pry and in the delivered letter.
+- **A letter has one at most.** Remove the P.S. opens the plain letter, as the rack does.
+- **The link carries it,** as in `?letter=2&at=back-2-1&ps=Feed%20the%20goose.` That's the side, the row and the column, counted from 1 as that side is shown when flat.
+- **A P.S. that can't be added changes nothing,** and the page says why. A link with one opens the plain letter, and says that it was left off.
+- **It makes another letter,** as do other words or another face. That has a try of its own, in one of the sack's 20 places. Its stars are shown but not saved, and Next letter leads where the plain letter's does.
+- **Not every blank face can take one.** The ticket doesn't say so, but every letter has to have a prepaid solution and a true par. So a face is refused if the letter could then not be shut, or only postage due, or in fewer folds postage due than prepaid. No face of letter 1 or 11 can take one.
+- **Par is worked out afresh,** and may be higher than the plain letter's. Hint and Show me bury the P.S. too.
+
 ## What the owner has settled
 
 - **Mr. Pry finishes each line** before he starts the next. A line shows for at least half a second, plus 60 ms a character, and that's his pace with Sound off, no voice, or one that fails. If the voice never finishes, he moves on at three times that. Hurry him up and closing the inspection stop the line at once.
-- **The browser keeps one try** for each numbered letter, and for the 20 sack letters most recently played. A try is its moves, turns included, and whether help was taken. A letter opens as it was left, and Undo goes back through every move. Show me and an inspection don't resume, and a link carries only the letter.
+- **The browser keeps one try** for each numbered letter, and for the 20 most recently played that are from the sack or have a P.S. A try is its moves, turns included, and whether help was taken. A letter opens as it was left, and Undo goes back through every move. Show me and an inspection don't resume, and a link carries only the letter and its P.S.
 - **A damaged try opens as a flat sheet,** and so does one with a move that can't be made. Where the browser keeps nothing, the game still plays.
 - **Help stays with the try,** through reloads, other letters, Undo and Unfold.
 - **A delivery ends the try,** prepaid or postage due, so the letter next opens flat and with no help counted. A packet that's handed back ends nothing. Back to the desk still shows the delivered game, and a move or help there makes it the kept try again. Until then, choosing that letter in the rack opens it afresh.
 - **At a dead end, Hint names both ways back** if they differ: the fewest Undos to a packet that can be shut at all, and the fewest to one that can be shut with the stamp in front.
-- **Once the address or the seal is buried, his small talk says which,** and points to Undo. That isn't help.
+- **Once the address or the seal is buried, his small talk says which,** and points to Undo. That isn't help. On a narrow screen it's repeated among the tools, as hints are.
 - **On a phone, Hand it over stays in view** with Undo.
 - **The address may be upside down.**
 
