@@ -1,8 +1,8 @@
 // The part of the desk where the folding is done.
 import icons { Icon }
 import ../state/desk
+import ./counter
 import ./stage { Stage }
-import ./wording { describe_advice }
 
 pub view Blotter() {
   <section class="blotter" aria-label="The letter">
@@ -22,10 +22,8 @@ view Tools() {
   is_untouched = desk.game.moves.is_empty()
 
   <footer>
-    // On a narrow screen the carrier is out of sight, so his hint is repeated here.
-    if desk.help is some(:hint(advice)) {
-      <p class="hint" aria-hidden="true">{describe_advice(advice)}</p>
-    }
+    // On a narrow screen the carrier is out of sight, so his hints and warnings are repeated here.
+    if counter.notice is some(notice) { <p class="hint" aria-hidden="true">{notice}</p> }
     <button class="ghost" disabled={is_untouched} on.click={desk.undo()}>
       <Icon name={icons.undo_2}/>"Undo"
     </button>

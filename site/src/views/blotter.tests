@@ -1,5 +1,5 @@
 import test_tabs { BrowserTab, css, open_tab }
-import ../helpers { fold, speech }
+import ../helpers { fold, press, speech }
 
 with test_tabs
 
@@ -64,4 +64,30 @@ test "on a phone, Hand it over stays in view beside Undo, whichever side is bein
 
   tab.click("Hand it over")
   expect speech(tab) == "What have we here?"
+}
+
+test "on a phone, the warning that the seal is buried is in view with Undo, and goes with the fold" {
+  tab = open_tab("/?letter=12")
+  tab.resize(390, 700)
+  fold(tab, "back", "left 2 columns")
+  expect tab.texts(css(".hint")) == ["You’ve buried the seal. Even I would press Undo."]
+  for target in ["Undo", css(".hint")] {
+    box = tab.bounding_box(target)
+    expect box.height > 0.0 and 0.0 <= box.y and box.y + box.height <= 700.0
+  }
+
+  press(tab, "Undo")
+  expect tab.count(css(".hint")) == 0
+}
+
+test "a hint takes the warning's place among the tools, and a wide window repeats neither" {
+  tab = open_tab("/")
+  tab.resize(390, 700)
+  fold(tab, "front", "bottom row")
+  expect tab.texts(css(".hint")) == ["You’ve buried the address. Even I would press Undo."]
+  tab.resize(1280, 700)
+  expect not tab.is_visible(css(".hint"))
+  tab.resize(390, 700)
+  tab.click("Hint")
+  expect tab.texts(css(".hint")) == ["It can’t be done from here. Undo 1 move."]
 }

@@ -9,11 +9,17 @@ import ./wording { describe_advice }
 
 live scraps_showing = Side.all.sum(side => read_aloud(desk.sheet, desk.packet, side).size)
 
-live remark: Text = match desk.help {
+// What he has to say that the player shouldn't miss.
+pub live notice: Text? = match desk.help {
   some(:hint(advice)) => describe_advice(advice)
-  some(:demonstration) => "Oh, give it here. This is how the spoilsports do it."
+  some(:demonstration) => none
   none => warning(is_buried(:address), is_buried(:seal))
-    else small_talk(desk.game.folds(), @scraps_showing)
+}
+
+live remark: Text = if desk.help is some(:demonstration) {
+  "Oh, give it here. This is how the spoilsports do it."
+} else {
+  @notice else small_talk(desk.game.folds(), @scraps_showing)
 }
 
 pub view Counter() {
