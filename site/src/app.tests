@@ -1,5 +1,5 @@
 import test_tabs { BrowserTab, css, open_tab, wait }
-import ./helpers { flat_back, flat_front, fold, hand_over, picture, press, remark, speech, tally }
+import ./helpers { flat_back, flat_front, fold, hand_over, listen, picture, press, remark, speech, tally }
 
 with test_tabs
 
@@ -139,14 +139,7 @@ test "on letter 12, he reads one uncovered scrap, and then two through holes" {
   tab = open_tab("/?letter=12")
   fold(tab, "back", "left 2 columns")
   expect tab.is_visible("3 showing")
-  tab.click("Hand it over")
-  var heard = List<Text>()
-  for _ in 0..40 {
-    if heard.last() != speech(tab) { heard.push(speech(tab)) }
-    wait(500ms)
-  }
-
-  expect heard == [
+  expect listen(tab, 20s) == [
     "What have we here?",
     "The mice are all my fault.",
     "And through this little hole…",

@@ -38,3 +38,18 @@ pub fn store_deliveries(tab: BrowserTab, count: Size) {
 
 pub const flat_front = "Row 1: address, gossip, gossip. Row 2: blank, gossip, gossip."
 pub const flat_back = "Row 1: stamp, blank, blank. Row 2: blank, blank, seal."
+
+// Letter 2, with a P.S. on the back at row 2, column 1.
+pub const goose_link = "/?letter=2&at=back-2-1&ps=Feed%20the%20goose."
+
+// Hands the packet over, and gives each line that he says within that time.
+pub fn listen(tab: BrowserTab, time: Duration) -> List<Text> {
+  tab.click("Hand it over")
+  var heard = List<Text>()
+  for _ in 0..time.ms() / 500 {
+    if heard.last() != speech(tab) { heard.push(speech(tab)) }
+    wait(500ms)
+  }
+
+  heard
+}

@@ -1,5 +1,6 @@
 // The letter that's on the desk, and what the player can do to it.
 import ../drawing/motion { Flap, Motion }
+import ../post/mail { Link, Mail }
 import ../post/pick { Pick }
 import ../rules/advice { Advice, advise }
 import ../rules/moves { Move }
@@ -12,30 +13,41 @@ import ./tries
 
 pub type Help = hint(Advice) | demonstration
 
-pub var pick = address.requested()
-pub var game = tries.resume(@pick)
+var link = address.requested()
+var opened = @link.open(address.usual())
+pub var game = tries.resume(@opened.mail, @opened.letter)
 pub var help: Help? = none
 pub var is_handed_over = false
 
 // From a delivery until the game is played again, it's on the desk but isn't the letter's try.
 var is_try_ended = false
 
+pub live mail = @opened.mail
+pub live pick = @mail.pick
+
+// Why the link's P.S. was left off, until the plain letter is played.
+pub live left_off = @opened.left_off
+
 pub live story = @pick.story()
 pub live sheet = @game.letter.sheet
 pub live packet = @game.packet()
 
-pub fn open(chosen: Pick) {
-  @pick = chosen
-  @game = tries.resume(chosen)
+pub fn open(chosen: Link) {
+  @link = chosen
+  @opened = chosen.open(address.usual())
+  @game = tries.resume(@opened.mail, @opened.letter)
   @is_try_ended = false
   take_letter_back()
   follow_up([])
 }
 
+// The link that was followed counts, and so does the proper one that then takes its place.
+pub fn was_opened_by(chosen: Link) -> Bool { chosen == @link or chosen == @mail.link() }
+
 // Choosing the letter that's on the desk doesn't change the page's address, so nothing else would
 // open it.
 pub fn reopen_if_ended(chosen: Pick) {
-  if chosen == @pick and @is_try_ended { open(chosen) }
+  if @mail == Mail { pick: chosen } and @is_try_ended { open(@mail.link()) }
 }
 
 pub fn play(move: Move, held: Flap? = none) {
@@ -80,9 +92,9 @@ pub fn hand_over() {
   @help = none
   @is_handed_over = true
   marks = @game.marks() else return
-  tries.end(@pick)
+  tries.end(@mail)
   @is_try_ended = true
-  if @pick is :round(number) { progress.record(number, marks.stars()) }
+  if @mail.number() is some(number) { progress.record(number, marks.stars()) }
 }
 
 pub fn take_letter_back() {
@@ -97,7 +109,8 @@ fn accept_help() {
 
 fn keep_try() {
   @is_try_ended = false
-  tries.keep(@pick, @game)
+  @opened.left_off = none
+  tries.keep(@mail, @game)
 }
 
 fn retract_move() -> Motion? {

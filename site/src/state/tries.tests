@@ -1,5 +1,5 @@
 import test_tabs { BrowserTab, css, open_blank_tab, open_tab, wait }
-import ../helpers { fold, hand_over, picture, press, tally }
+import ../helpers { fold, goose_link, hand_over, picture, press, tally }
 
 with test_tabs
 
@@ -292,4 +292,71 @@ test "choosing it does nothing once a move or help has made the game a try again
   press(tab, each("Turn over", "Hint"))
   tab.click(css("nav [aria-current]"))
   expect tally(tab) == "1 fold · par 1"
+}
+
+test "a letter with a P.S. has a try of its own, and the plain letter keeps its own" {
+  tab = open_tab("/?letter=2")
+  fold(tab, "front", "left column")
+  plain = both_sides(tab)
+  tab.visit(goose_link)
+  expect is_flat(tab)
+  for flap in ["right column", "top row"] { fold(tab, "back", flap) }
+
+  folded = both_sides(tab)
+  tab.reload()
+  expect both_sides(tab) == folded and tally(tab) == "2 folds · par 2"
+  press(tab, "Unfold")
+  expect tab.has_text(css("#back"), "P.S. Feed the goose.")
+  tab.click("Letter 2, The Tea Cozy")
+  expect both_sides(tab) == plain and tally(tab) == "1 fold · par 2"
+  press(tab, "Undo")
+  expect not tab.has_text(css("#back"), "P.S.") and tab.address() == "/?letter=2"
+}
+
+test "other words or another face make another letter, even in tabs that play at once" {
+  links = [goose_link, goose_link.replace("Feed", "feed"), goose_link.replace("2-1", "2-2")]
+  tabs = links.map(link => open_tab(link))
+  for i, flap in ["left column", "top row", "left column"] {
+    for tab in tabs[i..] { fold(tab, "front", flap) }
+  }
+
+  for tab in tabs { tab.reload() }
+
+  expect tabs.map(tab => tally(tab)) == ["1 fold · par 2", "2 folds · par 2", "3 folds · par 2"]
+}
+
+test "delivering it ends its own try, and leaves the plain letter's try and stars alone" {
+  tab = open_tab("/?letter=2")
+  tab.store(:local, "deliveries", `{"stars":[[2,1]]}`)
+  fold(tab, "front", "left column")
+  tab.visit(goose_link)
+  for flap in ["right column", "bottom row"] { fold(tab, "back", flap) }
+
+  hand_over(tab)
+  expect tab.count(css(".marks .won")) == 3
+  tab.click("Back to the desk")
+  tab.click("Letter 2, The Tea Cozy, delivered with 1 star")
+  expect tally(tab) == "1 fold · par 2"
+  tab.back()
+  expect tab.address() == goose_link and is_flat(tab)
+}
+
+test "a numbered letter with a P.S. takes one of the sack's twenty places, and can lose it" {
+  tab = open_tab("/?letter=2")
+  tab.press("t")
+  for number in 1..=20 {
+    text = `{"moves":["turn"],"is_unaided":true,"recency":` + "{number}}"
+    tab.store(:local, "try/short-{number}", text)
+  }
+
+  for number in 1..=21 {
+    tab.visit("/?letter=2&at=back-2-1&ps=a%2F{number}")
+    tab.press("t")
+    expect tab.stored(:local, "try/short-{number}") is none and tab.stored_keys(:local).size == 21
+  }
+
+  for (query, is_kept) in [("", true), ("&at=back-2-1&ps=a/1", false), ("&at=back-2-1&ps=a/2", true)] {
+    tab.visit("/?letter=2{query}")
+    expect tab.is_enabled("Undo") == is_kept
+  }
 }

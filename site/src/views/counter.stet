@@ -5,7 +5,7 @@ import ../rules/moves { Side }
 import ../rules/sheet { Print }
 import ../state/desk
 import ./portrait { Portrait }
-import ./wording { describe_advice }
+import ./wording { describe_advice, describe_refusal }
 
 live scraps_showing = Side.all.sum(side => read_aloud(desk.sheet, desk.packet, side).size)
 
@@ -13,7 +13,11 @@ live scraps_showing = Side.all.sum(side => read_aloud(desk.sheet, desk.packet, s
 pub live notice: Text? = match desk.help {
   some(:hint(advice)) => describe_advice(advice)
   some(:demonstration) => none
-  none => warning(is_buried(:address), is_buried(:seal))
+  none => if desk.left_off is some(refusal) {
+    "That link’s P.S. was left off. {describe_refusal(refusal)}"
+  } else {
+    warning(is_buried(:address), is_buried(:seal))
+  }
 }
 
 live remark: Text = if desk.help is some(:demonstration) {

@@ -25,7 +25,7 @@ pub view Delivery(marks: Marks) {
   <div class="delivery">
     <article>
       <h2>"Delivered. {desk.story.to} breaks the seal:"</h2>
-      <p class="body">{desk.story.gossip.join(" ")}</p>
+      <p class="body">{desk.game.letter.gossip.join(" ")}</p>
       <p class="signature">"— {desk.story.from}"</p>
     </article>
     <ul class="marks">

@@ -33,7 +33,7 @@ view Slot(number: Int) {
     class.delivered={best is not none}
     href={address.link_to(:round(number))}
     aria-label="Letter {number}, {stops[number - 1].story.title}{result}"
-    aria-current={if desk.pick == :round(number) { "page" }}
+    aria-current={if desk.mail.number() == number { "page" }}
     on.click={
       is_for_another_tab = event.ctrl or event.meta or event.shift
       if not is_for_another_tab { desk.reopen_if_ended(:round(number)) }

@@ -1,6 +1,7 @@
 // Words for the things in the rules.
 import ../rules/advice { Advice }
 import ../rules/moves { Fold }
+import ../rules/postscript { Refusal, most_characters }
 
 // A fold is described as it looks on the side that it's made on.
 pub fn describe_fold(fold: Fold) -> Text {
@@ -22,4 +23,14 @@ fn describe_ways_back(nearer: Int, farther: Int) -> Text {
   undo = "Undo {nearer.with_noun("move", "moves")}"
   if nearer == farther { return undo }
   "{undo} to send it postage due, or {farther} to get the stamp in front"
+}
+
+pub table describe_refusal(refusal: Refusal) -> Text {
+  :no_words => "It has no words, and needs 1 to {most_characters} characters."
+  :too_long => "It has more than {most_characters} characters."
+  :no_face => "It names no face of this letter."
+  :not_blank => "That face isn’t blank paper."
+  :never_shut => "With gossip on that face, the letter could never be shut."
+  :never_prepaid => "With gossip on that face, the letter could only go postage due."
+  :shortcut => "With gossip on that face, postage due would be a shortcut under par."
 }
