@@ -17,6 +17,7 @@
 article { padding: 0.8rem 1.1rem; background: #fffaec; box-shadow: 0 2px 6px #0004 }
 h2 { margin: 0 0 0.3rem; font-size: 1.05rem; letter-spacing: 0 }
 p { margin: 0; font-style: italic; line-height: 1.35; color: var(--gossip) }
+.body { white-space: pre-wrap; overflow-wrap: anywhere }
 .signature { text-align: right }
 
 ul { display: grid; gap: 0.5rem; margin: 0; padding: 0; list-style: none }

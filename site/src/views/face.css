@@ -20,6 +20,10 @@ text { text-anchor: middle; fill: var(--ink); text-rendering: geometricPrecision
 .spoken .wash { fill: #ffd84d; stroke: var(--gossip); stroke-width: 2; opacity: 1 }
 .scrap { fill: var(--gossip); font-size: 14.5px; font-style: italic }
 
+/* Accents can be piled on a letter without end, so those are cut off at the square's edge. */
+.postscript { clip-path: polygon(-47px -47px, 47px -47px, 47px 47px, -47px 47px) view-box }
+.postscript text { fill: inherit; white-space: pre }
+
 .pen { fill: none; stroke: var(--ink); stroke-linecap: round }
 .fine { stroke-width: 0.35 }
 .name { font-size: 13.5px; font-weight: bold }

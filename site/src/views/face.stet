@@ -1,7 +1,9 @@
 // One side of the packet, lying flat. Each square is 100 units across.
+import ../drawing/lettering { fit }
 import ../drawing/tiles { Tile, describe, plies, print_name, wrap }
 import ../post/story { Story }
 import ../rules/packet { Packet }
+import ../rules/postscript { heading }
 import ../rules/sheet { Sheet }
 
 const most_edges_drawn = 5
@@ -85,14 +87,30 @@ view PrintedTile(tile: Tile, story: Story, spoken: Str) {
 }
 
 view Scrap(words: Str) {
+  <path class="wash" d="M-44-41Q0-46 43-43Q47 0 44 42Q0 46-43 43Q-47 0-44-41Z"/>
+  if words.starts_with(heading) { <FittedWords words={words}/> } else { <Words words={words}/> }
+}
+
+view Words(words: Str) {
   lines = wrap(words)
 
-  <path class="wash" d="M-44-41Q0-46 43-43Q47 0 44 42Q0 46-43 43Q-47 0-44-41Z"/>
   <text class="scrap" transform="rotate(-3)">
     for i, line in lines key i {
       <tspan x="0" y={i * 18 - lines.size * 9 + 14}>"{line} "</tspan>
     }
   </text>
+}
+
+view FittedWords(words: Str) {
+  lettering = fit(words)
+
+  <g class="scrap postscript" transform="rotate(-3)" style.font-size="{lettering.size}px">
+    for i, line in lettering.lines key i {
+      <text y={line.baseline} textLength={line.width} lengthAdjust="spacingAndGlyphs">
+        {line.text}
+      </text>
+    }
+  </g>
 }
 
 view Address(name: Str, house: Str) {

@@ -1,5 +1,5 @@
-import test_tabs { css, open_tab, wait }
-import ../helpers { fold, hand_over, picture }
+import test_tabs { becomes_true, css, open_tab, wait }
+import ../helpers { fold, hand_over, picture, speech }
 
 with test_tabs
 
@@ -44,4 +44,34 @@ test "a flap in flight has its hole, and what it will land on is drawn beneath" 
   wait(400ms)
   expect tab.count(css("#front .near .hole")) == 1 and tab.count(css("#front .far .hole")) == 1
   expect tab.count(css("#front .rest .address")) == 1
+}
+
+test "a P.S. stays inside its square, however wide its characters are" {
+  set_time_limit(120s)
+  tab = open_tab("/")
+  for character in ["W", "m", "i", "Ж", "—", "🧀", "‱", "﷽"] {
+    tab.visit("/?letter=2&at=back-2-2&ps={character.repeat(30)}")
+    square = tab.bounding_box(css("#back .tile:has(.postscript) .creases"))
+    box = tab.bounding_box(css("#back .postscript"))
+    expect square.x < box.x and box.x + box.width < square.x + square.width
+    expect square.y < box.y and box.y + box.height < square.y + square.height
+    expect box.width > square.width / 2.0
+  }
+}
+
+test "on a phone, one long word fits his speech, what the street heard and the delivered letter" {
+  set_time_limit(120s)
+  scrap = "P.S. {"W".repeat(30)}"
+  tab = open_tab("/?letter=2&at=back-2-1&ps={"W".repeat(30)}")
+  tab.resize(320, 700)
+  tab.set_frame_rate(4)
+  fold(tab, "back", "right column")
+  tab.click("Hand it over")
+  expect becomes_true(20s, () => speech(tab) == scrap)
+  expect tab.count(css("dialog .spoken .postscript")) == 1
+  expect not tab.overflows_horizontally(css("dialog"))
+  tab.press("escape")
+  fold(tab, "back", "bottom row")
+  hand_over(tab)
+  expect tab.has_text(css(".delivery"), scrap) and not tab.overflows_horizontally(css("dialog"))
 }

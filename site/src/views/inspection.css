@@ -28,7 +28,7 @@
 .carrier :global(svg) { max-width: 12rem; margin-inline: auto }
 .speech { min-height: 5.6rem }
 
-q { font-style: italic; color: var(--gossip) }
+q { font-style: italic; color: var(--gossip); white-space: pre-wrap; overflow-wrap: anywhere }
 .speech q { font-size: 1.4rem }
 
 .overheard h2 { margin: 0; font-size: 1.05rem; font-variant: small-caps; letter-spacing: 0.03em }

@@ -1,0 +1,80 @@
+// Fits a P.S. into its square. The stories' scraps were written to fit, but a P.S. may be anything.
+import unicode
+
+// The room that a hole's edge leaves in sight, in hundredths of a square.
+const room_across = 76
+const room_down = 72
+
+const largest_size = 14
+
+// Below this size, it's better to break a word than to shrink it.
+const smallest_for_a_word = 10
+
+// Each line is stretched or squeezed to its `width`, so it fits in any font.
+pub data Line { text: Text, width: F64, baseline: F64 }
+pub data Lettering { size: Int, lines: List<Line> }
+
+pub fn fit(scrap: Str) -> Lettering {
+  for size in reverse 1..=largest_size {
+    texts = break_lines(scrap, room_across * 100 / size)
+    spacing = 1.2 * F64(size)
+    breaks_a_word = texts[..texts.size - 1].any(text => not text.ends_with(" "))
+    if spacing * F64(texts.size) > F64(room_down) { continue }
+    if breaks_a_word and size > smallest_for_a_word { continue }
+    lines = List.filled_by(texts.size, i => Line {
+      text: texts[i],
+      width: F64(width_of(texts[i]) * size) / 100.0,
+      baseline: spacing * (F64(i) - F64(texts.size) / 2.0 + 0.75),
+    })
+
+    return Lettering { size, lines }
+  }
+
+  panic("a P.S. is never that long")
+}
+
+// A line keeps the space that it ends with, so that nothing is added or lost.
+fn break_lines(text: Str, room: Int) -> List<Text> {
+  var lines = List<Text>(), rest = text
+  while not rest.is_empty() {
+    end = end_of_line(rest, room)
+    lines.push(rest[..end])
+    rest = rest[end..]
+  }
+
+  lines
+}
+
+// After the last space that fits, or else after the last character that does.
+fn end_of_line(text: Str, room: Int) -> Int {
+  var width = 0, end = 0
+  var after_space: Int? = none
+  for character in unicode.graphemes(text) {
+    width += width_of(character)
+    if width > room and end > 0 { return after_space else end }
+    end += character.size
+    if character == " " { after_space = end }
+  }
+
+  end
+}
+
+// In hundredths of the font's size.
+fn width_of(text: Str) -> Int {
+  var width = 0
+  for character in unicode.graphemes(text) {
+    if character.chars.first() is some(base) { width += usual_width(base) }
+  }
+
+  width
+}
+
+// The symbols from U+2190 on, which include Chinese, Japanese and emoji, are mostly square.
+table usual_width(base: Char) -> Int {
+  ' ' or '.' or ',' or ':' or ';' or '!' or '\'' or '’' => 27
+  'f' or 'i' or 'j' or 'l' or 't' or 'I' or '(' or ')' => 31
+  'm' or 'w' or 'A'..='H' or 'J'..='L' or 'N'..='V' or 'X'..='Z' => 68
+  'M' or 'W' or '@' or '%' or '&' => 86
+  '\u{2190}'..='\u{10ffff}'       => 110
+  else                            => 50
+}
