@@ -10,6 +10,7 @@ import ./views/inspection { Inspection }
 import ./views/instructions { Instructions }
 import ./views/layers { Layers }
 import ./views/rack { Rack }
+import ./views/writing { Writing }
 
 with Speaker = BrowserSpeaker {}
 
@@ -26,6 +27,7 @@ view Page() {
     </header>
     <main><Blotter/><Counter/><Layers/></main>
     if desk.is_handed_over { <Inspection/> }
+    if desk.is_writing { <Writing/> }
     <Tooltips/>
   </div>
 }

@@ -18,6 +18,7 @@ var opened = @link.open(address.usual())
 pub var game = tries.resume(@opened.mail, @opened.letter)
 pub var help: Help? = none
 pub var is_handed_over = false
+pub var is_writing = false
 
 // From a delivery until the game is played again, it's on the desk but isn't the letter's try.
 var is_try_ended = false
@@ -37,6 +38,7 @@ pub fn open(chosen: Link) {
   @opened = chosen.open(address.usual())
   @game = tries.resume(@opened.mail, @opened.letter)
   @is_try_ended = false
+  stop_writing()
   take_letter_back()
   follow_up([])
 }
@@ -79,7 +81,7 @@ pub fn show_solution() {
 
 // Any move ends a demonstration, so this starts it again after each move of its own.
 task demonstrate {
-  run while @help == Help.demonstration and hand.flap is none
+  run while @help == Help.demonstration and hand.flap is none and not @is_writing
   restart on @game.moves
 
   await sleep(1400ms)
@@ -101,6 +103,10 @@ pub fn take_letter_back() {
   @is_handed_over = false
   sound.hush()
 }
+
+pub fn start_writing() { @is_writing = true }
+
+pub fn stop_writing() { @is_writing = false }
 
 fn accept_help() {
   @game.accept_help()

@@ -19,8 +19,8 @@ p { margin: 0 }
 .stages { flex: 1; display: grid; grid-template-columns: 1fr 1fr; outline: none }
 
 footer { display: flex; flex-wrap: wrap; justify-content: center; gap: 0.3rem }
-footer .ghost:enabled:hover { background: #fff2 }
-.hand-over { display: none }
+.blotter :global(.ghost:enabled:hover) { background: #fff2 }
+.hand-over, .below-paper { display: none }
 .hint { display: none; width: 100%; text-align: center; font-style: italic; color: var(--brass) }
 
 @media (max-width: 980px) {
@@ -32,6 +32,8 @@ footer .ghost:enabled:hover { background: #fff2 }
   .stages { grid-template-columns: 1fr }
   .sender { display: none }
   h2 { font-size: 1.2rem }
+  .among-tools { display: none }
+  .below-paper { display: block; z-index: 0; align-self: center }
 
   footer { position: sticky; bottom: 0; gap: 0; border-radius: 0 0 14px 14px; background: #12281f }
   footer button { flex: auto; flex-direction: column; gap: 0.1rem; padding: 0.5rem 0; font-size: min(0.85rem, 3.8vw) }
@@ -39,5 +41,5 @@ footer .ghost:enabled:hover { background: #fff2 }
   .hint { padding: 0.4rem 0.6rem 0; line-height: 1.2 }
 
   /* What takes the focus is scrolled clear of the tools and three lines of hint. */
-  .stages :global(button) { scroll-margin-bottom: 8.25rem }
+  .stages :global(button), .below-paper :global(button) { scroll-margin-bottom: 8.25rem }
 }

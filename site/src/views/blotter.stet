@@ -3,6 +3,7 @@ import icons { Icon }
 import ../state/desk
 import ./counter
 import ./stage { Stage }
+import ./writing { PostscriptButton }
 
 pub view Blotter() {
   <section class="blotter" aria-label="The letter">
@@ -14,6 +15,8 @@ pub view Blotter() {
       </p>
     </header>
     <div class="stages" tabindex="-1"><Stage side={:front}/><Stage side={:back}/></div>
+    // A phone's tools have no room for this, so there it's at the foot of the letter.
+    <div class="below-paper"><PostscriptButton/></div>
     <Tools/>
   </section>
 }
@@ -39,6 +42,7 @@ view Tools() {
     <button class="ghost" on.click={desk.show_solution()}>
       <Icon name={icons.play}/>"Show me"
     </button>
+    <div class="among-tools"><PostscriptButton/></div>
     // On a phone, this takes the place of the button on his counter.
     <button class="hand-over" on.click={desk.hand_over()}>
       <Icon name={icons.mail}/>"Hand it over"
