@@ -1,5 +1,7 @@
 import test_tabs { BrowserTab, css, open_tab, wait }
-import ./helpers { flat_back, flat_front, fold, hand_over, listen, picture, press, remark, speech, tally }
+import ./helpers {
+  flat_back, flat_front, fold, hand_over, listen, picture, press, remark, speech, tally,
+}
 
 with test_tabs
 
@@ -74,6 +76,7 @@ test "the instructions open, list the keys and close" {
   tab = open_tab("/")
   tab.click("How to play")
   expect tab.is_visible("Cancel a drag") and tab.is_visible("A hole hides nothing.")
+  expect tab.is_visible("Add a P.S. before your first move,")
   tab.click("To the desk")
   expect not tab.is_visible("Cancel a drag")
 }

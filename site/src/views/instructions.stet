@@ -1,6 +1,7 @@
 import icons { Icon }
 import widgets/dialog { Dialog }
 import widgets/shortcuts
+import ../rules/postscript { most_characters }
 import ../state/keys
 
 pub view Instructions() {
@@ -46,6 +47,12 @@ pub view Instructions() {
           <b>"There are three stars: "</b>
           "for the stamp in front, for using no more folds than par, and for doing without Hint "
           "and Show me. Undoing, turning over and being read aloud are all free."
+        </li>
+        <li>
+          <b>"Add a P.S. before your first move, "</b>
+          "of up to {most_characters} characters, and send the page’s address to a friend. It’s "
+          "gossip like any other, so it needs a blank face that can be buried with the stamp in "
+          "front, and it may raise par. Its stars aren’t saved."
         </li>
       </ul>
       <shortcuts.Sheet class="wide-only" commands={keys.commands}/>
