@@ -15,6 +15,8 @@ pub data Line { text: Text, width: F64, baseline: F64 }
 pub data Lettering { size: Int, lines: List<Line> }
 
 pub fn fit(scrap: Str) -> Lettering {
+  claim result.lines.map(line => line.text).join("") == scrap
+
   for size in reverse 1..=largest_size {
     texts = break_lines(scrap, room_across * 100 / size)
     spacing = 1.2 * F64(size)
@@ -35,8 +37,12 @@ pub fn fit(scrap: Str) -> Lettering {
 
 // A line keeps the space that it ends with, so that nothing is added or lost.
 fn break_lines(text: Str, room: Int) -> List<Text> {
+  claim result.join("") == text
+
   var lines = List<Text>(), rest = text
   while not rest.is_empty() {
+    invariant lines.join("") + rest == text
+
     end = end_of_line(rest, room)
     lines.push(rest[..end])
     rest = rest[end..]

@@ -2,7 +2,8 @@
 import ../rules/letter { Letter }
 import ../rules/moves { Side }
 import ../rules/postscript { Place, Postscript, Refusal }
-import ./pick { Pick }
+import ./pick { Pick, code_reads_back }
+import ./round { stops }
 
 pub data Mail { pick: Pick, postscript: Postscript? = none }
 
@@ -45,6 +46,20 @@ pub fn Mail.link(self) -> Link {
 
 // A link that names no letter opens the usual one.
 pub fn Link.open(self, usual: Pick) -> Opened {
+  claim result.mail.pick == (@pick() else usual)
+  claim match result.mail.postscript {
+    some(postscript) => result.letter == postscript.added_to(result.mail.pick.letter())
+    none => result.letter == result.mail.pick.letter()
+  }
+
+  // A P.S. is either there as the link has it, or is said to have been left off.
+  claim if result.mail.postscript is some(added) { added == @postscript() }
+  claim (result.left_off is not none)
+    == (result.mail.postscript is none and (@at is not none or @ps is not none))
+  claim if @postscript() returns postscript {
+    if postscript.added_to(result.mail.pick.letter()) succeeds { result.left_off is none }
+  }
+
   pick = @pick() else usual
   plain = Opened { mail: Mail { pick }, letter: pick.letter() }
   if @at is none and @ps is none { return plain }
@@ -62,4 +77,43 @@ fn Link.postscript(self) -> Postscript {
   // It wasn't meant for whichever letter opens in place of its own.
   if @pick() is none { fail Refusal.no_face }
   Postscript(read_place(@at else "") else fail Refusal.no_face, @ps else "")
+}
+
+proof fn place_reads_back(place: Place) {
+  require place.row >= 1
+  claim read_place(place_code(place)) == place
+  claim not place_code(place).has('/')
+
+  cut_join(place.side.name, '-', "{place.row}-{place.column}")
+  cut_join("{place.row}", '-', "{place.column}")
+}
+
+// A friend's link has the very words and face that it was made with.
+pub proof fn link_reads_back(mail: Mail) {
+  require if mail.pick is :round(number) { 1 <= number <= stops.size }
+  require if mail.postscript is some(postscript) { postscript.place.row >= 1 }
+  claim mail.link().pick() == mail.pick
+  claim if mail.postscript is some(postscript) {
+    mail.link().postscript() returns found and found == postscript
+  }
+
+  code_reads_back(mail.pick)
+  if mail.postscript is some(postscript) { place_reads_back(postscript.place) }
+}
+
+// So no two letters share a try.
+pub proof fn mail_code_reads_back(mail: Mail) {
+  require if mail.pick is :round(number) { 1 <= number <= stops.size }
+  require if mail.postscript is some(postscript) { postscript.place.row >= 1 }
+  claim Mail.from_code(mail.code()) == mail
+  claim if mail.postscript is none { mail.code() == mail.pick.code() }
+
+  code_reads_back(mail.pick)
+  prove not mail.pick.code().has('/')
+  cut_join(mail.pick.code(), '/', "")
+  if mail.postscript is some(postscript) {
+    place_reads_back(postscript.place)
+    cut_join(mail.pick.code(), '/', "{place_code(postscript.place)}/{postscript.words}")
+    cut_join(place_code(postscript.place), '/', postscript.words)
+  }
 }

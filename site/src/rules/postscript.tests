@@ -1,5 +1,6 @@
 import ../post/pick { Pick }
 import ../post/round { stops }
+import ../post/sack { Length }
 import ./carrier { judge }
 import ./helpers { sample_letter }
 
@@ -74,5 +75,14 @@ test "any face that the plain letter's solution buries takes a P.S., at the same
     if judge(sheet, packet) == :prepaid {
       expect Postscript(place, "?").added_to(plain).par() == plain.par()
     }
+  }
+}
+
+test "no story has a P.S. of its own, which the player's could repeat" (
+  length: Length,
+  number: Int,
+) {
+  for story in stops.map(stop => stop.story) + [Pick.sack(length, number).story()] {
+    expect not story.gossip.any(scrap => scrap.starts_with(heading))
   }
 }

@@ -355,7 +355,9 @@ test "a numbered letter with a P.S. takes one of the sack's twenty places, and c
     expect tab.stored(:local, "try/short-{number}") is none and tab.stored_keys(:local).size == 21
   }
 
-  for (query, is_kept) in [("", true), ("&at=back-2-1&ps=a/1", false), ("&at=back-2-1&ps=a/2", true)] {
+  for (query, is_kept) in [
+    ("", true), ("&at=back-2-1&ps=a/1", false), ("&at=back-2-1&ps=a/2", true),
+  ] {
     tab.visit("/?letter=2{query}")
     expect tab.is_enabled("Undo") == is_kept
   }

@@ -26,11 +26,11 @@ fn describe_ways_back(nearer: Int, farther: Int) -> Text {
 }
 
 pub table describe_refusal(refusal: Refusal) -> Text {
-  :no_words => "It has no words, and needs 1 to {most_characters} characters."
-  :too_long => "It has more than {most_characters} characters."
-  :no_face => "It names no face of this letter."
-  :not_blank => "That face isn’t blank paper."
-  :never_shut => "With gossip on that face, the letter could never be shut."
+  :no_words      => "It has no words, and needs 1 to {most_characters} characters."
+  :too_long      => "It has more than {most_characters} characters."
+  :no_face       => "It names no face of this letter."
+  :not_blank     => "That face isn’t blank paper."
+  :never_shut    => "With gossip on that face, the letter could never be shut."
   :never_prepaid => "With gossip on that face, the letter could only go postage due."
-  :shortcut => "With gossip on that face, postage due would be a shortcut under par."
+  :shortcut      => "With gossip on that face, postage due would be a shortcut under par."
 }
