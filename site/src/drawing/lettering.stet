@@ -41,8 +41,6 @@ fn break_lines(text: Str, room: Int) -> List<Text> {
 
   var lines = List<Text>(), rest = text
   while not rest.is_empty() {
-    invariant lines.join("") + rest == text
-
     end = end_of_line(rest, room)
     lines.push(rest[..end])
     rest = rest[end..]

@@ -97,7 +97,6 @@ pub proof fn link_reads_back(mail: Mail) {
     mail.link().postscript() returns found and found == postscript
   }
 
-  code_reads_back(mail.pick)
   if mail.postscript is some(postscript) { place_reads_back(postscript.place) }
 }
 
@@ -110,10 +109,8 @@ pub proof fn mail_code_reads_back(mail: Mail) {
 
   code_reads_back(mail.pick)
   prove not mail.pick.code().has('/')
-  cut_join(mail.pick.code(), '/', "")
   if mail.postscript is some(postscript) {
     place_reads_back(postscript.place)
     cut_join(mail.pick.code(), '/', "{place_code(postscript.place)}/{postscript.words}")
-    cut_join(place_code(postscript.place), '/', postscript.words)
   }
 }

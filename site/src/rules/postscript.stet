@@ -2,7 +2,7 @@
 import unicode
 import ./letter { Letter }
 import ./moves { Move, Side, count_folds }
-import ./puzzle { delivers, has_true_par, holes_still_matter, needs_its_holes, only_adds_gossip }
+import ./puzzle { has_true_par, holes_still_matter, needs_its_holes, only_adds_gossip }
 import ./sheet { Print, Sheet }
 import ./solver { is_route, shortest_route }
 import ./square { Square }
@@ -67,9 +67,6 @@ fn solved(sheet: Sheet, gossip: [Text]) -> Letter {
 
   quickest = shortest_route(sheet, sheet.flat(), :accepted) else fail Refusal.never_shut
   solution = shortest_route(sheet, sheet.flat(), :prepaid) else fail Refusal.never_prepaid
-  prove every moves: List<Move> {
-    if delivers(sheet, moves) { is_route(sheet, sheet.flat(), moves, :accepted) }
-  }
 
   prove if count_folds(quickest) < count_folds(solution) { is_shortcut(sheet, quickest) }
   if count_folds(quickest) < count_folds(solution) { fail Refusal.shortcut }

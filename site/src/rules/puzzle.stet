@@ -6,7 +6,7 @@ import ./packet { Packet }
 import ./sheet { Print, Sheet }
 import ./solver { is_route, shortest_route }
 
-pub spec fn delivers(sheet: Sheet, moves: [Move]) -> Bool {
+spec fn delivers(sheet: Sheet, moves: [Move]) -> Bool {
   sheet.flat().can_follow(moves) and is_shut(sheet, sheet.flat().outcome_of(moves))
 }
 
