@@ -33,7 +33,7 @@ It's written in Stet, and needs Node 22.15 or later. Stet's pages are experiment
 - **The link carries it,** as in `?letter=2&at=back-2-1&ps=Feed%20the%20goose.` That's the side, the row and the column, counted from 1 as that side is shown when flat.
 - **A P.S. that can't be added changes nothing,** and the page says why. A link with one opens the plain letter, and says that it was left off.
 - **It makes another letter,** as do other words or another face. That has a try of its own, in one of the sack's 20 places. Its stars are shown but not saved, and Next letter leads where the plain letter's does.
-- **Not every blank face can take one.** The ticket doesn't say so, but every letter has to have a prepaid solution and a true par. So a face is refused if the letter could then not be shut, or only postage due, or in fewer folds postage due than prepaid. No face of letter 1 or 11 can take one.
+- **Not every blank face can take one.** The ticket doesn't say so, but every letter has to have a prepaid solution and a true par. So a face is refused if the letter could then not be shut, or only postage due, or in fewer folds postage due than prepaid. No face of letter 1 or 11 can take one, and the page says so when one is tried.
 - **Par is worked out afresh,** and may be higher than the plain letter's. Hint and Show me bury the P.S. too.
 
 ## What the owner has settled
@@ -61,6 +61,10 @@ It's written in Stet, and needs Node 22.15 or later. Stet's pages are experiment
 - A face seen through a hole is never mirrored, and lies as its own square does, whichever way up the hole is. So it may be upside down, like any other.
 - A window up to 620 px wide counts as a phone, and has Hand it over among the tools and not under the checklist. Where sixteen letters won't fit in a row, the rack has two rows of eight.
 - The last numbered letter, now 16, leads to a middling letter from the sack.
+- A P.S.'s characters are counted as a reader would, so a flag or an accented letter is one. Spaces between its words are kept. It's drawn smaller if need be, and a very long word is broken.
+- Add a P.S. is disabled once there's a move, and Remove the P.S. takes its place at all times. They're among the tools, or below the paper on a phone. Show me waits while a P.S. is being written, and being refused a face isn't help.
+- The rack marks no letter as open while one with a P.S. is. Removing a P.S. keeps its try.
+- Mr. Pry says that a P.S. was left off until the plain letter is played, and the page's address becomes the plain letter's. It's also left off a link that names no letter.
 - Two tabs on the same letter each have their own game, and the one played last is kept.
 
 ## The rules that it keeps
@@ -73,6 +77,9 @@ It's written in Stet, and needs Node 22.15 or later. Stet's pages are experiment
 | The carrier reads only faces that are really outermost, and anything that still shows. | He quotes a scrap from a side exactly when it's outermost there, and sorts it into the first group exactly when it's uncovered. He accepts a packet exactly when the address is outermost in front, the seal is outermost behind, and no gossip is outermost. It's then prepaid exactly when the stamp is uncovered in front, and he can't postmark it exactly when it shows there only through a hole. The fault that he finds is a real one, and he finds a packet the wrong way up only if nothing else is wrong. | That he quotes each scrap just once and in the story's order, with "And through this little hole…" between the groups, and the words of his verdict. |
 | Each letter dealt comes with a folding sequence that hides all its gossip. | Every letter has one address, one stamp, one seal, one of each scrap of its story, and no other gossip. Its moves can all be made, bury all the gossip, and leave the address and the uncovered stamp in front, and the seal behind. That holds because it's checked on every deal, and a draft that fails is thrown away. The check is proved to pass just such letters, and every deal is proved to end. | That the dealer finds a letter, and that its limit on gossip is just what a format without holes can bury, which is compared with a plain search. |
 | Par is true, and the holes always matter. | No moves deliver any letter, even postage due, in fewer folds than its own prepaid solution has. If it has holes, no moves deliver it with both the address and the seal uncovered. Both hold because the solver checks them each time that a letter is opened, and a sheet that fails is refused. | How many holes and scraps each letter has, what its par is, and that 11 to 13 are the owner's sheets. |
+| A P.S. is just the words that were typed, on the face that was chosen. | Words are taken exactly when 1 to 30 characters are left after trimming, and are kept as they are. They're written exactly when the place names a blank face, as that side is drawn flat. That face then has "P.S. " and the words, no other changes, and the scrap is last in the story. The lines that it's broken into add up to just that text. | The form and the faces that it offers, that it's drawn as plain text, and that it fits its square. |
+| A P.S. never spoils the puzzle. | The letter that it makes has a prepaid solution and a true par, because the solver checks those each time, and its holes still matter. So what's proved above and below of any letter holds for it too. If a blank face is refused, the reason is true: no moves would shut the letter, or none would send it prepaid, or some would deliver it in fewer folds than any that do. | That adding one doesn't panic, whether any face of a letter has room, and the words of a refusal. |
+| A link carries its P.S., and a plain letter is as it was. | The three parts of a link read back as the letter, the face and the words that they were made from. A link opens that letter with its P.S. if that can be added, and otherwise the plain letter, with a reason exactly when it had `at` or `ps`. Letters that differ in their words or face have different names for their tries, and a plain letter's name is its code, as before. | Putting those parts into the page's address and taking them out, the notice, the sack's places, that its stars aren't saved, and Next letter. |
 | A move does what was asked. | Any flap of up to half the packet can be folded, and no other. It hinges on the crease that was asked for, takes every layer, and turns over nothing else. Turn over mirrors the packet, and swaps what shows in front with what shows behind. Neither can panic. Undo takes back just the last move. | Which move a drag, an arrow or a key asks for. |
 | The solver misses nothing. | On any packet of any letter, with holes or without, it finds a route exactly when some moves would shut it, with turns anywhere among them, and no such moves have fewer folds. The same goes for sending it prepaid. | That it doesn't panic, and which of several equally short routes it picks. |
 | A hint is good advice. | A hinted fold begins a way to shut the letter, a hinted turn shuts it, and "Hand it over" is said only of a shut one. "It can't be done from here" is said exactly when no moves would shut it. One count of Undos is the fewest to a packet that can be shut, and the other is the fewest to one that can be sent prepaid. All of that holds with holes too. | The words that the counts are put in, that hints go for the stamp while it can be had, and that following them gets to the end. |
@@ -83,16 +90,16 @@ It's written in Stet, and needs Node 22.15 or later. Stet's pages are experiment
 
 The dealer refuses a repeated scrap, or more gossip than the format can bury, and gives up after 2,000 tries. The page would panic if that happened to one of its own letters. The sack's long letters take about 110 tries, and the worst of the 9,999 takes 406. All 9,999 nibbled letters were dealt and timed by hand, and the slowest six then opened in about half a second in Chromium. No test times them.
 
-The proofs stop at rules/, post/ and the choice of squares to draw, and say nothing about a call that panics. How the page draws them is only tested, as is what it passes to the rules. Tests check the lines that are sent to the browser's voice, but none hears a real voice end one, and nobody has listened to the sound.
+The proofs stop at rules/, post/, the choice of squares to draw and the text of a P.S.'s lines, and say nothing about a call that panics. How the page draws them is only tested, as is what it passes to the rules. Tests check the lines that are sent to the browser's voice, but none hears a real voice end one, and nobody has listened to the sound.
 
 ## The code
 
 | In site/src | What it has |
 |-|-|
-| rules/ | The paper, the carrier's judgment, the solver, the dealer, what makes a sheet a puzzle, and a try's saved form. Start with packet.stet and physics.stet |
-| post/ | The letters' words and the sheets that are laid out by hand, and the carrier's script |
-| drawing/ | Plain functions for tiles, motion, drags and cross sections |
+| rules/ | The paper, the carrier's judgment, the solver, the dealer, what makes a sheet a puzzle, a P.S., and a try's saved form. Start with packet.stet and physics.stet |
+| post/ | The letters' words and the sheets that are laid out by hand, their links, and the carrier's script |
+| drawing/ | Plain functions for tiles, fitting a P.S., motion, drags and cross sections |
 | state/ | The vars that views share, and all that changes them |
 | views/ | The markup, each with its style sheet |
 
-It uses Stet's look, icons, dialog, menus, tooltips and shortcuts. It leaves extra/undo, because a game is its list of moves and Undo needs the last move to play it backward. It leaves toasts, because Mr. Pry gives all the notices.
+It uses Stet's look, icons, dialog, menus, tooltips and shortcuts. It leaves extra/undo, because a game is its list of moves and Undo needs the last move to play it backward. It leaves toasts, because Mr. Pry gives the notices, and a refused P.S. is explained in its own form.
