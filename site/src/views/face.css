@@ -22,7 +22,7 @@ text { text-anchor: middle; fill: var(--ink); text-rendering: geometricPrecision
 
 /* Accents can be piled on a letter without end, so those are cut off at the square's edge. */
 .postscript { clip-path: polygon(-47px -47px, 47px -47px, 47px 47px, -47px 47px) view-box }
-.postscript text { fill: inherit; white-space: pre }
+.postscript tspan { white-space: pre }
 
 .pen { fill: none; stroke: var(--ink); stroke-linecap: round }
 .fine { stroke-width: 0.35 }

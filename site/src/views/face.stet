@@ -104,13 +104,13 @@ view Words(words: Str) {
 view FittedWords(words: Str) {
   lettering = fit(words)
 
-  <g class="scrap postscript" transform="rotate(-3)" style.font-size="{lettering.size}px">
+  <text class="scrap postscript" transform="rotate(-3)" style.font-size="{lettering.size}px">
     for i, line in lettering.lines key i {
-      <text y={line.baseline} textLength={line.width} lengthAdjust="spacingAndGlyphs">
+      <tspan x="0" y={line.baseline} textLength={line.width} lengthAdjust="spacingAndGlyphs">
         {line.text}
-      </text>
+      </tspan>
     }
-  </g>
+  </text>
 }
 
 view Address(name: Str, house: Str) {
