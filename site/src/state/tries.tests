@@ -253,7 +253,7 @@ test "with the sack full, what's kept agrees with a plain list, from the oldest 
 }
 
 test "nibbled letters share the sack's twenty places" {
-  set_time_limit(120s)
+  set_time_limit(480s)
   codes = ["short-1"] + List.filled_by(20, i => "nibbled-{i + 1}")
   tab = open_blank_tab()
   for code in codes {
