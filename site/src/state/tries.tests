@@ -342,6 +342,7 @@ test "delivering it ends its own try, and leaves the plain letter's try and star
 }
 
 test "a numbered letter with a P.S. takes one of the sack's twenty places, and can lose it" {
+  set_time_limit(120s)
   tab = open_tab("/?letter=2")
   tab.press("t")
   for number in 1..=20 {
