@@ -69,28 +69,30 @@ It's written in Stet, and needs Node 22.15 or later. Stet's pages are experiment
 
 ## The rules that it keeps
 
+The proofs cover the game's rules, and not the page around them. For every rule below, it's only tested that the page asks the right question and then draws, words and saves the answer correctly. It's also only tested that nothing crashes, apart from a fold or a turn, which is proved not to.
+
+A packet is *shut* when the address shows in front, the seal shows behind, and no gossip shows. It's *prepaid* if the stamp is also uncovered in front.
+
 | Rule | Proved | Only tested |
 |-|-|-|
-| Every square is in exactly one stack, with a known side up. | Every packet lists each square once, inside its bounds. No two share a place, and no stack is empty. The side that's up changes at each bend and nowhere else. Each print starts where the sheet has it, and changes sides only when its square is turned over. | The tray that shows the stacks. |
-| Paper never passes through paper. | In every packet, neighboring squares still meet along their seam, and nothing inside a bend is joined through it to anything outside. A flap lands on the outside with its layers reversed, and a square that lies over a face stays over it. | The drawing of a flap in flight. |
-| A hole shows exactly the first whole square beneath it. | The faces that can be seen from a side are just the outermost, as that's defined above, and no stack has two. The whole squares that are picked to be drawn are the same ones. When the checklist is told that a print is uncovered, under a hole or buried, it is. On a sheet without holes, all that shows is uncovered. | Turning those squares into tiles, the nibbled edge, the words for a screen reader, the checklist's words, the small talk, and the tray. |
-| The carrier reads only faces that are really outermost, and anything that still shows. | He quotes a scrap from a side exactly when it's outermost there, and sorts it into the first group exactly when it's uncovered. He accepts a packet exactly when the address is outermost in front, the seal is outermost behind, and no gossip is outermost. It's then prepaid exactly when the stamp is uncovered in front, and he can't postmark it exactly when it shows there only through a hole. The fault that he finds is a real one, and he finds a packet the wrong way up only if nothing else is wrong. | That he quotes each scrap just once and in the story's order, with "And through this little hole…" between the groups, and the words of his verdict. |
-| Each letter dealt comes with a folding sequence that hides all its gossip. | Every letter has one address, one stamp, one seal, one of each scrap of its story, and no other gossip. Its moves can all be made, bury all the gossip, and leave the address and the uncovered stamp in front, and the seal behind. That holds because it's checked on every deal, and a draft that fails is thrown away. The check is proved to pass just such letters, and every deal is proved to end. | That the dealer finds a letter, and that its limit on gossip is just what a format without holes can bury, which is compared with a plain search. |
-| Par is true, and the holes always matter. | No moves deliver any letter, even postage due, in fewer folds than its own prepaid solution has. If it has holes, no moves deliver it with both the address and the seal uncovered. Both hold because the solver checks them each time that a letter is opened, and a sheet that fails is refused. | How many holes and scraps each letter has, what its par is, and that 11 to 13 are the owner's sheets. |
-| A P.S. is just the words that were typed, on the face that was chosen. | Words are taken exactly when 1 to 30 characters are left after trimming, and are kept as they are. They're written exactly when the place names a blank face, as that side is drawn flat. That face then has "P.S. " and the words, no other changes, and the scrap is last in the story. The lines that it's broken into add up to just that text. | The form and the faces that it offers, that it's drawn as plain text, and that it fits its square. |
-| A P.S. never spoils the puzzle. | The letter that it makes has a prepaid solution and a true par, because the solver checks those each time, and its holes still matter. So what's proved above and below of any letter holds for it too. If a blank face is refused, the reason is true: no moves would shut the letter, or none would send it prepaid, or some would deliver it in fewer folds than any that do. | That adding one doesn't panic, whether any face of a letter has room, and the words of a refusal. |
-| A link carries its P.S., and a plain letter is as it was. | The three parts of a link read back as the letter, the face and the words that they were made from. A link opens that letter with its P.S. if that can be added, and otherwise the plain letter, with a reason exactly when it had `at` or `ps`. Letters that differ in their words or face have different names for their tries, and a plain letter's name is its code, as before. | Putting those parts into the page's address and taking them out, the notice, the sack's places, that its stars aren't saved, and Next letter. |
-| A move does what was asked. | Any flap of up to half the packet can be folded, and no other. It hinges on the crease that was asked for, takes every layer, and turns over nothing else. Turn over mirrors the packet, and swaps what shows in front with what shows behind. Neither can panic. Undo takes back just the last move. | Which move a drag, an arrow or a key asks for. |
-| The solver misses nothing. | On any packet of any letter, with holes or without, it finds a route exactly when some moves would shut it, with turns anywhere among them, and no such moves have fewer folds. The same goes for sending it prepaid. | That it doesn't panic, and which of several equally short routes it picks. |
-| A hint is good advice. | A hinted fold begins a way to shut the letter, a hinted turn shuts it, and "Hand it over" is said only of a shut one. "It can't be done from here" is said exactly when no moves would shut it. One count of Undos is the fewest to a packet that can be shut, and the other is the fewest to one that can be sent prepaid. All of that holds with holes too. | The words that the counts are put in, that hints go for the stamp while it can be had, and that following them gets to the end. |
-| A letter comes back as its try was left. | The text that's written for a game reads back as just that game, help included. Any text at all gives either no game, or one whose moves can all be made on that letter. | When a try is saved and ended, that it's kept under its own letter, which 20 of the sack's are kept, and two tabs. |
-| Mr. Pry finishes each line. | Nothing. | How long each line shows, with stand-in voices of any speed, and in a Chromium that has no voice. |
-| Stars are earned. | A game has marks exactly when its letter is shut. It has the stamp's exactly when that's uncovered in front, and par's exactly when no more folds were made than the solution has. A new game starts with the third mark, which accepting help takes away, and no move or undo gives back. Each mark is one star. | That Hint and Show me count as help, and saving the stars. |
-| A link always opens the same puzzle. | A letter's code reads back as that letter. A draw from the sack differs from the letter that it follows. | That the letter hasn't changed. post/pick.tests pins the sheet and par of all sixteen numbered letters, and of the sack's first fifty of each kind. |
+| Every square is in exactly one stack, with a known side up. | However the sheet is folded, each square is in one stack, at a height of its own, and no stack is empty. A print changes sides only when its square is turned over. | The tray that shows the stacks. |
+| Paper never passes through paper. | The sheet never tears, and never passes through one of its own bends. A flap lands on the outside with its layers reversed, and a covered face stays covered. | A flap in flight. |
+| A move does what was asked. | Any flap of up to half the packet can be folded, and no other. It hinges on the chosen crease, takes every layer, and turns over nothing else. Turn over swaps front with back, and left with right. Undo takes back just the last move. | Which move a drag, an arrow or a key asks for. |
+| A hole shows exactly the first whole square beneath it. | From each side, a stack shows its first whole square and no other. The drawing, the checklist and Mr. Pry are all given those same faces. | How a hole looks, and what a screen reader is told. |
+| The carrier reads only faces that are really outermost, and anything that still shows. | He quotes every scrap that shows, and no other, and knows which show through holes. He accepts a packet exactly when it's shut, and charges postage exactly when it isn't prepaid. Any fault that he finds is a real one. | That he quotes each scrap once and in order, with "And through this little hole…" in its place. |
+| Each letter dealt comes with a folding sequence that hides all its gossip. | Every letter has one address, one stamp, one seal, each scrap of its story once, and moves that send it prepaid. That's checked on every deal, by a proved check, and a sheet that fails is thrown away. Dealing always ends. | That the dealer finds a letter before it gives up. |
+| Par is true, and the holes always matter. | No letter can be shut in fewer folds than par, even postage due. One with holes can be shut only with its address or its seal showing through one. The solver checks both each time that a letter is opened. | Each letter's par and its numbers of holes and scraps, and that 11 to 13 are the owner's sheets. |
+| The solver misses nothing. | From any packet, it finds a way to shut the letter whenever there is one, and no way has fewer folds. The same goes for sending it prepaid. | Which of several equally short ways it picks. |
+| A hint is good advice. | A hinted fold begins a way to shut the letter, and a hinted turn shuts it. He says "Hand it over" only of a shut packet, and "It can't be done from here" exactly when no moves would shut it. Each count of Undos is the fewest that does what he says. | That following hints gets the stamp in front while that can be done, and meets par from a flat sheet. |
+| Stars are earned. | Only a shut letter gets stars: one if it's prepaid, one for no more folds than par, and one for no help. Once a try counts as helped, no move or Undo changes that. | That Hint and Show me count as help, and that the best stars are kept. |
+| A letter comes back as its try was left. | A try reads back with the same moves and help that it was written with. Even a damaged one never gives a move that can't be made. | When a try is saved and ended, that it's kept under its own letter, the sack's 20 places, and two tabs. |
+| A P.S. is just the words that were typed, on the face that was chosen. | Words pass exactly when 1 to 30 characters are left without the spaces at their ends. If the P.S. is added, the chosen face was blank and now has "P.S. " and those words. No other face changes, and it comes last in the story. Breaking it into lines adds and loses nothing. | The form, and that the words are drawn as plain text and fit their square. Right-to-left words can be drawn out of order (see REVIEWS.md). |
+| A P.S. never spoils the puzzle. | The new letter can be sent prepaid and has a true par, as the solver checks each time, and its holes still matter. A blank face is refused only if the letter could then not be shut, or only postage due, or in fewer folds postage due than prepaid. | That the page gives the right reason for a refusal, and is right when it says that no face will do. |
+| A link carries its P.S., and a plain letter is as it was. | A link's letter, face and words read back as they were written. It opens with that P.S. if that can be added, and otherwise opens the plain letter and reports the P.S. as left off. Letters that differ in their words or face never share a name for their tries. | That the words survive the page's address, that `at` is side, row and column, that a P.S.'s stars aren't saved, and Next letter. That a plain letter is as it was. |
+| A link always opens the same puzzle. | A link names the letter that it was made for. A draw from the sack never names the letter that's already open. | That the letter hasn't changed between versions. Tests pin the sheet and par of all sixteen numbered letters, and of the sack's first fifty of each kind. |
+| Mr. Pry finishes each line. | Nothing. | How long each line shows, with stand-in voices and with none. No test hears a real voice, and nobody has listened to the sound. |
 
-The dealer refuses a repeated scrap, or more gossip than the format can bury, and gives up after 2,000 tries. The page would panic if that happened to one of its own letters. The sack's long letters take about 110 tries, and the worst of the 9,999 takes 406. All 9,999 nibbled letters were dealt and timed by hand, and the slowest six then opened in about half a second in Chromium. No test times them.
-
-The proofs stop at rules/, post/, the choice of squares to draw and the text of a P.S.'s lines, and say nothing about a call that panics. How the page draws them is only tested, as is what it passes to the rules. Tests check the lines that are sent to the browser's voice, but none hears a real voice end one, and nobody has listened to the sound.
+The dealer gives up after 2,000 tries, and the letter would then fail to open. The sack's long letters take about 110 tries, and the worst of the 9,999 takes 406. All 9,999 nibbled letters were dealt and timed by hand, and the slowest six then opened in about half a second in Chromium. No test times them.
 
 ## The code
 
