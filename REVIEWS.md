@@ -40,3 +40,45 @@ Each of these was seen, and none breaks a rule as it's written.
 3. **Should help on a letter with a P.S. count against the plain letter?** On letter 2 with the ticket's P.S., press Show me, remove the P.S., and make the same two folds. That earns three stars, with "Without help".
 4. **Should a second tab be able to erase a try and its help?** Open letter 4 in two tabs. Take a hint and fold in one, and then turn over in the other. The first reloads with its fold gone and no help counted. README.md says that the one played last is kept.
 5. **Should a phone on its side keep the tools in view?** At 844 by 390 or 667 by 375, the tools are below the screen. So the buried warning isn't seen, and nor is the notice that a link's P.S. was left off, which goes at the first move. README.md counts only windows up to 620 px wide as phones.
+
+## 2027-01-08, a second look at the same code (2d87f43)
+
+One bug: the browser's Back can lose a try and its help. The review above still stands, as no code has changed.
+
+### What was tried
+
+All of it was on the built page, in Chromium, and aimed at what the review above left out.
+
+- **The tray and the drawn faces, against a separate model.** Over 331 random moves on 19 letters, every face, its color and its way up agreed. So did the counts of layers, and the lists and edge-on pictures of 662 chosen stacks, bends included.
+- **Drags.** 220 of them, by mouse and by touch, on both sides of four letters, each made the fold that was meant. Escape and a cancelled touch made none.
+- **Saves from before each of the last three tickets,** made by those versions and then opened in this one. Sheets, par, hints, stars and tries were the same, on all the numbered letters that each had, and on 50 from the sack.
+- **The sack.** 600 random letters, about half of them numbered above 9,999, each opened within a quarter of a second, with their words inside their squares. Hint came at once after 301 moves.
+- **Leaving in the middle:** Back during a turn, a drag, Show me and an inspection, and Back after following a link.
+- **Twelve widths from 280 to 2,560 px,** on seven letters. No button was covered, and nothing scrolled sideways.
+- **Also** the keyboard's focus, repeated taps, a slow stand-in voice, two tabs delivering different letters, damaged stars, and a P.S. that looks like a path or a script.
+
+Still not tried: other browsers, a real phone, a real voice and a screen reader.
+
+### Bugs
+
+**1. After a link is followed, Back shows an old state of a letter, and the next move erases its try and its help.** It takes only one tab.
+
+- **Input:**
+  1. Open `?letter=4`.
+  2. In the same tab, open `?letter=2&at=back-2-1&ps=Feed%20the%20goose.` from the address bar, as with a friend's link.
+  3. Choose 4 in the rack. On the front, fold in the right column and then the left column, and press Hint.
+  4. Press the browser's Back twice, which returns to letter 4.
+  5. Press Turn over, and reload.
+- **Right answer:** "2 folds · par 3" after steps 4 and 5, with help counted. README.md says that "a letter opens as it was left", and that "help stays with the try". The ticket that asked for tries says "however a letter is opened". A reload between steps 4 and 5 does give that.
+- **What it did:** step 4 shows a flat sheet, at "0 folds · par 3". After step 5 the two folds are gone for good, and no help is counted. Nothing is said.
+- **It also gives a star that wasn't earned.** With nothing saved, open `?letter=1`, and then the page's bare address, as from a bookmark. Press Hint, and then Back. On the front, fold in the right column, and hand it over. That should earn two stars and "With some help". It earns three and "Without help", and the rack keeps them.
+
+Back was right when the letters had been changed only by the rack.
+
+### For the owner to decide
+
+Each of these was seen, and none breaks a rule as it's written. The numbers go on from the review above.
+
+6. **Should the tools stay put on a tablet?** From 621 to 980 px wide, they move 29 px as a hint comes or goes, so a second tap can land on another button. At 768 by 1024, open the link in step 2 above, press Hint, and tap Turn over twice in one spot, a second apart. The second tap presses Remove the P.S. The try is kept, but the page's address no longer has the P.S.
+7. **Should a phone be able to scroll or zoom from the paper?** At 390 by 700, letter 10 has most of its back below the screen, and the paper takes up three quarters of the width. A swipe up on it makes a fold, and so does spreading two fingers to read the small print. Undo takes either back.
+8. **Should the edge-on pictures follow a high-contrast theme?** With forced colors on a light background, their paper is cream on white, so the layers and bends can hardly be seen. The list beside them can still be read.
