@@ -363,3 +363,21 @@ test "a numbered letter with a P.S. takes one of the sack's twenty places, and c
     expect tab.is_enabled("Undo") == is_kept
   }
 }
+
+test "Back and Forward show the kept try, even if the address stays the same" {
+  tab = open_tab("/?letter=1")
+  tab.visit("/?letter=1#top")
+  tab.click("Hint")
+  _ = deliver(tab)
+  if each(false, true) { tab.click("Back to the desk") }
+  tab.back()
+  expect is_flat(tab) and tab.count(css("dialog")) == 0 and tab.stored(:local, "try/1") is none
+  other = open_tab("/?letter=1")
+  other.click("Hint")
+  fold(other, "front", "right column")
+  kept = tab.stored(:local, "try/1")
+  tab.forward()
+  expect tally(tab) == "1 fold · par 1" and tab.stored(:local, "try/1") == kept
+  hand_over(tab)
+  expect tab.texts(css(".marks li")).last() == "With some help"
+}
