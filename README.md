@@ -5,6 +5,7 @@ A paper-folding puzzle. Before envelopes, a letter was folded to be its own cove
     stet run --watch    # serves the page at http://127.0.0.1:8080
     stet prove          # proves the claims
     stet test           # runs the tests, some of them in Chromium
+    stet test --scripts # also runs test/, which drives the built page from Python
 
 It's written in Stet, and needs Node 22.15 or later. Stet's pages are experimental, and this one has been tried only in Chromium.
 
@@ -40,6 +41,7 @@ It's written in Stet, and needs Node 22.15 or later. Stet's pages are experiment
 
 - **Mr. Pry finishes each line** before he starts the next. A line shows for at least half a second, plus 60 ms a character, and that's his pace with Sound off, no voice, or one that fails. If the voice never finishes, he moves on at three times that. Hurry him up and closing the inspection stop the line at once.
 - **The browser keeps one try** for each numbered letter, and for the 20 most recently played that are from the sack or have a P.S. A try is its moves, turns included, and whether help was taken. A letter opens as it was left, and Undo goes back through every move. Show me and an inspection don't resume, and a link carries only the letter and its P.S.
+- **Back and Forward show a letter's kept try, with its help,** just as a reload would. So it's flat if a delivery has ended the try. They aren't playing, and change nothing that's kept.
 - **A damaged try opens as a flat sheet,** and so does one with a move that can't be made. Where the browser keeps nothing, the game still plays.
 - **Help stays with the try,** through reloads, other letters, Undo and Unfold.
 - **A delivery ends the try,** prepaid or postage due, so the letter next opens flat and with no help counted. A packet that's handed back ends nothing. Back to the desk still shows the delivered game, and a move or help there makes it the kept try again. Until then, choosing that letter in the rack opens it afresh.
@@ -85,7 +87,7 @@ A packet is *shut* when the address shows in front, the seal shows behind, and n
 | The solver misses nothing. | From any packet, it finds a way to shut the letter whenever there is one, and no way has fewer folds. The same goes for sending it prepaid. | Which of several equally short ways it picks. |
 | A hint is good advice. | A hinted fold begins a way to shut the letter, and a hinted turn shuts it. He says "Hand it over" only of a shut packet, and "It can't be done from here" exactly when no moves would shut it. Each count of Undos is the fewest that does what he says. | That following hints gets the stamp in front while that can be done, and meets par from a flat sheet. |
 | Stars are earned. | Only a shut letter gets stars: one if it's prepaid, one for no more folds than par, and one for no help. Once a try counts as helped, no move or Undo changes that. | That Hint and Show me count as help, and that the best stars are kept. |
-| A letter comes back as its try was left. | A try reads back with the same moves and help that it was written with. Even a damaged one never gives a move that can't be made. | When a try is saved and ended, that it's kept under its own letter, the sack's 20 places, and two tabs. |
+| A letter comes back as its try was left. | A try reads back with the same moves and help that it was written with. Even a damaged one never gives a move that can't be made. | When a try is saved and ended, that it's kept under its own letter, the sack's 20 places, two tabs, and Back and Forward. |
 | A P.S. is just the words that were typed, on the face that was chosen. | Words pass exactly when 1 to 30 characters are left without the spaces at their ends. If the P.S. is added, the chosen face was blank and now has "P.S. " and those words. No other face changes, and it comes last in the story. Breaking it into lines adds and loses nothing. | The form, and that the words are drawn as plain text and fit their square. Right-to-left words can be drawn out of order (see REVIEWS.md). |
 | A P.S. never spoils the puzzle. | The new letter can be sent prepaid and has a true par, as the solver checks each time, and its holes still matter. A blank face is refused only if the letter could then not be shut, or only postage due, or in fewer folds postage due than prepaid. | That the page gives the right reason for a refusal, and is right when it says that no face will do. |
 | A link carries its P.S., and a plain letter is as it was. | A link's letter, face and words read back as they were written. It opens with that P.S. if that can be added, and otherwise opens the plain letter and reports the P.S. as left off. Letters that differ in their words or face never share a name for their tries. | That the words survive the page's address, that `at` is side, row and column, that a P.S.'s stars aren't saved, and Next letter. That a plain letter is as it was. |

@@ -1,6 +1,7 @@
 #!/usr/bin/env python3
 """Back and Forward. A real browser brings back a page just as it was left, and a page test's doesn't."""
 import random
+import time
 
 from chromium import open_tab
 
@@ -69,6 +70,17 @@ def back_to_a_delivered_letter_shows_it_flat(tab):
     go(tab, -1)
     tab.expect_text(".tally", "0 folds · par 1")
     tab.expect_text("nav a", "1★★★")
+
+
+def back_does_not_resume_show_me(tab):
+    tab.open("?letter=10")
+    tab.press("Show me")
+    tab.open("?letter=2")
+    time.sleep(2)
+    kept = tab.ask("localStorage['try/10']")
+    go(tab, -1)
+    time.sleep(2)
+    tab.expect("localStorage['try/10']", kept)
 
 
 # Each letter's par, and the folds that deliver it prepaid.
@@ -165,6 +177,7 @@ for test in [
     back_shows_the_folds_and_help_that_came_since,
     back_gives_no_star_that_was_not_earned,
     back_to_a_delivered_letter_shows_it_flat,
+    back_does_not_resume_show_me,
     every_way_to_a_letter_shows_its_kept_try_and_changes_nothing,
 ]:
     with open_tab() as tab:

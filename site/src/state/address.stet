@@ -1,4 +1,5 @@
 // The page's address says which letter is on the desk, so a letter can be shared, and Back works.
+import browser
 import router
 import ../post/mail { Link, place_code }
 import ../post/pick { Pick, sack_size }
@@ -39,4 +40,12 @@ task follow_address {
   // An address that names no letter would mean a different one after a delivery, and one whose
   // P.S. was left off isn't worth sending on.
   if requested() != desk.mail.link() { router.replace(link_to(desk.pick, desk.mail.postscript)) }
+}
+
+// Back and Forward can reach the letter that's already on the desk, and can bring back a whole page
+// just as it was left. Either way, its try may have changed since.
+task follow_history {
+  window.on_popstate(_ => desk.refresh())
+  window.on_pageshow(event => if event.persisted { desk.refresh() })
+  await sleep(forever)
 }

@@ -36,6 +36,16 @@ pub live packet = @game.packet()
 pub fn open(chosen: Link) {
   @link = chosen
   @opened = chosen.open(address.usual())
+  resume_try()
+}
+
+// Shows the letter as a reload would. That has no notice, since its link has been put right.
+pub fn refresh() {
+  @opened.left_off = none
+  resume_try()
+}
+
+fn resume_try() {
   @game = tries.resume(@opened.mail, @opened.letter)
   @is_try_ended = false
   stop_writing()
