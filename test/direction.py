@@ -1,11 +1,12 @@
 #!/usr/bin/env python3
 """Which way a P.S. runs. This needs the place of each character, which a page test can't ask for."""
 import json
+import random
 import urllib.parse
 
 from chromium import open_tab
 
-# The middle of each of an element's characters, and on the paper, how far it is from the square's.
+# Where each of an element's characters is. On the paper, that's from the middle of the square.
 PLACES = """element => {
     if (element instanceof SVGTextElement) return [...element.textContent].map((_, i) => {
         const box = element.getExtentOfChar(i)
@@ -20,6 +21,16 @@ PLACES = """element => {
         places.push([box.x + box.width / 2, box.y + box.height / 2])
     }
     return places
+}"""
+
+# Holds the timer of each of Mr. Pry's lines until `tick`, so that he's quick and no line is missed.
+HOLD_TIMERS = """{
+    const wait = setTimeout, held = []
+    setTimeout = (resume, time) => time < 500 ? wait(resume, time) : void held.push(resume)
+    tick = () => new Promise(done => {
+        for (const resume of held.splice(0)) resume()
+        requestAnimationFrame(() => wait(done))
+    })
 }"""
 
 LEFTWARD, RIGHTWARD = -1, 1
@@ -61,10 +72,13 @@ def expect_everywhere(tab, pieces, direction):
     tab.open("?letter=2&at=back-2-1&ps=" + urllib.parse.quote("".join(pieces)))
     expect_on_paper(tab, "#back", pieces, direction)
     tab.press("On the back, fold in the right column")
+    tab.ask(HOLD_TIMERS)
     tab.press("Hand it over")
     expect_on_paper(tab, "dialog", pieces, direction)
+    tab.expect("document.querySelector('dialog .speech').textContent.startsWith('P.S.') || tick()")
     expect_order(tab, "dialog .speech q", pieces, direction)
     expect_order(tab, ".overheard q", pieces, direction)
+    tab.press("Hurry him up")
     tab.press("Back to the desk")
     tab.press("On the back, fold in the bottom row")
     tab.press("Hand it over")
@@ -80,9 +94,40 @@ def each_mark_is_at_the_left_end_of_its_hebrew_word(tab):
     expect_everywhere(tab, ["שלום", ",", " ", "מה", " ", "שלומך", "?", " ", "ביי", "!"], LEFTWARD)
 
 
+WORDS = {LEFTWARD: ["שלום", "מה", "ביצים", "مرحبا", "سلام"], RIGHTWARD: ["Feed", "a", "goose", "да"]}
+
+# None of these is a letter, though a browser would take a direction from each of the last three.
+NO_LETTERS = ["12", "7", "...", "(3)", "؟", "४२", "׃"]
+
+
+def draw_pieces(rng, direction):
+    """Words that start with a letter that runs that way, but for perhaps a number or a mark."""
+    pieces = rng.choice([[], [rng.choice(NO_LETTERS), " "]]) + [rng.choice(WORDS[direction])]
+    while True:
+        # A word that runs the other way stands alone, since two in a row would keep their order.
+        between = rng.choice([[], [rng.choice(WORDS[-direction]), " "], [rng.choice("279"), " "]])
+        more = rng.choice([[], [","], ["?"]]) + [" "] + between + [rng.choice(WORDS[direction])]
+        if len("".join(pieces + more)) >= 30:
+            return pieces + rng.choice([[], ["!"], ["."]])
+        pieces += more
+
+
+def the_first_letter_settles_the_direction(tab):
+    rng = random.Random(1)
+    for width in [320, 1280]:
+        tab.resize(width, 800)
+        for direction in [LEFTWARD, RIGHTWARD] * 8:
+            expect_everywhere(tab, draw_pieces(rng, direction), direction)
+        for lead in NO_LETTERS:
+            expect_everywhere(tab, [lead, " ", "מה", "!"], LEFTWARD)
+            expect_everywhere(tab, [lead, " ", "Hi", "!"], RIGHTWARD)
+            expect_everywhere(tab, ["?", " ", lead, "!"], RIGHTWARD)
+
+
 for test in [
     hebrew_words_and_numbers_run_leftward,
     each_mark_is_at_the_left_end_of_its_hebrew_word,
+    the_first_letter_settles_the_direction,
 ]:
     with open_tab() as tab:
         test(tab)
