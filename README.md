@@ -29,6 +29,7 @@ It's written in Stet, and needs Node 22.15 or later. Stet's pages are experiment
 
 - **While there's no move to undo, any letter offers Add a P.S.** Type your words, choose a blank face on either side, and send the page's address to a friend. Cancelling changes nothing.
 - **Spaces at both ends are dropped, and 1 to 30 characters must be left.** The face reads "P.S. " and just those words, as plain text, and they fit inside the square.
+- **The first letter of the words settles their direction,** for all of their lines and wherever they're shown. Words with no letter run left to right. That's the limit for words that mix directions: they can't choose another, and a stretch that runs the other way is placed within its line as the browser sees fit. "P.S." always comes first and reads "P.S." It's on the right of right-to-left words on the paper, and on their left among English text.
 - **It's gossip like any scrap,** and comes last in the story's order, for Mr. Pry and in the delivered letter.
 - **A letter has one at most.** Remove the P.S. opens the plain letter, as the rack does.
 - **The link carries it,** as in `?letter=2&at=back-2-1&ps=Feed%20the%20goose.` That's the side, the row and the column, counted from 1 as that side is shown when flat.
@@ -88,7 +89,7 @@ A packet is *shut* when the address shows in front, the seal shows behind, and n
 | A hint is good advice. | A hinted fold begins a way to shut the letter, and a hinted turn shuts it. He says "Hand it over" only of a shut packet, and "It can't be done from here" exactly when no moves would shut it. Each count of Undos is the fewest that does what he says. | That following hints gets the stamp in front while that can be done, and meets par from a flat sheet. |
 | Stars are earned. | Only a shut letter gets stars: one if it's prepaid, one for no more folds than par, and one for no help. Once a try counts as helped, no move or Undo changes that. | That Hint and Show me count as help, and that the best stars are kept. |
 | A letter comes back as its try was left. | A try reads back with the same moves and help that it was written with. Even a damaged one never gives a move that can't be made. | When a try is saved and ended, that it's kept under its own letter, the sack's 20 places, two tabs, and Back and Forward. |
-| A P.S. is just the words that were typed, on the face that was chosen. | Words pass exactly when 1 to 30 characters are left without the spaces at their ends. If the P.S. is added, the chosen face was blank and now has "P.S. " and those words. No other face changes, and it comes last in the story. Breaking it into lines adds and loses nothing. | The form, and that the words are drawn as plain text and fit their square. Right-to-left words can be drawn out of order (see REVIEWS.md). |
+| A P.S. is just the words that were typed, on the face that was chosen. | Words pass exactly when 1 to 30 characters are left without the spaces at their ends. If the P.S. is added, the chosen face was blank and now has "P.S. " and those words. No other face changes, and it comes last in the story. Breaking it into lines adds and loses nothing. | The form, and that the words are drawn as plain text, run the way of their first letter and fit their square. |
 | A P.S. never spoils the puzzle. | The new letter can be sent prepaid and has a true par, as the solver checks each time, and its holes still matter. A blank face is refused only if the letter could then not be shut, or only postage due, or in fewer folds postage due than prepaid. | That the page gives the right reason for a refusal, and is right when it says that no face will do. |
 | A link carries its P.S., and a plain letter is as it was. | A link's letter, face and words read back as they were written. It opens with that P.S. if that can be added, and otherwise opens the plain letter and reports the P.S. as left off. Letters that differ in their words or face never share a name for their tries. | That the words survive the page's address, that `at` is side, row and column, that a P.S.'s stars aren't saved, and Next letter. That a plain letter is as it was. |
 | A link always opens the same puzzle. | A link names the letter that it was made for. A draw from the sack never names the letter that's already open. | That the letter hasn't changed between versions. Tests pin the sheet and par of all sixteen numbered letters, and of the sack's first fifty of each kind. |
@@ -102,7 +103,7 @@ The dealer gives up after 2,000 tries, and the letter would then fail to open. T
 |-|-|
 | rules/ | The paper, the carrier's judgment, the solver, the dealer, what makes a sheet a puzzle, a P.S., and a try's saved form. Start with packet.stet and physics.stet |
 | post/ | The letters' words and the sheets that are laid out by hand, their links, and the carrier's script |
-| drawing/ | Plain functions for tiles, fitting a P.S., motion, drags and cross sections |
+| drawing/ | Plain functions for tiles, a P.S.'s fit and direction, motion, drags and cross sections |
 | state/ | The vars that views share, and all that changes them |
 | views/ | The markup, each with its style sheet |
 

@@ -50,6 +50,11 @@ dialog::backdrop { background: #120b07d0 }
 }
 .sealing-wax:hover { filter: brightness(1.12) }
 
+/* Which way a P.S. runs. Left to themselves, some digits and marks would run from right to left. */
+.runs-ltr { direction: ltr; unicode-bidi: isolate }
+.runs-rtl { direction: rtl; unicode-bidi: isolate }
+.runs-letterless { direction: ltr; unicode-bidi: isolate-override }
+
 /* What the carrier says. The tail points at him: below on a wide screen, and beside on a narrow one. */
 .speech {
   position: relative;

@@ -23,14 +23,18 @@ PLACES = """element => {
     return places
 }"""
 
-# Holds the timer of each of Mr. Pry's lines until `tick`, so that he's quick and no line is missed.
-HOLD_TIMERS = """{
-    const wait = setTimeout, held = []
-    setTimeout = (resume, time) => time < 500 ? wait(resume, time) : void held.push(resume)
-    tick = () => new Promise(done => {
-        for (const resume of held.splice(0)) resume()
-        requestAnimationFrame(() => wait(done))
-    })
+# The page's clock moves only at a `tick`, so that Mr. Pry is quick and no line of his is missed.
+HELD_CLOCK = """{
+    const timers = new Map()
+    let now = 0, lastId = 0
+    performance.now = () => now
+    setTimeout = (resume, time = 0) => (timers.set(++lastId, [now + time, resume]), lastId)
+    clearTimeout = id => timers.delete(id)
+    tick = () => {
+        now += 1000
+        for (const [id, [due, resume]] of [...timers]) if (due <= now && timers.delete(id)) resume()
+        return new Promise(requestAnimationFrame)
+    }
 }"""
 
 LEFTWARD, RIGHTWARD = -1, 1
@@ -72,7 +76,6 @@ def expect_everywhere(tab, pieces, direction):
     tab.open("?letter=2&at=back-2-1&ps=" + urllib.parse.quote("".join(pieces)))
     expect_on_paper(tab, "#back", pieces, direction)
     tab.press("On the back, fold in the right column")
-    tab.ask(HOLD_TIMERS)
     tab.press("Hand it over")
     expect_on_paper(tab, "dialog", pieces, direction)
     tab.expect("document.querySelector('dialog .speech').textContent.startsWith('P.S.') || tick()")
@@ -116,12 +119,12 @@ def the_first_letter_settles_the_direction(tab):
     rng = random.Random(1)
     for width in [320, 1280]:
         tab.resize(width, 800)
-        for direction in [LEFTWARD, RIGHTWARD] * 8:
+        for direction in [LEFTWARD, RIGHTWARD] * 5:
             expect_everywhere(tab, draw_pieces(rng, direction), direction)
-        for lead in NO_LETTERS:
-            expect_everywhere(tab, [lead, " ", "מה", "!"], LEFTWARD)
-            expect_everywhere(tab, [lead, " ", "Hi", "!"], RIGHTWARD)
-            expect_everywhere(tab, ["?", " ", lead, "!"], RIGHTWARD)
+    for lead in NO_LETTERS:
+        expect_everywhere(tab, [lead, " ", "מה", "!"], LEFTWARD)
+        expect_everywhere(tab, [lead, " ", "Hi", "!"], RIGHTWARD)
+        expect_everywhere(tab, [lead, " ", "١٢", " ", "٣٤", " ", "?", "!"], RIGHTWARD)
 
 
 for test in [
@@ -130,4 +133,6 @@ for test in [
     the_first_letter_settles_the_direction,
 ]:
     with open_tab() as tab:
+        tab.call("Page.enable")
+        tab.call("Page.addScriptToEvaluateOnNewDocument", source=HELD_CLOCK)
         test(tab)

@@ -4,6 +4,7 @@ import ../post/round { stops }
 import ../rules/game { Marks }
 import ../state/address
 import ../state/desk
+import ./gossip { Gossip }
 
 pub view Postmark(marks: Marks) {
   <svg class="postmark" viewBox="-50 -50 100 100" role="img" aria-label="Postmark">
@@ -25,7 +26,12 @@ pub view Delivery(marks: Marks) {
   <div class="delivery">
     <article>
       <h2>"Delivered. {desk.story.to} breaks the seal:"</h2>
-      <p class="body">{desk.game.letter.gossip.join(" ")}</p>
+      <p class="body">
+        for i, scrap in desk.game.letter.gossip key i {
+          if i > 0 { " " }
+          <Gossip scrap={scrap}/>
+        }
+      </p>
       <p class="signature">"— {desk.story.from}"</p>
     </article>
     <ul class="marks">

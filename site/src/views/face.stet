@@ -1,4 +1,5 @@
 // One side of the packet, lying flat. Each square is 100 units across.
+import ../drawing/direction { direction_of }
 import ../drawing/lettering { fit }
 import ../drawing/tiles { Tile, describe, plies, print_name, wrap }
 import ../post/story { Story }
@@ -103,11 +104,23 @@ view Words(words: Str) {
 
 view FittedWords(words: Str) {
   lettering = fit(words)
+  direction = direction_of(words[heading.size..])
+  initials = heading.trim()
 
   <text class="scrap postscript" transform="rotate(-3)" style.font-size="{lettering.size}px">
     for i, line in lettering.lines key i {
-      <tspan x="0" y={line.baseline} textLength={line.width} lengthAdjust="spacingAndGlyphs">
-        {line.text}
+      <tspan
+        class="runs-{direction.name}"
+        x="0"
+        y={line.baseline}
+        textLength={line.width}
+        lengthAdjust="spacingAndGlyphs"
+      >
+        if i == 0 {
+          <tspan class="runs-ltr">{initials}</tspan>{line.text[initials.size..]}
+        } else {
+          {line.text}
+        }
       </tspan>
     }
   </text>

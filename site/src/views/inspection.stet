@@ -6,6 +6,7 @@ import ../rules/moves { Side }
 import ../state/desk
 import ./delivery { Delivery, NextLetter, Postmark }
 import ./face { Face }
+import ./gossip { Gossip }
 import ./portrait { Portrait }
 import ../state/sound
 
@@ -37,7 +38,7 @@ pub view Inspection() {
       </div>
       <div class="carrier">
         <p class="speech" role="status">
-          if @beat.is_quote { <q>{@beat.line}</q> } else { {@beat.line} }
+          if @beat.is_quote { <q><Gossip scrap={@beat.line}/></q> } else { {@beat.line} }
         </p>
         <Portrait mood={@beat.mood}/>
       </div>
@@ -84,7 +85,7 @@ view Overheard(beats: [Beat]) {
     <section class="overheard">
       <h2>"The whole street has heard"</h2>
       <p>
-        for beat in beats if beat.is_quote key beat.line { <q>{beat.line}</q>" " }
+        for beat in beats if beat.is_quote key beat.line { <q><Gossip scrap={beat.line}/></q>" " }
       </p>
     </section>
   }

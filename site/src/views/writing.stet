@@ -1,6 +1,7 @@
 // Where a P.S. is written. Nothing changes until it has been added.
 import icons { Icon }
 import widgets/dialog { Dialog }
+import ../drawing/direction { direction_of }
 import ../rules/moves { Side }
 import ../rules/postscript {
   Place, Postscript, Refusal, blank_places, count_characters, has_room_for_postscript,
@@ -54,7 +55,13 @@ pub view Writing() {
       <div class="words">
         <label>
           "Your words"
-          <input autofocus autocomplete="off" aria-describedby="length" value={edit @typed}/>
+          <input
+            autofocus
+            autocomplete="off"
+            class="runs-{direction_of(@typed).name}"
+            aria-describedby="length"
+            value={edit @typed}
+          />
         </label>
         <small id="length" class.over={@length > most_characters}>
           "{@length} of {most_characters} characters"

@@ -173,3 +173,12 @@ test "Show me waits while a P.S. is being written, and Back puts the pen down" {
   tab.back()
   expect title(tab) == "The Bun" and tab.count(css("dialog")) == 0
 }
+
+test "the field runs the way of the first letter that's typed in it" {
+  tab = open_tab("/?letter=2")
+  tab.click("Add a P.S.")
+  for (words, direction) in [("12 ביצים", "rtl"), ("12 eggs", "ltr"), ("12", "letterless")] {
+    tab.type("Your words", words)
+    expect tab.count(css("input.runs-{direction}")) == 1
+  }
+}
