@@ -1,5 +1,5 @@
-import test_tabs { BrowserTab, css, open_tab }
-import ../helpers { fold, press, speech }
+import test_tabs { BoundingBox, BrowserTab, css, open_tab, wait }
+import ../helpers { fold, goose_link, press, speech }
 
 with test_tabs
 
@@ -90,4 +90,28 @@ test "a hint takes the warning's place among the tools, and a wide window repeat
   tab.resize(390, 700)
   tab.click("Hint")
   expect tab.texts(css(".hint")) == ["It can’t be done from here. Undo 1 move."]
+}
+
+fn tools(tab: BrowserTab) -> List<BoundingBox> {
+  tab.bounding_boxes(css(".blotter .ghost, .hand-over, aside button"))
+}
+
+test "on a tablet, a hint moves no tool, so two taps on Turn over are two turns" {
+  (width, height) = each((768, 1024), (640, 960))
+  tab = open_tab(goose_link)
+  tab.resize(width, height)
+  before = tools(tab)
+  tab.click("Hint")
+  expect tools(tab) == before
+  (page, button) = (tab.bounding_box(css(".page")), tab.bounding_box("Turn over"))
+  for _ in 0..2 {
+    tab.finger_down(css(".page"), button.x + 40.0 - page.x, button.y + 20.0 - page.y)
+    tab.finger_up()
+    wait(1s)
+  }
+
+  expect tab.address() == goose_link and tab.count(css(".stages .postscript")) == 1
+  for _ in 0..2 { press(tab, "Undo") }
+
+  expect tab.is_disabled("Undo")
 }
