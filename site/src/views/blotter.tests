@@ -1,5 +1,5 @@
-import test_tabs { BoundingBox, BrowserTab, css, open_tab, wait }
-import ../helpers { fold, goose_link, press, speech }
+import test_tabs { BoundingBox, BrowserTab, css, open_blank_tab, open_tab, wait }
+import ../helpers { fold, goose_link, press, remark, speech }
 
 with test_tabs
 
@@ -114,4 +114,51 @@ test "on a tablet, a hint moves no tool, so two taps on Turn over are two turns"
   for _ in 0..2 { press(tab, "Undo") }
 
   expect tab.is_disabled("Undo")
+}
+
+// Either side of each change of layout, and tall enough for a phone's tools to leave the bottom.
+const windows: List<(Int, Int)> = [
+  (280, 1200), (320, 568), (320, 1200), (390, 1300), (620, 1400), (621, 960), (667, 375),
+  (768, 1024), (980, 500), (980, 1200), (981, 700), (1280, 700), (1920, 1080),
+]
+
+// Has him say something else, and expects it to move no tool and to stay inside his counter.
+fn expect_still_tools(tab: BrowserTab, steps: fn()) {
+  (before, said) = (tools(tab), remark(tab))
+  steps()
+  expect remark(tab) != said and tools(tab) == before
+  (bubble, counter) = (tab.bounding_box(css("aside .speech")), tab.bounding_box(css("aside")))
+  expect counter.y < bubble.y and not bubble.overlaps(tab.bounding_box(css(".checklist")))
+}
+
+test "no tool moves as a notice, a hint or a warning comes or goes, in any window" {
+  set_time_limit(240s)
+  (width, height) = windows[each(0..windows.size)]
+  tab = open_blank_tab()
+  tab.set_reduced_motion(true)
+  tab.resize(width, height)
+
+  // These are his longest notice and his longest hint. At the foot of the page, anything that
+  // changes its height would move the tools.
+  for scroll in [0.0, 5000.0] {
+    tab.visit("/?letter=short-8&at=front-3-1&ps=Hello")
+    tab.scroll_by(css("h1"), 0.0, scroll)
+    expect remark(tab).ends_with("a shortcut under par.")
+    expect_still_tools(tab, () => for key in ["t", "u"] { tab.press(key) })
+
+    tab.visit("/?letter=4")
+    tab.press("u")
+    for flap in ["right column", "top row"] { fold(tab, "front", flap) }
+
+    tab.scroll_by(css(".tally"), 0.0, scroll)
+    expect_still_tools(tab, () => tab.press("h"))
+    expect remark(tab).contains("postage due")
+    expect_still_tools(tab, () => for key in ["t", "ctrl+z"] { tab.press(key) })
+  }
+
+  tab.visit("/?letter=12")
+  expect_still_tools(tab, () => fold(tab, "front", "left 2 columns"))
+  expect remark(tab).starts_with("You’ve buried")
+  expect_still_tools(tab, () => tab.press("u"))
+  expect_still_tools(tab, () => tab.press("h"))
 }
