@@ -48,6 +48,7 @@ It's written in Stet, and needs Node 22.15 or later. Stet's pages are experiment
 - **A delivery ends the try,** prepaid or postage due, so the letter next opens flat and with no help counted. A packet that's handed back ends nothing. Back to the desk still shows the delivered game, and a move or help there makes it the kept try again. Until then, choosing that letter in the rack opens it afresh.
 - **At a dead end, Hint names both ways back** if they differ: the fewest Undos to a packet that can be shut at all, and the fewest to one that can be shut with the stamp in front.
 - **Once the address or the seal is buried, his small talk says which,** and points to Undo. That isn't help. On a narrow screen it's repeated among the tools, as hints are.
+- **No tool moves because a hint, a warning or a notice comes or goes,** at any width. So room is always kept for one above the tools, and his speech bubble is always the size of his longest remark.
 - **On a phone, Hand it over stays in view** with Undo.
 - **The address may be upside down.**
 

@@ -18,27 +18,39 @@ p { margin: 0 }
 
 .stages { flex: 1; display: grid; grid-template-columns: 1fr 1fr; outline: none }
 
-footer { display: flex; flex-wrap: wrap; justify-content: center; gap: 0.3rem }
+footer { position: relative; display: flex; flex-wrap: wrap; justify-content: center; gap: 0.3rem }
 .blotter :global(.ghost:enabled:hover) { background: #fff2 }
 .hand-over, .below-paper { display: none }
-.hint { display: none; width: 100%; text-align: center; font-style: italic; color: var(--brass) }
+
+/* It hangs above the tools, in room that's always kept for it, so that it never moves them. */
+.hint {
+  position: absolute;
+  inset: auto 0 100%;
+  display: none;
+  padding: 0.4rem 0.6rem 0.2rem;
+  line-height: 1.2;
+  text-align: center;
+  font-style: italic;
+  color: var(--brass);
+}
 
 @media (max-width: 980px) {
   .hint { display: block }
+  .stages { margin-bottom: 1.5rem }
 }
 
 @media (max-width: 620px) {
   .blotter { padding: 0.6rem 0 0; outline: none }
-  .stages { grid-template-columns: 1fr }
+  .stages { grid-template-columns: 1fr; margin-bottom: 0 }
   .sender { display: none }
   h2 { font-size: 1.2rem }
   .among-tools { display: none }
-  .below-paper { display: block; z-index: 0; align-self: center }
+  .below-paper { display: block; z-index: 0; align-self: center; margin-bottom: 4.1rem }
 
   footer { position: sticky; bottom: 0; gap: 0; border-radius: 0 0 14px 14px; background: #12281f }
   footer button { flex: auto; flex-direction: column; gap: 0.1rem; padding: 0.5rem 0; font-size: min(0.85rem, 3.8vw) }
   .hand-over { display: inline-flex; border-radius: 0 0 14px; color: #fff; background: var(--wax) }
-  .hint { padding: 0.4rem 0.6rem 0; line-height: 1.2 }
+  .hint { background: inherit }
 
   /* What takes the focus is scrolled clear of the tools and three lines of hint. */
   .stages :global(button), .below-paper :global(button) { scroll-margin-bottom: 8.25rem }

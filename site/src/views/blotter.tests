@@ -1,4 +1,4 @@
-import test_tabs { BoundingBox, BrowserTab, css, open_blank_tab, open_tab, wait }
+import test_tabs { BoundingBox, BrowserTab, css, open_tab, wait }
 import ../helpers { fold, goose_link, press, remark, speech }
 
 with test_tabs
@@ -18,8 +18,12 @@ fn count_arrows_by_tab(tab: BrowserTab) -> Int {
   var arrows = 0
   tab.press_in("How to play", "tab")
   while tab.count(css(".blotter footer :focus")) == 0 {
-    (box, tools) = (tab.bounding_box(css(":focus")), tab.bounding_box(css(".blotter footer")))
-    expect 0.0 <= box.y and box.y + box.height <= tools.y
+    box = tab.bounding_box(css(":focus"))
+    expect 0.0 <= box.y
+    for cover in tab.bounding_boxes(css(".blotter footer, .hint")) {
+      expect box.y + box.height <= cover.y
+    }
+
     arrows += tab.count(css(".handle:focus"))
     tab.press("tab")
   }
@@ -134,8 +138,10 @@ fn expect_still_tools(tab: BrowserTab, steps: fn()) {
 test "no tool moves as a notice, a hint or a warning comes or goes, in any window" {
   set_time_limit(240s)
   (width, height) = windows[each(0..windows.size)]
-  tab = open_blank_tab()
-  tab.set_reduced_motion(true)
+  tab = open_tab("/?letter=4")
+  tab.set_frame_rate(4)
+  for flap in ["right column", "top row"] { fold(tab, "front", flap) }
+
   tab.resize(width, height)
 
   // These are his longest notice and his longest hint. At the foot of the page, anything that
@@ -147,10 +153,7 @@ test "no tool moves as a notice, a hint or a warning comes or goes, in any windo
     expect_still_tools(tab, () => for key in ["t", "u"] { tab.press(key) })
 
     tab.visit("/?letter=4")
-    tab.press("u")
-    for flap in ["right column", "top row"] { fold(tab, "front", flap) }
-
-    tab.scroll_by(css(".tally"), 0.0, scroll)
+    tab.scroll_by(css("h1"), 0.0, scroll)
     expect_still_tools(tab, () => tab.press("h"))
     expect remark(tab).contains("postage due")
     expect_still_tools(tab, () => for key in ["t", "ctrl+z"] { tab.press(key) })

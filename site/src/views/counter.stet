@@ -5,7 +5,7 @@ import ../rules/moves { Side }
 import ../rules/sheet { Print }
 import ../state/desk
 import ./portrait { Portrait }
-import ./wording { describe_advice, describe_refusal }
+import ./wording { describe_advice, describe_leaving_off }
 
 live scraps_showing = Side.all.sum(side => read_aloud(desk.sheet, desk.packet, side).size)
 
@@ -14,7 +14,7 @@ pub live notice: Text? = match desk.help {
   some(:hint(advice)) => describe_advice(advice)
   some(:demonstration) => none
   none => if desk.left_off is some(refusal) {
-    "That link’s P.S. was left off. {describe_refusal(refusal)}"
+    describe_leaving_off(refusal)
   } else {
     warning(is_buried(:address), is_buried(:seal))
   }
@@ -29,7 +29,7 @@ live remark: Text = if desk.help is some(:demonstration) {
 pub view Counter() {
   <aside class="light notepaper" aria-label="The carrier">
     <div class="carrier">
-      <p class="speech" role="status">{@remark}</p>
+      <p class="speech" role="status" data-longest={describe_leaving_off(:shortcut)}><span>{@remark}</span></p>
       <figure>
         <Portrait mood={if @scraps_showing == 0 { :sulking } else { :peering }}/>
         <figcaption>"Mr. Pry, the carrier"</figcaption>

@@ -25,6 +25,10 @@ fn describe_ways_back(nearer: Int, farther: Int) -> Text {
   "{undo} to send it postage due, or {farther} to get the stamp in front"
 }
 
+pub fn describe_leaving_off(refusal: Refusal) -> Text {
+  "That link’s P.S. was left off. {describe_refusal(refusal)}"
+}
+
 pub table describe_refusal(refusal: Refusal) -> Text {
   :no_words      => "It has no words, and needs 1 to {most_characters} characters."
   :too_long      => "It has more than {most_characters} characters."
