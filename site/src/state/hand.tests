@@ -67,3 +67,23 @@ test "a second finger can't finish a drag, and a canceled touch folds nothing" {
   tab.cancel_touch()
   expect picture(tab, "front") == flat_front and tally(tab) == "0 folds · par 1"
 }
+
+fn open_phone() -> BrowserTab {
+  tab = open_blank_tab()
+  tab.add_touch_screen()
+  tab.resize(390, 700)
+  tab.visit("/?letter=10")
+  tab
+}
+
+test "a second finger on the paper cancels a drag that would fold it" {
+  (is_alone, folds) = each((false, "0 folds"), (true, "1 fold"))
+  tab = open_phone()
+  paper = css("#front .surface")
+  tab.finger_down(paper, 280.0, 30.0)
+  tab.finger_move(paper, 190.0, 30.0)
+  if not is_alone { tab.finger_down(paper, 100.0, 150.0, finger: 2) }
+  tab.finger_up()
+  if not is_alone { tab.finger_up(finger: 2) }
+  expect tally(tab) == "{folds} · par 5"
+}
