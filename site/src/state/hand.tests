@@ -87,3 +87,49 @@ test "a second finger on the paper cancels a drag that would fold it" {
   if not is_alone { tab.finger_up(finger: 2) }
   expect tally(tab) == "{folds} · par 5"
 }
+
+test "one finger folds the paper in any direction, and doesn't scroll" {
+  (x, y, edge) = each(
+    (250.0, 150.0, "left"),
+    (50.0, 150.0, "right"),
+    (150.0, 250.0, "top"),
+    (150.0, 50.0, "bottom"),
+  )
+  tab = open_phone()
+  (paper, heading) = (css("#front .surface"), tab.bounding_box(css("h1")))
+  tab.finger_down(paper, 150.0, 150.0)
+  tab.finger_move(paper, x, y)
+  expect tab.name_of(css(".aimed .handle")).contains(edge)
+  tab.finger_up()
+  expect tally(tab) == "1 fold · par 5" and tab.bounding_box(css("h1")) == heading
+}
+
+const spots: List<Text> = ["#front .surface", "#back .surface", ".blotter header"]
+
+// On the paper, that's far enough to fold it.
+fn land_and_pull(tab: BrowserTab, spot: Str, finger: Int) {
+  y = 8.0 * F64(finger)
+  tab.finger_down(css(spot), 280.0, y, finger: finger)
+  if spot.ends_with(".surface") { tab.finger_move(css(spot), 170.0, y, finger: finger) }
+}
+
+test "wherever two fingers land, nothing folds until all have lifted, and then one finger does" {
+  set_time_limit(120s)
+  (first, second) = (spots[each(0..spots.size)], spots[each(0..spots.size)])
+  tab = open_phone()
+  tab.visit("/?letter=1")
+  for (lifted, left) in [(1, 2), (2, 1)] {
+    land_and_pull(tab, first, 1)
+    land_and_pull(tab, second, 2)
+    expect tab.count(css(".aimed")) == 0
+    tab.finger_up(finger: lifted)
+    land_and_pull(tab, spots[0], 3)
+    for finger in [3, left] { tab.finger_up(finger: finger) }
+
+    expect tab.is_disabled("Undo")
+  }
+
+  land_and_pull(tab, spots[0], 1)
+  tab.finger_up()
+  expect tally(tab) == "1 fold · par 1"
+}
