@@ -50,6 +50,7 @@ It's written in Stet, and needs Node 22.15 or later. Stet's pages are experiment
 - **Once the address or the seal is buried, his small talk says which,** and points to Undo. That isn't help. On a narrow screen it's repeated among the tools, as hints are.
 - **No tool moves because a hint, a warning or a notice comes or goes,** at any width. So room is always kept for one above the tools, and his speech bubble is always the size of his longest remark.
 - **On a phone, Hand it over stays in view** with Undo.
+- **Two fingers on the paper zoom, and never fold it.** A second finger cancels a drag, and no drag folds until all fingers have lifted. One finger folds in any direction, and doesn't scroll.
 - **The address may be upside down.**
 
 ## Where the brief was silent
@@ -64,6 +65,7 @@ It's written in Stet, and needs Node 22.15 or later. Stet's pages are experiment
 - Choosing the letter that's already on the desk doesn't open it again, unless a delivery has ended its try. If another tab has played that letter since, it opens as that tab left it.
 - A face seen through a hole is never mirrored, and lies as its own square does, whichever way up the hole is. So it may be upside down, like any other.
 - A window up to 620 px wide counts as a phone, and has Hand it over among the tools and not under the checklist. Where sixteen letters won't fit in a row, the rack has two rows of eight.
+- A second finger counts wherever it is on the page, on the paper or off it. It doesn't stop Show me.
 - The last numbered letter, now 16, leads to a middling letter from the sack.
 - A P.S.'s characters are counted as a reader would, so a flag or an accented letter is one. Spaces between its words are kept. It's drawn smaller if need be, and a very long word is broken.
 - Add a P.S. is disabled once there's a move, and Remove the P.S. takes its place at all times. They're among the tools, or below the paper on a phone. Show me waits while a P.S. is being written, and being refused a face isn't help.
@@ -81,7 +83,7 @@ A packet is *shut* when the address shows in front, the seal shows behind, and n
 |-|-|-|
 | Every square is in exactly one stack, with a known side up. | However the sheet is folded, each square is in one stack, at a height of its own, and no stack is empty. A print changes sides only when its square is turned over. | The tray that shows the stacks. |
 | Paper never passes through paper. | The sheet never tears, and never passes through one of its own bends. A flap lands on the outside with its layers reversed, and a covered face stays covered. | A flap in flight. |
-| A move does what was asked. | Any flap of up to half the packet can be folded, and no other. It hinges on the chosen crease, takes every layer, and turns over nothing else. Turn over swaps front with back, and left with right. Undo takes back just the last move. | Which move a drag, an arrow or a key asks for. |
+| A move does what was asked. | Any flap of up to half the packet can be folded, and no other. It hinges on the chosen crease, takes every layer, and turns over nothing else. Turn over swaps front with back, and left with right. Undo takes back just the last move. | Which move a drag, an arrow or a key asks for, and that two fingers ask for none. |
 | A hole shows exactly the first whole square beneath it. | From each side, a stack shows its first whole square and no other. The drawing, the checklist and Mr. Pry are all given those same faces. | How a hole looks, and what a screen reader is told. |
 | The carrier reads only faces that are really outermost, and anything that still shows. | He quotes every scrap that shows, and no other, and knows which show through holes. He accepts a packet exactly when it's shut, and charges postage exactly when it isn't prepaid. Any fault that he finds is a real one. | That he quotes each scrap once and in order, with "And through this little hole…" in its place. |
 | Each letter dealt comes with a folding sequence that hides all its gossip. | Every letter has one address, one stamp, one seal, each scrap of its story once, and moves that send it prepaid. That's checked on every deal, by a proved check, and a sheet that fails is thrown away. Dealing always ends. | That the dealer finds a letter before it gives up. |

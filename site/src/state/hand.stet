@@ -1,4 +1,5 @@
 // The drag that's under way.
+import browser
 import ../drawing/grip { Grip, Point, nearest_fold }
 import ../rules/moves { Side }
 import ./animation
@@ -12,9 +13,21 @@ pub live flap = if @grip is some(grip) { grip.flap(desk.packet) } else { none }
 pub live aim = if @flap is some(flap) { nearest_fold(flap) } else { none }
 
 pub fn pinch(side: Side, event: PointerEvent) {
-  is_second_finger = @grip is some(grip) and grip.pointer != event.id
-  if event.button != 0 or is_second_finger { return }
+  if event.button != 0 or not is_alone(event) { return }
   @grip = Grip { pointer: event.id, side, start: point_of(event), now: point_of(event) }
+}
+
+// A finger is primary if no other was on the screen when it landed.
+fn is_alone(event: PointerEvent) -> Bool {
+  browser.event_of(event.handle)?.as<browser.PointerEvent>()?.is_primary == true
+}
+
+// A second finger cancels the drag, wherever it lands. This hears it before the paper does.
+task watch_for_second_finger {
+  run while @grip is not none
+
+  window.on_pointerdown(_ => let_go(), capture: true)
+  await sleep(forever)
 }
 
 pub fn pull(event: PointerEvent) {

@@ -55,14 +55,12 @@ test "a move in the middle of a drag ends the drag" {
   expect picture(tab, "front") == flat_back
 }
 
-test "a second finger can't finish a drag, and a canceled touch folds nothing" {
+test "a canceled touch folds nothing" {
   tab = open_blank_tab()
   tab.add_touch_screen()
   tab.visit("/")
   tab.finger_down(css("#front .surface"), 30.0, 30.0)
   tab.finger_move(css("#front .surface"), 200.0, 30.0)
-  tab.finger_down(css("#back .surface"), 30.0, 30.0, finger: 2)
-  tab.finger_up(finger: 2)
   expect tab.count(css("#front .aimed")) == 1
   tab.cancel_touch()
   expect picture(tab, "front") == flat_front and tally(tab) == "0 folds · par 1"

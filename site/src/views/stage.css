@@ -6,7 +6,7 @@ h3 small { margin-left: 0.3em; font: italic 0.95rem var(--font-sans); letter-spa
 .stage { position: relative; flex: 1; user-select: none; -webkit-user-select: none }
 .handles { position: absolute; inset: 0; margin: auto }
 
-.surface { position: absolute; inset: 0; cursor: grab; touch-action: none }
+.surface { position: absolute; inset: 0; cursor: grab; touch-action: pinch-zoom }
 .surface:active { cursor: grabbing }
 
 .handle {
