@@ -165,3 +165,27 @@ test "no tool moves as a notice, a hint or a warning comes or goes, in any windo
   expect_still_tools(tab, () => tab.press("u"))
   expect_still_tools(tab, () => tab.press("h"))
 }
+
+fn expect_in_view(tab: BrowserTab, target: Str, width: Int, height: Int) {
+  for box in tab.bounding_boxes(target) {
+    expect 0.0 <= box.x and box.x + box.width <= F64(width) and box.width > 0.0
+    expect 0.0 <= box.y and box.y + box.height <= F64(height)
+  }
+}
+
+test "a phone on its side shows the tools, a warning and a notice, with the page at its top" {
+  (width, height) = each((844, 390), (667, 375))
+  tab = open_tab("/?letter=12")
+  tab.resize(width, height)
+  fold(tab, "back", "left 2 columns")
+  tab.scroll_by(css("#back"), 0.0, -5000.0)
+  expect tab.bounding_box(css("#top")).y == 0.0
+  expect tab.texts(css(".hint")) == ["You’ve buried the seal. Even I would press Undo."]
+  for target in [css(".hint"), "Undo", "Hand it over"] {
+    expect_in_view(tab, target, width, height)
+  }
+
+  tab.visit("/?letter=2&at=front-1-2&ps=Hello")
+  expect tab.has_text(css(".hint"), "left off")
+  expect_in_view(tab, css(".hint"), width, height)
+}
