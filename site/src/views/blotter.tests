@@ -189,3 +189,32 @@ test "a phone on its side shows the tools, a warning and a notice, with the page
   expect tab.has_text(css(".hint"), "left off")
   expect_in_view(tab, css(".hint"), width, height)
 }
+
+test "any small window keeps the tools in view, and the whole letter can be scrolled clear of them" {
+  set_time_limit(120s)
+  (width, height) =
+    each((320, 568), (568, 320), (620, 900), (621, 280), (621, 500), (980, 280), (980, 500))
+
+  // The tallest letter, the widest tools, and his longest notice.
+  tab = open_tab(each("/?letter=10", goose_link, "/?letter=short-8&at=front-3-1&ps=Hello"))
+  tab.resize(width, height)
+  if tab.count(css(".hint")) == 0 { tab.press("h") }
+
+  (covers, parts) = (css(".blotter footer, .hint"), css(".stages .creases, .handle"))
+  var was_clear = tab.bounding_boxes(parts).map(_ => false)
+  for _ in 0..30 {
+    for target in [css(".blotter footer button, .hint"), "Hand it over"] {
+      expect_in_view(tab, target, width, height)
+    }
+
+    top = tab.bounding_boxes(covers).map(box => box.y).min() else panic("there are tools")
+    for i, box in tab.bounding_boxes(parts) {
+      if 0.0 <= box.y and box.y + box.height <= top { was_clear[i] = true }
+    }
+
+    if was_clear.all(it => it) { break }
+    tab.scroll_by(css(".blotter footer"), 0.0, 50.0)
+  }
+
+  expect was_clear.all(it => it)
+}
