@@ -49,7 +49,7 @@ It's written in Stet, and needs Node 22.15 or later. Stet's pages are experiment
 - **At a dead end, Hint names both ways back** if they differ: the fewest Undos to a packet that can be shut at all, and the fewest to one that can be shut with the stamp in front.
 - **Once the address or the seal is buried, his small talk says which,** and points to Undo. That isn't help. On a narrow screen it's repeated among the tools, as hints are.
 - **No tool moves because a hint, a warning or a notice comes or goes,** at any width. So room is always kept for one above the tools, and his speech bubble is always the size of his longest remark.
-- **On a phone, Hand it over stays in view** with Undo.
+- **On a phone, upright or on its side, the tools stay in view,** with Hand it over and any hint, warning or notice. Every square and arrow can be scrolled clear of them.
 - **Two fingers on the paper zoom, and never fold it.** A second finger cancels a drag, and no drag folds until all fingers have lifted. One finger folds in any direction, and doesn't scroll.
 - **The address may be upside down.**
 
@@ -64,11 +64,11 @@ It's written in Stet, and needs Node 22.15 or later. Stet's pages are experiment
 - A damaged try is dropped whole, with its help. If the browser refuses a save, nothing is said, and the letter next opens as it was last saved.
 - Choosing the letter that's already on the desk doesn't open it again, unless a delivery has ended its try. If another tab has played that letter since, it opens as that tab left it.
 - A face seen through a hole is never mirrored, and lies as its own square does, whichever way up the hole is. So it may be upside down, like any other.
-- A window up to 620 px wide counts as a phone, and has Hand it over among the tools and not under the checklist. Where sixteen letters won't fit in a row, the rack has two rows of eight.
+- A window counts as a phone if it's up to 620 px wide, or up to 980 px wide and 500 px high. It has Hand it over among the tools and not under the checklist. Where sixteen letters won't fit in a row, the rack has two rows of eight.
 - A second finger counts wherever it is on the page, on the paper or off it. It doesn't stop Show me.
 - The last numbered letter, now 16, leads to a middling letter from the sack.
 - A P.S.'s characters are counted as a reader would, so a flag or an accented letter is one. Spaces between its words are kept. It's drawn smaller if need be, and a very long word is broken.
-- Add a P.S. is disabled once there's a move, and Remove the P.S. takes its place at all times. They're among the tools, or below the paper on a phone. Show me waits while a P.S. is being written, and being refused a face isn't help.
+- Add a P.S. is disabled once there's a move, and Remove the P.S. takes its place at all times. They're among the tools, or below the paper in a window up to 620 px wide. Show me waits while a P.S. is being written, and being refused a face isn't help.
 - The rack marks no letter as open while one with a P.S. is. Removing a P.S. keeps its try.
 - Mr. Pry says that a P.S. was left off until the plain letter is played, and the page's address becomes the plain letter's. It's also left off a link that names no letter.
 - Two tabs on the same letter each have their own game, and the one played last is kept.

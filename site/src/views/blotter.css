@@ -39,19 +39,23 @@ footer { position: relative; display: flex; flex-wrap: wrap; justify-content: ce
   .stages { margin-bottom: 1.5rem }
 }
 
-@media (max-width: 620px) {
+/* A phone keeps the tools in view, whether it's upright or on its side. */
+@media (max-width: 620px), (max-width: 980px) and (max-height: 500px) {
   .blotter { padding: 0.6rem 0 0; outline: none }
-  .stages { grid-template-columns: 1fr; margin-bottom: 0 }
-  .sender { display: none }
   h2 { font-size: 1.2rem }
-  .among-tools { display: none }
-  .below-paper { display: block; z-index: 0; align-self: center; margin-bottom: 4.1rem }
+  .among-tools { display: contents }
 
   footer { position: sticky; bottom: 0; gap: 0; border-radius: 0 0 14px 14px; background: #12281f }
-  footer button { flex: auto; flex-direction: column; gap: 0.1rem; padding: 0.5rem 0; font-size: min(0.85rem, 3.8vw) }
+  footer :global(button) { flex: auto; flex-direction: column; gap: 0.1rem; padding: 0.5rem 0; font-size: min(0.85rem, 3.8vw) }
   .hand-over { display: inline-flex; border-radius: 0 0 14px; color: #fff; background: var(--wax) }
   .hint { background: inherit }
 
   /* What takes the focus is scrolled clear of the tools and three lines of hint. */
   .stages :global(button), .below-paper :global(button) { scroll-margin-bottom: 8.25rem }
+}
+
+@media (max-width: 620px) {
+  .stages { grid-template-columns: 1fr; margin-bottom: 0 }
+  .sender, .among-tools { display: none }
+  .below-paper { display: block; z-index: 0; align-self: center; margin-bottom: 4.1rem }
 }

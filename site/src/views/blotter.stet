@@ -15,7 +15,7 @@ pub view Blotter() {
       </p>
     </header>
     <div class="stages" tabindex="-1"><Stage side={:front}/><Stage side={:back}/></div>
-    // A phone's tools have no room for this, so there it's at the foot of the letter.
+    // An upright phone's tools have no room for this, so there it's at the foot of the letter.
     <div class="below-paper"><PostscriptButton/></div>
     <Tools/>
   </section>

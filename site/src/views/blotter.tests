@@ -33,7 +33,7 @@ fn count_arrows_by_tab(tab: BrowserTab) -> Int {
 
 test "Tab reaches every arrow, and the tools cover no control that it stops at" {
   set_time_limit(120s)
-  (width, height) = each((320, 256), (390, 700), (620, 400))
+  (width, height) = each((320, 256), (390, 700), (620, 400), (667, 375))
   tab = open_tab("/?letter=10")
   tab.resize(width, height)
 

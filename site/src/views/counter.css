@@ -47,6 +47,6 @@ li small { margin-left: auto; font-size: 0.9rem; font-style: italic; white-space
 }
 
 /* A phone has this button among the tools, which stay in view. */
-@media (max-width: 620px) {
+@media (max-width: 620px), (max-width: 980px) and (max-height: 500px) {
   button { display: none }
 }
