@@ -32,7 +32,7 @@ li small { margin-left: auto; font-size: 0.9rem; font-style: italic; white-space
 /* He grows to fill whatever height the letter beside him needs. */
 @media (width > 980px) {
   .carrier { grid-template-rows: auto 1fr }
-  figure { grid-template-rows: minmax(11.2rem, 1fr) auto }
+  figure { grid-template-rows: minmax(12.5rem, 1fr) auto }
   figure :global(svg) { height: 0; min-height: 100% }
 }
 
