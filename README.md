@@ -61,7 +61,7 @@ It's written in Stet, and needs Node 22.15 or later. Stet's pages are experiment
 - A shut packet that's face down is handed back. Turning over, undoing and being read aloud cost nothing.
 - The browser keeps the best stars for each numbered letter, and whether the sound is on.
 - Playing a letter is making a move, taking one back, or taking help. Opening it or having it handed back isn't. A delivered sack letter has no try, so it doesn't use up one of the 20 places.
-- A damaged try is dropped whole, with its help. If the browser refuses a save, nothing is said, and the letter next opens as it was last saved.
+- A damaged try is dropped whole, with its help. If the browser refuses a save, nothing is said, and the letter next opens as it was last saved, even by Back or Forward.
 - Choosing the letter that's already on the desk doesn't open it again, unless a delivery has ended its try. If another tab has played that letter since, it opens as that tab left it.
 - A face seen through a hole is never mirrored, and lies as its own square does, whichever way up the hole is. So it may be upside down, like any other.
 - A window counts as a phone if it's up to 620 px wide, or up to 980 px wide and 500 px high. It has Hand it over among the tools and not under the checklist. Where sixteen letters won't fit in a row, the rack has two rows of eight.
@@ -96,6 +96,7 @@ A packet is *shut* when the address shows in front, the seal shows behind, and n
 | A P.S. never spoils the puzzle. | The new letter can be sent prepaid and has a true par, as the solver checks each time, and its holes still matter. A blank face is refused only if the letter could then not be shut, or only postage due, or in fewer folds postage due than prepaid. | That the page gives the right reason for a refusal, and is right when it says that no face will do. |
 | A link carries its P.S., and a plain letter is as it was. | A link's letter, face and words read back as they were written. It opens with that P.S. if that can be added, and otherwise opens the plain letter and reports the P.S. as left off. Letters that differ in their words or face never share a name for their tries. | That the words survive the page's address, that `at` is side, row and column, that a P.S.'s stars aren't saved, and Next letter. That a plain letter is as it was. |
 | A link always opens the same puzzle. | A link names the letter that it was made for. A draw from the sack never names the letter that's already open. | That the letter hasn't changed between versions. Tests pin the sheet and par of all sixteen numbered letters, and of the sack's first fifty of each kind. |
+| The tools stay put, and a phone keeps them in view. | Nothing. | Where they are, in windows of each layout. No test uses a real phone. |
 | Mr. Pry finishes each line. | Nothing. | How long each line shows, with stand-in voices and with none. No test hears a real voice, and nobody has listened to the sound. |
 
 The dealer gives up after 2,000 tries, and the letter would then fail to open. The sack's long letters take about 110 tries, and the worst of the 9,999 takes 406. All 9,999 nibbled letters were dealt and timed by hand, and the slowest six then opened in about half a second in Chromium. No test times them.
@@ -109,5 +110,7 @@ The dealer gives up after 2,000 tries, and the letter would then fail to open. T
 | drawing/ | Plain functions for tiles, a P.S.'s fit and direction, motion, drags and cross sections |
 | state/ | The vars that views share, and all that changes them |
 | views/ | The markup, each with its style sheet |
+
+The scripts in test/ are for what a page test can't see: a page that Back brings back as it was left, where each character of a P.S. lands, and zooming. They need Python 3 and Chromium.
 
 It uses Stet's look, icons, dialog, menus, tooltips and shortcuts. It leaves extra/undo, because a game is its list of moves and Undo needs the last move to play it backward. It leaves toasts, because Mr. Pry gives the notices, and a refused P.S. is explained in its own form.
