@@ -29,7 +29,9 @@ live remark: Text = if desk.help is some(:demonstration) {
 pub view Counter() {
   <aside class="light notepaper" aria-label="The carrier">
     <div class="carrier">
-      <p class="speech" role="status" data-longest={describe_leaving_off(:shortcut)}><span>{@remark}</span></p>
+      <p class="speech" role="status" data-longest={describe_leaving_off(:shortcut)}>
+        <span>{@remark}</span>
+      </p>
       <figure>
         <Portrait mood={if @scraps_showing == 0 { :sulking } else { :peering }}/>
         <figcaption>"Mr. Pry, the carrier"</figcaption>
