@@ -1,6 +1,7 @@
-import test_tabs { BrowserTab, css, open_tab, wait }
+import test_tabs { css, open_tab, wait }
 import ./helpers {
-  flat_back, flat_front, fold, hand_over, listen, picture, press, remark, speech, tally,
+  expect_in_view, flat_back, flat_front, fold, hand_over, hand_over_and_listen, marks_won,
+  open_letter_12_twice_folded, picture, press, remark, speech, tally,
 }
 
 with test_tabs
@@ -82,14 +83,12 @@ test "the instructions open, list the keys and close" {
 }
 
 test "the largest letter fits a phone, with its tools and their hint in sight" {
+  width = each(320, 390)
   tab = open_tab("/?letter=10")
-  tab.resize(each(320, 390), 700)
+  tab.resize(width, 700)
   expect not tab.overflows_horizontally(css("html"))
   tab.press("h")
-  for target in ["Undo", css(".hint")] {
-    box = tab.bounding_box(target)
-    expect box.height > 0.0 and box.y + box.height <= 700.0
-  }
+  for target in ["Undo", css(".hint")] { expect_in_view(tab, target, width, 700) }
 }
 
 test "a flap swings over its own crease, and lands where its stack is then drawn" {
@@ -124,8 +123,6 @@ test "no run of random clicks breaks the page" {
   tab.run_random_steps(150)
 }
 
-fn marks_won(tab: BrowserTab) -> List<Text> { tab.texts(css(".marks .won")) }
-
 test "letter 11 is prepaid with its address showing through a hole" {
   tab = open_tab("/?letter=11")
   fold(tab, "front", "right column")
@@ -142,7 +139,7 @@ test "on letter 12, he reads one uncovered scrap, and then two through holes" {
   tab = open_tab("/?letter=12")
   fold(tab, "back", "left 2 columns")
   expect tab.is_visible("3 showing")
-  expect listen(tab, 20s) == [
+  expect hand_over_and_listen(tab, 20s) == [
     "What have we here?",
     "The mice are all my fault.",
     "And through this little hole…",
@@ -169,9 +166,7 @@ test "on letter 12, one scrap through a hole has the packet handed back" {
 }
 
 test "on letter 12, a stamp that shows through a hole can't be postmarked" {
-  tab = open_tab("/?letter=12")
-  for flap in ["left column", "top row"] { fold(tab, "back", flap) }
-
+  tab = open_letter_12_twice_folded()
   fold(tab, "front", "left column")
   for print in ["address", "stamp"] { expect picture(tab, "front").contains("{print} through") }
 
@@ -181,9 +176,7 @@ test "on letter 12, a stamp that shows through a hole can't be postmarked" {
 }
 
 test "on letter 12, a hint names both ways back" {
-  tab = open_tab("/?letter=12")
-  for flap in ["left column", "top row"] { fold(tab, "back", flap) }
-
+  tab = open_letter_12_twice_folded()
   fold(tab, "front", "right column")
   tab.click("Hint")
   expect remark(tab)

@@ -1,11 +1,10 @@
-import test_tabs { BrowserTab, css, open_tab, wait }
-import ../helpers { fold, goose_link, hand_over, listen, picture, press, remark, tally, title }
+import test_tabs { css, open_tab }
+import ../helpers {
+  expect_in_view, fold, goose_link, hand_over, hand_over_and_listen, picture, postscripts, press,
+  remark, tally, title, watch_show_me,
+}
 
 with test_tabs
-
-fn postscripts(tab: BrowserTab) -> List<Text> {
-  tab.texts(css(".stages .scrap")).filter(scrap => scrap.starts_with("P.S."))
-}
 
 test "a link's P.S. is on the face that it names, and the address stays as it was" {
   tab = open_tab(goose_link)
@@ -18,7 +17,7 @@ test "on letter 13, he reads a P.S. through a hole" {
   tab = open_tab("/?letter=13&at=front-1-3&ps=Send%20cheese.")
   fold(tab, "front", "left 2 columns")
   expect tab.is_visible("5 showing")
-  expect listen(tab, 12s)[..5] == [
+  expect hand_over_and_listen(tab, 12s)[..5] == [
     "What have we here?",
     "Send the army.",
     "And through this little hole…",
@@ -48,8 +47,7 @@ test "a phone shows that it was left off, even if the plain letter's try has bur
   fold(tab, "back", "left 2 columns")
   tab.visit("/?letter=12&at=front-1-1&ps=Hello")
   expect tab.has_text(css(".hint"), "left off") and tally(tab) == "1 fold · par 2"
-  box = tab.bounding_box(css(".hint"))
-  expect box.height > 0.0 and box.y + box.height <= 700.0
+  expect_in_view(tab, css(".hint"), 390, 700)
   tab.click("Letter 1, The Wig")
   expect tab.count(css(".hint")) == 0
 }
@@ -65,8 +63,7 @@ test "a P.S. that raises par is buried by Show me and by the hints" {
   tab = open_tab("/?letter=12&at=front-1-2&ps=Hello")
   tab.set_frame_rate(4)
   if each(true, false) {
-    tab.click("Show me")
-    wait(8s)
+    watch_show_me(tab, 8s)
   } else {
     for _ in 0..3 {
       tab.click("Hint")
@@ -80,9 +77,7 @@ test "a P.S. that raises par is buried by Show me and by the hints" {
 test "after a sack letter with a P.S. comes another of its kind, with none" {
   tab = open_tab("/?letter=short-8&at=front-1-1&ps=Hello")
   expect postscripts(tab) == ["P.S. Hello"]
-  tab.set_frame_rate(4)
-  tab.click("Show me")
-  wait(9s)
+  watch_show_me(tab)
   hand_over(tab)
   tab.click("Another from the sack")
   expect title(tab).starts_with("A short letter") and postscripts(tab).is_empty()

@@ -1,5 +1,5 @@
 import test_tabs { css, open_tab, wait }
-import ../helpers { fold, press, remark, tally }
+import ../helpers { fold, press, remark, tally, watch_show_me }
 import ../post/round { stops }
 
 with test_tabs
@@ -63,8 +63,7 @@ test "Show me shuts every numbered letter, whatever was folded before" {
   tab = open_tab("/?letter={number}")
   tab.set_frame_rate(4)
   fold(tab, "front", "left column")
-  tab.click("Show me")
-  wait(12s)
+  watch_show_me(tab, 12s)
   expect tab.count(css(".checklist .done")) == 4 and tab.count(css(".scrap")) == 0
   expect tab.count(css("#front .tile.address")) == 1 and tab.count(css("#back .tile.seal")) == 1
 }

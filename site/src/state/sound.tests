@@ -55,7 +55,7 @@ fn hand_over_aloud() -> BrowserTab {
 }
 
 // The stand-in's clock only catches up with the page's between waits, so this takes short ones.
-fn listen(time: Duration) {
+fn wait_in_steps(time: Duration) {
   end = Clock.now() + time
   while Clock.now() < end { wait(min(200ms, end - Clock.now())) }
 }
@@ -72,7 +72,7 @@ test "a slow voice gets to the end of all seven lines" with test_tabs, Speaker =
   for line in flat_letter_lines {
     expect Speaker.say.calls.last()?.args.line == line
     hushes = Speaker.hush.calls.size
-    listen(190ms + 80ms * line.char_count())
+    wait_in_steps(190ms + 80ms * line.char_count())
     expect Speaker.hush.calls.size == hushes
     listen_for_next_line(tab, line)
   }
@@ -90,7 +90,7 @@ test "with any voice, a line shows until it's spoken, and for one to three times
     to_read = 500ms + 60ms * line.char_count()
     to_speak = if is_sound_on { 10ms * start + 1ms * pace * line.char_count() } else { 0s }
     due = Clock.now() + max(to_read, min(to_speak, to_read * 3))
-    listen(due - Clock.now() - 5ms)
+    wait_in_steps(due - Clock.now() - 5ms)
     expect speech(tab) == line
     listen_for_next_line(tab, line)
 

@@ -1,5 +1,5 @@
 import test_tabs { BrowserTab, css, open_blank_tab, open_tab, wait }
-import ../helpers { fold, goose_link, hand_over, picture, press, tally }
+import ../helpers { deliver_first_letter, fold, goose_link, hand_over, picture, press, tally }
 
 with test_tabs
 
@@ -9,12 +9,8 @@ fn is_flat(tab: BrowserTab) -> Bool {
   tab.is_disabled("Undo") and tally(tab).starts_with("0 folds")
 }
 
-// Shuts letter 1 from flat, and gives the mark that says whether help was taken.
-fn deliver(tab: BrowserTab) -> Text? {
-  fold(tab, "front", "right column")
-  hand_over(tab)
-  tab.texts(css(".marks li")).last()
-}
+// The mark on a delivered letter that says whether help was taken.
+fn help_mark(tab: BrowserTab) -> Text? { tab.texts(css(".marks li")).last() }
 
 test "a letter comes back as it was left, and Undo goes back through every move" {
   tab = open_tab("/?letter=2")
@@ -40,10 +36,12 @@ test "help stays with a try that has no folds, until it's delivered" {
   tab = open_tab("/")
   tab.click(each("Hint", "Show me"))
   tab.reload()
-  expect deliver(tab) == "With some help" and tab.count(css(".marks .won")) == 2
+  deliver_first_letter(tab)
+  expect help_mark(tab) == "With some help" and tab.count(css(".marks .won")) == 2
   tab.reload()
   expect is_flat(tab)
-  expect deliver(tab) == "Without help" and tab.count(css(".marks .won")) == 3
+  deliver_first_letter(tab)
+  expect help_mark(tab) == "Without help" and tab.count(css(".marks .won")) == 3
 }
 
 test "a packet that's handed back keeps its folds and its help" {
@@ -54,7 +52,8 @@ test "a packet that's handed back keeps its folds and its help" {
   tab.reload()
   expect tally(tab) == "1 fold · par 1" and tab.count(css("dialog")) == 0
   press(tab, "Unfold")
-  expect deliver(tab) == "With some help" and tab.count(css(".marks .won")) == 2
+  deliver_first_letter(tab)
+  expect help_mark(tab) == "With some help" and tab.count(css(".marks .won")) == 2
 }
 
 test "Show me leaves the folds that it has made, and doesn't resume" {
@@ -89,7 +88,7 @@ test "a damaged try opens flat and can be played, and nothing else is lost" {
     ("]", ""),
   )
   tab = open_tab("/")
-  _ = deliver(tab)
+  deliver_first_letter(tab)
   for number in [3, 2] {
     tab.visit("/?letter={number}")
     fold(tab, "front", "left column")
@@ -127,7 +126,8 @@ test "the game plays where the browser keeps nothing" {
   expect tally(tab) == "1 fold · par 3"
   tab.click("Letter 1, The Wig")
   tab.click("Hint")
-  expect deliver(tab) == "With some help" and tab.stored_keys(:local).is_empty()
+  deliver_first_letter(tab)
+  expect help_mark(tab) == "With some help" and tab.stored_keys(:local).is_empty()
 }
 
 test "a delivery with postage due ends the try too" {
@@ -147,13 +147,14 @@ test "after a delivery, a move or help makes the game the kept try again, help i
   (button, folds) = each(("Turn over", 1), ("Undo", 0), ("Unfold", 0), ("Hint", 1), ("Show me", 0))
   tab = open_tab("/")
   tab.click("Hint")
-  _ = deliver(tab)
+  deliver_first_letter(tab)
   tab.click("Back to the desk")
   tab.click(button)
   tab.reload()
   expect tally(tab).starts_with("{folds} fold")
   if folds > 0 { press(tab, "Unfold") }
-  expect deliver(tab) == "With some help"
+  deliver_first_letter(tab)
+  expect help_mark(tab) == "With some help"
 }
 
 test "the sack keeps its twenty most recently played letters, and the round keeps all of its own" {
@@ -272,7 +273,7 @@ test "choosing a delivered letter in the rack opens it afresh, and only that onc
   tab.set_storage_full(each(false, true))
   tab.visit("/")
   tab.click("Hint")
-  _ = deliver(tab)
+  deliver_first_letter(tab)
   tab.click("Back to the desk")
   tab.click(css("nav [aria-current]"))
   expect is_flat(tab)
@@ -280,14 +281,15 @@ test "choosing a delivered letter in the rack opens it afresh, and only that onc
   tab.click(css("nav [aria-current]"))
   expect tally(tab) == "1 fold · par 1"
   press(tab, "Undo")
-  expect deliver(tab) == "Without help"
+  deliver_first_letter(tab)
+  expect help_mark(tab) == "Without help"
 }
 
 test "choosing it does nothing once a move or help has made the game a try again" {
   tab = open_blank_tab()
   tab.set_storage_full(each(false, true))
   tab.visit("/")
-  _ = deliver(tab)
+  deliver_first_letter(tab)
   tab.click("Back to the desk")
   press(tab, each("Turn over", "Hint"))
   tab.click(css("nav [aria-current]"))
@@ -368,7 +370,7 @@ test "Back and Forward show the kept try, even if the address stays the same" {
   tab = open_tab("/?letter=1")
   tab.visit("/?letter=1#top")
   tab.click("Hint")
-  _ = deliver(tab)
+  deliver_first_letter(tab)
   if each(false, true) { tab.click("Back to the desk") }
   tab.back()
   expect is_flat(tab) and tab.count(css("dialog")) == 0 and tab.stored(:local, "try/1") is none
@@ -379,5 +381,5 @@ test "Back and Forward show the kept try, even if the address stays the same" {
   tab.forward()
   expect tally(tab) == "1 fold · par 1" and tab.stored(:local, "try/1") == kept
   hand_over(tab)
-  expect tab.texts(css(".marks li")).last() == "With some help"
+  expect help_mark(tab) == "With some help"
 }

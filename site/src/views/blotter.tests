@@ -1,5 +1,5 @@
 import test_tabs { BoundingBox, BrowserTab, css, open_tab, wait }
-import ../helpers { fold, goose_link, press, remark, speech }
+import ../helpers { expect_in_view, fold, goose_link, is_in_view, press, remark, speech }
 
 with test_tabs
 
@@ -37,7 +37,7 @@ test "Tab reaches every arrow, and the tools cover no control that it stops at" 
   tab = open_tab("/?letter=10")
   tab.resize(width, height)
 
-  // A hint makes the tools taller.
+  // A hint hangs above the tools, so more of the letter is behind them.
   if each(false, true) { tab.press("h") }
 
   expect count_arrows_by_tab(tab) == 16
@@ -62,8 +62,7 @@ test "on a phone, Hand it over stays in view beside Undo, whichever side is bein
   for side in ["front", "back"] {
     fold(tab, side, "top row")
     (box, undo) = (tab.bounding_box("Hand it over"), tab.bounding_box("Undo"))
-    expect box.y == undo.y and 0.0 <= box.y and box.y + box.height <= F64(height)
-    expect box.width > 44.0 and box.x + box.width <= F64(width)
+    expect box.y == undo.y and box.width > 44.0 and is_in_view(box, width, height)
   }
 
   tab.click("Hand it over")
@@ -75,10 +74,7 @@ test "on a phone, the warning that the seal is buried is in view with Undo, and 
   tab.resize(390, 700)
   fold(tab, "back", "left 2 columns")
   expect tab.texts(css(".hint")) == ["You’ve buried the seal. Even I would press Undo."]
-  for target in ["Undo", css(".hint")] {
-    box = tab.bounding_box(target)
-    expect box.height > 0.0 and 0.0 <= box.y and box.y + box.height <= 700.0
-  }
+  for target in ["Undo", css(".hint")] { expect_in_view(tab, target, 390, 700) }
 
   press(tab, "Undo")
   expect tab.count(css(".hint")) == 0
@@ -166,13 +162,6 @@ test "no tool moves as a notice, a hint or a warning comes or goes, in any windo
   expect_still_tools(tab, () => tab.press("h"))
 }
 
-fn expect_in_view(tab: BrowserTab, target: Str, width: Int, height: Int) {
-  for box in tab.bounding_boxes(target) {
-    expect 0.0 <= box.x and box.x + box.width <= F64(width) and box.width > 0.0
-    expect 0.0 <= box.y and box.y + box.height <= F64(height)
-  }
-}
-
 test "a phone on its side shows the tools, a warning and a notice, with the page at its top" {
   (width, height) = each((844, 390), (667, 375))
   tab = open_tab("/?letter=12")
@@ -203,8 +192,9 @@ test "any small window keeps the tools in view, and the whole letter can be scro
   (covers, parts) = (css(".blotter footer, .hint"), css(".stages .creases, .handle"))
   var was_clear = tab.bounding_boxes(parts).map(_ => false)
   for _ in 0..30 {
-    for target in [css(".blotter footer button, .hint"), "Hand it over"] {
-      expect_in_view(tab, target, width, height)
+    expect_in_view(tab, "Hand it over", width, height)
+    for box in tab.bounding_boxes(css(".blotter footer button, .hint")) {
+      expect is_in_view(box, width, height)
     }
 
     top = tab.bounding_boxes(covers).map(box => box.y).min() else panic("there are tools")

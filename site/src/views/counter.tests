@@ -1,5 +1,5 @@
 import test_tabs { css, open_tab }
-import ../helpers { fold, hand_over, press, remark }
+import ../helpers { fold, hand_over, open_letter_12_twice_folded, press, remark }
 
 with test_tabs
 
@@ -22,10 +22,8 @@ test "the carrier sulks once there's nothing to read" {
 }
 
 test "the checklist counts the address through a hole, and on neither side the stamp" {
-  tab = open_tab("/?letter=12")
+  tab = open_letter_12_twice_folded()
   notes = css(".checklist small")
-  for flap in ["left column", "top row"] { fold(tab, "back", flap) }
-
   fold(tab, "front", "left column")
   expect tab.texts(notes) == ["done", "done", "done", "under a hole"]
   press(tab, "Turn over")
@@ -56,9 +54,7 @@ test "an address under a hole isn't buried, and one under a whole square is" {
     ("left column", "Not a word showing. How very unneighborly."),
     ("right column", "You’ve buried the address. Even I would press Undo."),
   )
-  tab = open_tab("/?letter=12")
-  for first in ["left column", "top row"] { fold(tab, "back", first) }
-
+  tab = open_letter_12_twice_folded()
   fold(tab, "front", flap)
   expect remark(tab) == line
 }

@@ -1,23 +1,17 @@
 import test_tabs { BrowserTab, css, open_tab, wait }
-import ../helpers { fold, hand_over, press, store_deliveries, tally, title }
+import ../helpers {
+  deliver_first_letter, fold, hand_over, marks_won, press, stars_in_rack, store_deliveries, tally,
+  title, watch_show_me,
+}
 import ../post/round { stops }
 
 with test_tabs
 
-fn deliver_first_letter(tab: BrowserTab) {
-  fold(tab, "front", "right column")
-  hand_over(tab)
-}
-
 fn deliver_and_draw_another(tab: BrowserTab) {
-  tab.set_frame_rate(4)
-  tab.click("Show me")
-  wait(9s)
+  watch_show_me(tab)
   hand_over(tab)
   tab.click("Another from the sack")
 }
-
-fn stars_in_rack(tab: BrowserTab) -> List<Text> { tab.texts(css("nav .stars")) }
 
 test "a delivered letter is opened, earns its stars, and is remembered" {
   tab = open_tab("/")
@@ -25,7 +19,7 @@ test "a delivered letter is opened, earns its stars, and is remembered" {
   expect tab.texts(css(".delivery .body")) == [
     "The vicar wears a wig! It blew off at evensong, and a goose ran away with it. Do not tell a soul.",
   ]
-  expect tab.texts(css(".marks .won")) == ["Stamp in front", "Folded in par", "Without help"]
+  expect marks_won(tab) == ["Stamp in front", "Folded in par", "Without help"]
   tab.click("Next letter")
   expect title(tab) == "The Tea Cozy"
 
@@ -76,9 +70,7 @@ test "the first round leads on to the second, and the last letter to the sack" {
     (stops.size, "That’s the last. Open the sack", "A middling letter"),
   )
   tab = open_tab("/?letter={number}")
-  tab.set_frame_rate(4)
-  tab.click("Show me")
-  wait(9s)
+  watch_show_me(tab)
   hand_over(tab)
   tab.click(button)
   expect title(tab).starts_with(next)

@@ -1,5 +1,5 @@
 import test_tabs { becomes_true, css, open_tab, wait }
-import ../helpers { fold, hand_over, picture, speech }
+import ../helpers { fold, hand_over, open_letter_12_twice_folded, picture, speech }
 
 with test_tabs
 
@@ -15,9 +15,7 @@ test "a screen reader is told what shows through each hole" {
 }
 
 test "a face is drawn under its hole and lies its own way up, on the desk and in the inspection" {
-  tab = open_tab("/?letter=12")
-  for flap in ["left column", "top row"] { fold(tab, "back", flap) }
-
+  tab = open_letter_12_twice_folded()
   fold(tab, "front", "left column")
   hand_over(tab)
   for face in ["#front", "dialog .front"] {

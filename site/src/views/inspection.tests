@@ -1,5 +1,5 @@
 import test_tabs { BrowserTab, becomes_true, css, open_tab, wait }
-import ../helpers { fold, hand_over, press, speech }
+import ../helpers { fold, hand_over, press, speech, watch_show_me }
 
 with test_tabs
 
@@ -90,10 +90,7 @@ test "in any window, his words and the button to press stay in sight from first 
   tab = open_tab("/?letter=10")
   tab.resize(width, height)
   tab.set_frame_rate(4)
-  if is_shut {
-    tab.click("Show me")
-    wait(9s)
-  }
+  if is_shut { watch_show_me(tab) }
 
   tab.click("Hand it over")
   for pause in [0s, 2s, 20s, 30s] {

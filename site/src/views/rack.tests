@@ -1,5 +1,7 @@
 import test_tabs { css, open_tab, wait }
-import ../helpers { flat_front, fold, hand_over, picture, store_deliveries, tally, title }
+import ../helpers {
+  flat_front, fold, hand_over, picture, store_deliveries, tally, title, watch_show_me,
+}
 
 with test_tabs
 
@@ -63,9 +65,7 @@ test "the sack has nibbled letters, which Show me sends prepaid by way of a hole
   tab.click(css("[role=menuitem]", showing: "A nibbled letter"))
   expect title(tab).starts_with("A nibbled letter, No. ") and tab.count(css("#front .hole")) == 3
   tab.visit("/?letter=nibbled-9999")
-  tab.set_frame_rate(4)
-  tab.click("Show me")
-  wait(9s)
+  watch_show_me(tab)
   expect tally(tab) == "4 folds · par 4"
   expect picture(tab, "front").contains("address through")
     or picture(tab, "back").contains("seal through")

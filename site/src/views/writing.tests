@@ -1,5 +1,7 @@
 import test_tabs { BrowserTab, css, open_tab, role, wait }
-import ../helpers { fold, goose_link, hand_over, listen, picture, press, tally, title }
+import ../helpers {
+  fold, goose_link, hand_over, hand_over_and_listen, picture, postscripts, press, tally, title,
+}
 
 with test_tabs
 
@@ -8,8 +10,6 @@ fn write(tab: BrowserTab, words: Str, face: Str) {
   tab.click("On the {face}")
   press(tab, "Add it")
 }
-
-fn postscripts(tab: BrowserTab) -> List<Text> { tab.texts(css(".stages .postscript")) }
 
 fn complaint(tab: BrowserTab) -> Text { tab.texts(css("dialog [role=alert]")).join("") }
 
@@ -23,7 +23,7 @@ test "a P.S. on letter 2 is read last, is delivered with the letter, and saves n
     == "translate(50 150) rotate(0)"
   expect tab.address() == goose_link and not tab.is_visible("Add a P.S.")
   fold(tab, "back", "right column")
-  expect listen(tab, 20s) == [
+  expect hand_over_and_listen(tab, 20s) == [
     "What have we here?",
     "And on the back?",
     "The vicar preaches in a tea cozy",
