@@ -1,7 +1,7 @@
 import test_tabs { css, open_tab }
 import ../helpers {
   expect_in_view, fold, goose_link, hand_over, hand_over_and_listen, picture, postscripts, press,
-  remark, tally, title, watch_show_me,
+  remark, stars_in_rack, tally, title, watch_show_me,
 }
 
 with test_tabs
@@ -39,6 +39,32 @@ test "a link whose P.S. can't be added opens the plain letter, and says why it w
   expect tab.texts(css(".tile")) == plain.texts(css(".tile")) and tab.address() == plain.address()
   press(tab, "Turn over")
   expect remark(tab).starts_with("Drag an edge")
+}
+
+test "he says that it was left off, and no try is kept, until the plain letter is played" {
+  tab = open_tab("/?letter=2&at=front-1-2&ps=Hello")
+  for key in ["u", "ctrl+z"] { tab.press(key) }
+
+  hand_over(tab)
+  tab.click("Back to the desk")
+  expect remark(tab) == "That link’s P.S. was left off. That face isn’t blank paper."
+  expect tab.stored_keys(:local).is_empty()
+  for key in ["h", "u"] { tab.press(key) }
+
+  expect remark(tab).starts_with("Drag an edge of the paper")
+    and tab.stored_keys(:local) == ["try/2"]
+}
+
+test "that notice outlasts a delivery of the kept try, and goes when the letter is opened again" {
+  tab = open_tab("/?letter=2")
+  for flap in ["right column", "bottom row"] { fold(tab, "back", flap) }
+
+  tab.visit("/?letter=2&at=front-1-2&ps=Hello")
+  hand_over(tab)
+  tab.click("Back to the desk")
+  expect remark(tab).starts_with("That link’s P.S. was left off.")
+  tab.click(css("nav [aria-current]"))
+  expect remark(tab).starts_with("Drag an edge") and tally(tab) == "0 folds · par 2"
 }
 
 test "a phone shows that it was left off, even if the plain letter's try has buried the seal" {
@@ -82,4 +108,16 @@ test "after a sack letter with a P.S. comes another of its kind, with none" {
   tab.click("Another from the sack")
   expect title(tab).starts_with("A short letter") and postscripts(tab).is_empty()
   expect tab.stored_keys(:local).is_empty()
+}
+
+test "the last letter with a P.S. leads to the sack, and leaves no stars and no try" {
+  set_time_limit(120s)
+  tab = open_tab("/?letter=16&at=front-1-5&ps=Hello")
+  watch_show_me(tab)
+  expect tally(tab) == "5 folds · par 5" and postscripts(tab).is_empty()
+  hand_over(tab)
+  expect tab.has_text(css(".delivery"), "P.S. Hello")
+  tab.click("That’s the last. Open the sack")
+  expect title(tab).starts_with("A middling letter") and postscripts(tab).is_empty()
+  expect stars_in_rack(tab).is_empty() and tab.stored_keys(:local).is_empty()
 }

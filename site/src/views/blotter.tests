@@ -92,6 +92,25 @@ test "a hint takes the warning's place among the tools, and a wide window repeat
   expect tab.texts(css(".hint")) == ["It can’t be done from here. Undo 1 move."]
 }
 
+test "each layout shows one Hand it over and one Add a P.S., each in its own place" {
+  (among_tools, under_checklist, below_paper) =
+    (".blotter footer", ".checklist +", ".stages + .below-paper")
+  tab = open_tab("/?letter=2")
+  for (width, height, hand_over_place, postscript_place) in [
+    (620, 900, among_tools, below_paper),
+    (980, 500, among_tools, among_tools),
+    (621, 900, under_checklist, among_tools),
+    (980, 501, under_checklist, among_tools),
+    (981, 500, under_checklist, among_tools),
+  ] {
+    tab.resize(width, height)
+    for (label, place) in [("Hand it over", hand_over_place), ("Add a P.S.", postscript_place)] {
+      expect tab.bounding_boxes(label) == tab.bounding_boxes(css("{place} button", text: label))
+      expect tab.bounding_boxes(label).size == 1
+    }
+  }
+}
+
 fn tools(tab: BrowserTab) -> List<BoundingBox> {
   tab.bounding_boxes(css(".blotter .ghost, .hand-over, aside button"))
 }

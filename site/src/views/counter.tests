@@ -58,3 +58,19 @@ test "an address under a hole isn't buried, and one under a whole square is" {
   fold(tab, "front", flap)
   expect remark(tab) == line
 }
+
+test "his small talk follows the number of scraps that show, and he grumbles at Show me" {
+  tab = open_tab("/?letter=3")
+  fold(tab, "front", "right column")
+  expect tab.is_visible("5 showing")
+  expect remark(tab) == "Don’t mind me. I’m only admiring the handwriting."
+  press(tab, "Undo")
+  fold(tab, "front", "top row")
+  expect tab.is_visible("3 showing")
+  expect remark(tab) == "That will do nicely as it is. No need to fold another thing."
+  fold(tab, "front", "right column")
+  expect tab.is_visible("1 showing")
+  expect remark(tab) == "Just one little scrap left. Surely you can spare me that?"
+  tab.click("Show me")
+  expect remark(tab) == "Oh, give it here. This is how the spoilsports do it."
+}

@@ -85,6 +85,18 @@ test "a letter whose stamp isn't in front is delivered with postage due" {
   expect tab.texts(css(".marks li")) == ["Postage due", "Folded in par", "Without help"]
 }
 
+test "a letter that's prepaid in more folds than par earns two stars" {
+  tab = open_tab("/?letter=3")
+  for flap in ["right column", "top row"] { fold(tab, "front", flap) }
+
+  fold(tab, "back", "left column")
+  expect tally(tab) == "3 folds · par 2"
+  hand_over(tab)
+  expect tab.texts(css(".postage")) == ["PAID"]
+  expect tab.texts(css(".marks li")) == ["Stamp in front", "Over par", "Without help"]
+  expect tab.texts(css("nav .delivered")) == ["3 ★★☆"]
+}
+
 test "on a phone, the next letter starts at the top of the page" {
   tab = open_tab("/")
   tab.resize(390, 600)

@@ -43,6 +43,20 @@ test "a P.S. on letter 2 is read last, is delivered with the letter, and saves n
   expect tab.address() == "/?letter=3" and title(tab) == "The Bun" and postscripts(tab).is_empty()
 }
 
+test "words that begin with P.S. get the heading all the same, wherever they're shown" {
+  tab = open_tab("/?letter=2")
+  tab.click("Add a P.S.")
+  write(tab, "P.S. Feed me.", "back, row 2, column 1")
+  expect postscripts(tab) == ["P.S. P.S. Feed me."]
+  fold(tab, "back", "right column")
+  hand_over(tab)
+  expect tab.texts(css(".overheard q")).last() == "P.S. P.S. Feed me."
+  tab.click("Back to the desk")
+  fold(tab, "back", "bottom row")
+  hand_over(tab)
+  expect tab.texts(css(".delivery .body"))[0].ends_with("Burn this letter. P.S. P.S. Feed me.")
+}
+
 test "it needs 1 to 30 characters, and they're shown just so, in another browser too" {
   tab = open_tab("/?letter=2")
   tab.click("Add a P.S.")
