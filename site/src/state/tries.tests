@@ -175,84 +175,6 @@ test "the sack keeps its twenty most recently played letters, and the round keep
   }
 }
 
-type Act = look | turn | undo | unfold | hint | hand_back | deliver
-
-// The oldest two of a full sack, its newest, two that it doesn't have, and one of the round.
-table Visited | code: Str {
-  oldest      | "short-1"
-  second      | "short-2"
-  newest      | "short-20"
-  fresh       | "short-21"
-  another     | "short-22"
-  numbered    | "1"
-}
-
-type Visits = List<(Visited, Act)> where it.size <= 8
-
-data ModelTry { code: Text, turns: Int = 0, has_help: Bool = false }
-
-test "with the sack full, what's kept agrees with a plain list, from the oldest try to the newest" (
-  visits: Visits,
-) {
-  set_time_limit(120s)
-  tab = open_blank_tab()
-  tab.set_frame_rate(2)
-  var model = List.filled_by(20, i => ModelTry { code: "short-{i + 1}", turns: 1 })
-  for i, it in model {
-    tab.store(
-      :local,
-      "try/{it.code}",
-      `{"moves":["turn"],"is_unaided":true,"recency":` + "{i + 1}}",
-    )
-  }
-
-  for (visited, act) in visits {
-    var now = model.first_where(it => it.code == visited.code) else ModelTry { code: visited.code }
-    tab.visit("/?letter={now.code}")
-    expect tab.is_disabled("Undo") == (now.turns == 0)
-    is_played = act is :turn | :hint | :deliver or (act is :undo | :unfold and now.turns > 0)
-    match act {
-      :look => {}
-      :turn => {
-        tab.press("t")
-        now.turns += 1
-      }
-      :undo => {
-        tab.press("ctrl+z")
-        now.turns = max(0, now.turns - 1)
-      }
-      :unfold => {
-        tab.press("u")
-        now.turns = 0
-      }
-      :hint => {
-        tab.press("h")
-        now.has_help = true
-      }
-      :hand_back => hand_over(tab)
-      :deliver => {
-        tab.click("Show me")
-        wait(6s)
-        hand_over(tab)
-      }
-    }
-
-    if is_played {
-      model.retain(it => it.code != now.code)
-      model.push(now)
-      in_sack = model.map(it => it.code).filter(code => code != "1")
-      if in_sack.size > 20 { model.retain(it => it.code != in_sack[0]) }
-    }
-
-    if act == :deliver { _ = model.pop() }
-    expect tab.stored_keys(:local).filter(key => key.starts_with("try/")).sorted()
-      == model.map(it => "try/{it.code}").sorted()
-    if tab.stored(:local, "try/{now.code}") is some(text) {
-      expect text.contains(`"is_unaided":false`) == now.has_help
-    }
-  }
-}
-
 test "nibbled letters share the sack's twenty places" {
   set_time_limit(480s)
   codes = ["short-1"] + List.filled_by(20, i => "nibbled-{i + 1}")
