@@ -1,7 +1,7 @@
 import icons { Icon }
 import widgets/tooltips { Tooltips }
 import ./state/browser_speaker { BrowserSpeaker }
-import ./state/desk
+import ./state/dialogs
 import ./state/keys
 import ./state/sound { Speaker }
 import ./views/blotter { Blotter }
@@ -26,8 +26,8 @@ view Page() {
       <Instructions/>
     </header>
     <main><Blotter/><Counter/><Layers/></main>
-    if desk.is_handed_over { <Inspection/> }
-    if desk.is_writing { <Writing/> }
+    if dialogs.is_inspecting { <Inspection/> }
+    if dialogs.is_writing { <Writing/> }
     <Tooltips/>
   </div>
 }

@@ -2,23 +2,19 @@
 import ../drawing/motion { Flap, Motion }
 import ../post/mail { Link, Mail }
 import ../post/pick { Pick }
-import ../rules/advice { Advice, advise }
 import ../rules/moves { Move }
 import ./address
 import ./animation
+import ./dialogs
 import ./hand
+import ./help
 import ./progress
 import ./sound
 import ./tries
 
-pub type Help = hint(Advice) | demonstration
-
 var link = address.requested()
 var opened = @link.open(address.usual())
 pub var game = tries.resume(@opened.mail, @opened.letter)
-pub var help: Help? = none
-pub var is_handed_over = false
-pub var is_writing = false
 
 // From a delivery until the game is played again, it's on the desk but isn't the letter's try.
 var is_try_ended = false
@@ -48,8 +44,7 @@ pub fn refresh() {
 fn resume_try() {
   @game = tries.resume(@opened.mail, @opened.letter)
   @is_try_ended = false
-  stop_writing()
-  take_letter_back()
+  dialogs.close_all()
   follow_up([])
 }
 
@@ -78,47 +73,17 @@ pub fn unfold() {
   follow_up(motions)
 }
 
-pub fn ask_for_hint() {
-  accept_help()
-  @help = :hint(advise(@game.letter, @game.moves))
-}
-
-pub fn show_solution() {
-  unfold()
-  accept_help()
-  @help = :demonstration
-}
-
-// Any move ends a demonstration, so this starts it again after each move of its own.
-task demonstrate {
-  run while @help == Help.demonstration and hand.flap is none and not @is_writing
-  restart on @game.moves
-
-  await sleep(1400ms)
-  play(@game.letter.solution[@game.moves.size])
-  if @game.moves != @game.letter.solution { @help = :demonstration }
-}
-
 pub fn hand_over() {
   hand.let_go()
-  @help = none
-  @is_handed_over = true
+  help.stop()
+  dialogs.start_inspection()
   marks = @game.marks() else return
   tries.end(@mail)
   @is_try_ended = true
   if @mail.number() is some(number) { progress.record(number, marks.stars()) }
 }
 
-pub fn take_letter_back() {
-  @is_handed_over = false
-  sound.hush()
-}
-
-pub fn start_writing() { @is_writing = true }
-
-pub fn stop_writing() { @is_writing = false }
-
-fn accept_help() {
+pub fn accept_help() {
   @game.accept_help()
   keep_try()
 }
@@ -137,7 +102,7 @@ fn retract_move() -> Motion? {
 // Every change to the packet ends here, so that nothing goes on that was meant for the old one.
 fn follow_up(take motions: List<Motion>) {
   hand.let_go()
-  @help = none
+  help.stop()
 
   // If nothing moved, as when a letter is only opened, then it hasn't been played.
   if not motions.is_empty() {

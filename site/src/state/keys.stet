@@ -2,6 +2,7 @@
 import widgets/shortcuts { Command, Listener }
 import ./desk
 import ./hand
+import ./help
 
 pub type Shortcut = undo | unfold | turn | hint | hand_over | drop
 
@@ -22,7 +23,7 @@ pub fn press(event: KeyEvent) {
     :undo => desk.undo()
     :unfold => desk.unfold()
     :turn => desk.play(:turn)
-    :hint => desk.ask_for_hint()
+    :hint => help.ask_for_hint()
     :hand_over => desk.hand_over()
     :drop => hand.let_go()
   }

@@ -1,6 +1,7 @@
 // The part of the desk where the folding is done.
 import icons { Icon }
 import ../state/desk
+import ../state/help
 import ./counter
 import ./stage { Stage }
 import ./writing { PostscriptButton }
@@ -36,10 +37,10 @@ view Tools() {
     <button class="ghost" on.click={desk.play(:turn)}>
       <Icon name={icons.arrow_left_right}/>"Turn over"
     </button>
-    <button class="ghost" on.click={desk.ask_for_hint()}>
+    <button class="ghost" on.click={help.ask_for_hint()}>
       <Icon name={icons.lightbulb}/>"Hint"
     </button>
-    <button class="ghost" on.click={desk.show_solution()}>
+    <button class="ghost" on.click={help.show_solution()}>
       <Icon name={icons.play}/>"Show me"
     </button>
     <div class="among-tools"><PostscriptButton/></div>

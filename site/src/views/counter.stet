@@ -4,13 +4,14 @@ import ../rules/carrier { read_aloud, whereabouts }
 import ../rules/moves { Side }
 import ../rules/sheet { Print }
 import ../state/desk
+import ../state/help
 import ./portrait { Portrait }
 import ./wording { describe_advice, describe_leaving_off }
 
 live scraps_showing = Side.all.sum(side => read_aloud(desk.sheet, desk.packet, side).size)
 
 // What he has to say that the player shouldn't miss.
-pub live notice: Text? = match desk.help {
+pub live notice: Text? = match help.given {
   some(:hint(advice)) => describe_advice(advice)
   some(:demonstration) => none
   none => if desk.left_off is some(refusal) {
@@ -20,7 +21,7 @@ pub live notice: Text? = match desk.help {
   }
 }
 
-live remark: Text = if desk.help is some(:demonstration) {
+live remark: Text = if help.given is some(:demonstration) {
   "Oh, give it here. This is how the spoilsports do it."
 } else {
   @notice else small_talk(desk.game.folds(), @scraps_showing)

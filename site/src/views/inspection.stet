@@ -4,11 +4,12 @@ import ../drawing/frame { Frame, stage_height }
 import ../post/script { Beat, script }
 import ../rules/moves { Side }
 import ../state/desk
+import ../state/dialogs
+import ../state/sound
 import ./delivery { Delivery, NextLetter, Postmark }
 import ./face { Face }
 import ./gossip { Gossip }
 import ./portrait { Portrait }
-import ../state/sound
 
 pub view Inspection() {
   var step = 0
@@ -29,7 +30,7 @@ pub view Inspection() {
   <AlertDialog
     class="light notepaper inspection"
     aria-label="Mr. Pry inspects the letter"
-    on.close={desk.take_letter_back()}
+    on.close={dialogs.stop_inspection()}
   >
     <div class="scene">
       <div class="lamplight">
@@ -47,7 +48,7 @@ pub view Inspection() {
     if @marks is some(marks) { <Delivery marks={marks}/> }
     <footer>
       if @is_over {
-        <button class="outlined" autofocus={@marks is none} on.click={desk.take_letter_back()}>
+        <button class="outlined" autofocus={@marks is none} on.click={dialogs.stop_inspection()}>
           "Back to the desk"
         </button>
         if @marks is not none { <NextLetter/> }

@@ -5,8 +5,9 @@ import ../drawing/frame { Frame, stage_height }
 import ../drawing/motion { Pose }
 import ../rules/moves { Fold, Side }
 import ../state/animation
-import ../state/desk { Help }
+import ../state/desk
 import ../state/hand
+import ../state/help { Help }
 import ./paper { Paper }
 import ./wording { describe_fold }
 
@@ -62,7 +63,7 @@ view Crease(fold: Fold) {
 
   <div
     class="from-{fold.edge.seen_from(fold.onto).name}"
-    class.hinted={desk.help == Help.hint(:play(:fold(fold)))}
+    class.hinted={help.given == Help.hint(:play(:fold(fold)))}
     class.aimed={hand.aim == fold}
     style.--depth="{100.0 * F64(fold.depth) / F64(span)}%"
   >

@@ -9,6 +9,7 @@ import ../rules/postscript {
 }
 import ../state/address
 import ../state/desk
+import ../state/dialogs
 import ./face { Face }
 import ./wording { describe_refusal }
 
@@ -19,7 +20,7 @@ pub view PostscriptButton() {
   <button
     class="ghost"
     disabled={not has_one and not desk.game.moves.is_empty()}
-    on.click={if has_one { address.go_to(desk.pick) } else { desk.start_writing() }}
+    on.click={if has_one { address.go_to(desk.pick) } else { dialogs.start_writing() }}
   >
     <Icon name={if has_one { icons.eraser } else { icons.feather }}/>
     if has_one { "Remove the P.S." } else { "Add a P.S." }
@@ -41,14 +42,18 @@ pub view Writing() {
     {
       written = Postscript(place, @typed)
       _ = written.added_to(desk.game.letter)
-      desk.stop_writing()
+      dialogs.stop_writing()
       address.go_to(desk.pick, written)
     } catch refusal {
       @complaint = explain(refusal)
     }
   }
 
-  <Dialog class="light notepaper writing" aria-label="Write a P.S." on.close={desk.stop_writing()}>
+  <Dialog
+    class="light notepaper writing"
+    aria-label="Write a P.S."
+    on.close={dialogs.stop_writing()}
+  >
     <form on.submit={add()} on.input={@complaint = ""}>
       <h2>"Write a P.S."</h2>
       <p>"Slip in a line of your own, and then send this page’s address to a friend to fold."</p>
@@ -75,7 +80,7 @@ pub view Writing() {
       </fieldset>
       <footer>
         <p role="alert">{@complaint}</p>
-        <button type="button" class="outlined" on.click={desk.stop_writing()}>"Cancel"</button>
+        <button type="button" class="outlined" on.click={dialogs.stop_writing()}>"Cancel"</button>
         <button class="sealing-wax">"Add it"</button>
       </footer>
     </form>
