@@ -13,7 +13,7 @@ pub data Link { letter: Text?, at: Text? = none, ps: Text? = none }
 // What a link leads to. If its P.S. had to be left off, that's the plain letter and the reason.
 pub data Opened { mail: Mail, letter: Letter, left_off: Refusal? = none }
 
-pub fn place_code(place: Place) -> Text { "{place.side.name}-{place.row}-{place.column}" }
+fn place_code(place: Place) -> Text { "{place.side.name}-{place.row}-{place.column}" }
 
 fn read_place(code: Str) -> Place? {
   (side, some(numbers)) = code.cut('-') else return none

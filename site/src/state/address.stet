@@ -1,36 +1,44 @@
 // The page's address says which letter is on the desk, so a letter can be shared, and Back works.
 import browser
 import router
-import ../post/mail { Link, place_code }
-import ../post/pick { Pick, sack_size }
+import ../post/mail { Link, Mail, Opened }
+import ../post/pick { sack_size }
 import ../post/sack { Length }
-import ../rules/postscript { Postscript }
 import ./desk
 import ./progress
 
-pub fn requested() -> Link {
+// The link that opened the letter on the desk, which may since have been put right.
+var followed = requested()
+
+fn requested() -> Link {
   Link { letter: router.query("letter"), at: router.query("at"), ps: router.query("ps") }
 }
 
-// The letter to open if the address names none.
-pub fn usual() -> Pick { :round(progress.first_undelivered() else 1) }
-
-pub fn link_to(pick: Pick, postscript: Postscript? = none) -> Href {
-  added = postscript else return "?letter={pick.code()}"
-  "?letter={pick.code()}&at={place_code(added.place)}&ps={added.words}"
+pub fn requested_letter() -> Opened {
+  requested().open(usual: :round(progress.first_undelivered() else 1))
 }
 
-pub fn go_to(pick: Pick, postscript: Postscript? = none) { router.push(link_to(pick, postscript)) }
+// The reverse of `requested`.
+pub fn link_to(mail: Mail) -> Href {
+  match mail.link() {
+    Link { letter: some(letter), at: some(at), ps: some(ps) } => "?letter={letter}&at={at}&ps={ps}"
+    Link { letter: some(letter), at: none, ps: none } => "?letter={letter}"
+    else => panic("a link names its letter, and all of a P.S. or none")
+  }
+}
+
+pub fn go_to(mail: Mail) { router.push(link_to(mail)) }
 
 pub fn go_to_sack(length: Length) {
-  go_to(desk.pick.next_from_sack(length, Random.below(sack_size)))
+  go_to(Mail { pick: desk.pick.next_from_sack(length, Random.below(sack_size)) })
 }
 
 task follow_address {
   restart on router.url
 
-  if not desk.was_opened_by(requested()) {
-    desk.open(requested())
+  if requested() != @followed and requested() != desk.mail.link() {
+    @followed = requested()
+    desk.open(requested_letter())
 
     // A dialog that closes scrolls back to the button that opened it, so this has to come later.
     await next_draw()
@@ -39,13 +47,13 @@ task follow_address {
 
   // An address that names no letter would mean a different one after a delivery, and one whose
   // P.S. was left off isn't worth sending on.
-  if requested() != desk.mail.link() { router.replace(link_to(desk.pick, desk.mail.postscript)) }
+  if requested() != desk.mail.link() { router.replace(link_to(desk.mail)) }
 }
 
 // Back and Forward can reach the letter that's already on the desk, and can bring back a whole page
 // just as it was left. Either way, its try may have changed since.
 task follow_history {
-  window.on_popstate(_ => desk.refresh())
-  window.on_pageshow(event => if event.persisted { desk.refresh() })
+  window.on_popstate(_ => desk.reopen())
+  window.on_pageshow(event => if event.persisted { desk.reopen() })
   await sleep(forever)
 }

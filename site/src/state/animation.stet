@@ -8,14 +8,20 @@ const longest_time = 2s
 // None while the paper is still.
 pub var pose: Pose? = none
 
-// The motions share the time, and take the place of any that are showing.
+// There must be at least one motion. They share the time, and take the place of any that are
+// showing.
 pub action show(motions: List<Motion>, time: Duration) {
   restart if running
 
-  if not motions.is_empty() and not Window.matches_media("(prefers-reduced-motion: reduce)") {
+  if not Window.matches_media("(prefers-reduced-motion: reduce)") {
     await run(motions, min(time, longest_time))
   }
 
+  @pose = none
+}
+
+pub fn stop() {
+  show.stop()
   @pose = none
 }
 

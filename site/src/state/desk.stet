@@ -1,8 +1,9 @@
-// The letter that's on the desk, and what the player can do to it.
+// The letter that's on the desk, and when its try is kept and ended.
 import ../drawing/motion { Flap, Motion }
-import ../post/mail { Link, Mail }
-import ../post/pick { Pick }
+import ../post/mail { Mail, Opened }
+import ../rules/game { Game }
 import ../rules/moves { Move }
+import ../rules/postscript { Refusal }
 import ./address
 import ./animation
 import ./dialogs
@@ -12,103 +13,109 @@ import ./progress
 import ./sound
 import ./tries
 
-var link = address.requested()
-var opened = @link.open(address.usual())
-pub var game = tries.resume(@opened.mail, @opened.letter)
+// All that starts afresh when a letter is opened.
+data Sitting {
+  mail: Mail,
+  game: Game,
 
-// From a delivery until the game is played again, it's on the desk but isn't the letter's try.
-var is_try_ended = false
+  // Why the link's P.S. was left off, until the plain letter is played.
+  left_off: Refusal?,
 
-pub live mail = @opened.mail
+  // From a delivery until the game is played again, it's on the desk but isn't the letter's try.
+  is_try_ended: Bool = false,
+}
+
+fn Sitting.new(opened: Opened) -> Sitting {
+  Sitting {
+    mail: opened.mail,
+    game: tries.resume(opened.mail, opened.letter),
+    left_off: opened.left_off,
+  }
+}
+
+var sitting = Sitting(address.requested_letter())
+
+pub live mail = @sitting.mail
+pub live game = @sitting.game
+pub live left_off = @sitting.left_off
+pub live is_try_ended = @sitting.is_try_ended
+
 pub live pick = @mail.pick
-
-// Why the link's P.S. was left off, until the plain letter is played.
-pub live left_off = @opened.left_off
-
 pub live story = @pick.story()
 pub live sheet = @game.letter.sheet
 pub live packet = @game.packet()
 
-pub fn open(chosen: Link) {
-  @link = chosen
-  @opened = chosen.open(address.usual())
-  resume_try()
-}
-
-// Shows the letter as a reload would. That has no notice, since its link has been put right.
-pub fn refresh() {
-  @opened.left_off = none
-  resume_try()
-}
-
-fn resume_try() {
-  @game = tries.resume(@opened.mail, @opened.letter)
-  @is_try_ended = false
+// Shows the letter as its try was left. That isn't playing it, so nothing is kept.
+pub fn open(opened: Opened) {
+  @sitting = Sitting(opened)
   dialogs.close_all()
-  follow_up([])
+  come_to_rest()
 }
 
-// The link that was followed counts, and so does the proper one that then takes its place.
-pub fn was_opened_by(chosen: Link) -> Bool { chosen == @link or chosen == @mail.link() }
-
-// Choosing the letter that's on the desk doesn't change the page's address, so nothing else would
-// open it.
-pub fn reopen_if_ended(chosen: Pick) {
-  if @mail == Mail { pick: chosen } and @is_try_ended { open(@mail.link()) }
-}
+// Shows the same letter as a reload would. That has no notice, since its link has been put right.
+pub fn reopen() { open(Opened { mail: @mail, letter: @game.letter }) }
 
 pub fn play(move: Move, held: Flap? = none) {
   before = @game.packet()
-  if @game.play(move) { follow_up([:making(before, move, held)]) }
+  if not @sitting.game.play(move) { return }
+  count_as_played()
+  show([:making(before, move, held)])
 }
 
 pub fn undo() {
-  if retract_move() is some(motion) { follow_up([motion]) }
+  motion = retract_move() else return
+  count_as_played()
+  show([motion])
 }
 
 pub fn unfold() {
+  if @game.moves.is_empty() { return come_to_rest() }
   var motions = List<Motion>()
   while retract_move() is some(motion) { motions.push(motion) }
 
-  follow_up(motions)
-}
-
-pub fn hand_over() {
-  hand.let_go()
-  help.stop()
-  dialogs.start_inspection()
-  marks = @game.marks() else return
-  tries.end(@mail)
-  @is_try_ended = true
-  if @mail.number() is some(number) { progress.record(number, marks.stars()) }
+  count_as_played()
+  show(motions)
 }
 
 pub fn accept_help() {
-  @game.accept_help()
-  keep_try()
+  @sitting.game.accept_help()
+  count_as_played()
 }
 
-fn keep_try() {
-  @is_try_ended = false
-  @opened.left_off = none
+pub fn hand_over() {
+  interrupt()
+  dialogs.start_inspection()
+  marks = @game.marks() else return
+  tries.end(@mail)
+  @sitting.is_try_ended = true
+  if @mail.number() is some(number) { progress.record(number, marks.stars()) }
+}
+
+// A letter is played by making a move, taking one back or taking help, and by nothing else.
+fn count_as_played() {
+  @sitting.left_off = none
+  @sitting.is_try_ended = false
   tries.keep(@mail, @game)
 }
 
 fn retract_move() -> Motion? {
-  move = try @game.undo()
+  move = try @sitting.game.undo()
   :undoing(@game.packet(), move)
 }
 
-// Every change to the packet ends here, so that nothing goes on that was meant for the old one.
-fn follow_up(take motions: List<Motion>) {
+fn show(take motions: List<Motion>) {
+  interrupt()
+  sound.rustle()
+  animation.show(motions, 500ms + 200ms * motions.size)
+}
+
+fn come_to_rest() {
+  interrupt()
+  animation.stop()
+}
+
+// A drag, a hint and Show me are each meant for the packet as it was.
+fn interrupt() {
   hand.let_go()
   help.stop()
-
-  // If nothing moved, as when a letter is only opened, then it hasn't been played.
-  if not motions.is_empty() {
-    keep_try()
-    sound.rustle()
-  }
-
-  animation.show(motions, 500ms + 200ms * motions.size)
 }

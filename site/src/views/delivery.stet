@@ -1,5 +1,6 @@
 // The reward for a letter that the carrier has accepted.
 import icons { Icon }
+import ../post/mail { Mail }
 import ../post/round { stops }
 import ../rules/game { Marks }
 import ../state/address
@@ -50,9 +51,10 @@ view Mark(is_won: Bool, won: Str, lost: Str) {
 
 pub view NextLetter() {
   match desk.pick {
-    :round(number) if number < stops.size => <Onward on.click={address.go_to(:round(number + 1))}>
-      "Next letter"
-    </Onward>
+    :round(number) if number < stops.size => {
+      next = Mail { pick: :round(number + 1) }
+      <Onward on.click={address.go_to(next)}>"Next letter"</Onward>
+    }
     :round(_) => <Onward on.click={address.go_to_sack(:middling)}>
       "That’s the last. Open the sack"
     </Onward>

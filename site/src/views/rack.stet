@@ -1,6 +1,7 @@
 // Where letters are chosen.
 import icons { Icon }
 import widgets/menus
+import ../post/mail { Mail }
 import ../post/round { stops }
 import ../post/sack { Length }
 import ../state/address
@@ -22,6 +23,7 @@ pub view Rack() {
 }
 
 view Slot(number: Int) {
+  mail = Mail { pick: :round(number) }
   best = progress.best(number)
   result = if best is some(stars) {
     ", delivered with {stars.with_noun("star", "stars")}"
@@ -31,12 +33,13 @@ view Slot(number: Int) {
 
   <a
     class.delivered={best is not none}
-    href={address.link_to(:round(number))}
+    href={address.link_to(mail)}
     aria-label="Letter {number}, {stops[number - 1].story.title}{result}"
-    aria-current={if desk.mail.number() == number { "page" }}
+    aria-current={if desk.mail == mail { "page" }}
     on.click={
+      // A link to the letter that's on the desk doesn't change the address, so it opens nothing.
       is_for_another_tab = event.ctrl or event.meta or event.shift
-      if not is_for_another_tab { desk.reopen_if_ended(:round(number)) }
+      if desk.mail == mail and desk.is_try_ended and not is_for_another_tab { desk.reopen() }
     }
   >
     "{number}"

@@ -2,6 +2,7 @@
 import icons { Icon }
 import widgets/dialog { Dialog }
 import ../drawing/direction { direction_of }
+import ../post/mail { Mail }
 import ../rules/moves { Side }
 import ../rules/postscript {
   Place, Postscript, Refusal, blank_places, count_characters, has_room_for_postscript,
@@ -16,11 +17,12 @@ import ./wording { describe_refusal }
 // It's one button either way, so that it keeps the focus when the letter changes.
 pub view PostscriptButton() {
   has_one = desk.mail.postscript is not none
+  plain = Mail { pick: desk.pick }
 
   <button
     class="ghost"
     disabled={not has_one and not desk.game.moves.is_empty()}
-    on.click={if has_one { address.go_to(desk.pick) } else { dialogs.start_writing() }}
+    on.click={if has_one { address.go_to(plain) } else { dialogs.start_writing() }}
   >
     <Icon name={if has_one { icons.eraser } else { icons.feather }}/>
     if has_one { "Remove the P.S." } else { "Add a P.S." }
@@ -43,7 +45,7 @@ pub view Writing() {
       written = Postscript(place, @typed)
       _ = written.added_to(desk.game.letter)
       dialogs.stop_writing()
-      address.go_to(desk.pick, written)
+      address.go_to(Mail { pick: desk.pick, postscript: written })
     } catch refusal {
       @complaint = explain(refusal)
     }
