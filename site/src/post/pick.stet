@@ -59,8 +59,8 @@ pub fn Pick.letter(self) -> Letter {
 
   gossip = @story().gossip
   match paper {
-    :dealt(format, seed) => deal(format, gossip, seed) catch refusal {
-      panic("can't deal {@code()}: {refusal.name}")
+    :dealt(format, seed) => deal(format, gossip, seed) catch failure {
+      panic("can't deal {@code()}: {failure.name}")
     }
     :sketched(sketch) => puzzle_from(sketch.sheet(gossip), gossip, sketch.par)
       else panic("the sketch of {@code()} isn't a puzzle")

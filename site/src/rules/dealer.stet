@@ -26,15 +26,15 @@ const nibblings_per_try = 12
 pub data Format { columns: Span, rows: Span, folds: Int, holes: Size = 0 }
   where 1 <= folds <= columns + rows - 3
 
-pub type Refusal = repeated_scrap | too_much_gossip | no_letter_found
+pub type DealFailure = repeated_scrap | too_much_gossip | no_letter_found
 
 // The same arguments always give the same letter, which is the hardest of several drafts.
 pub fn deal(format: Format, gossip: [Text], seed: Int) -> Letter {
   claim if succeeds { fills_order(result, format, gossip) }
   claim terminates
 
-  if not are_all_different(gossip) { fail Refusal.repeated_scrap }
-  if gossip.size > format.most_faces_buried() { fail Refusal.too_much_gossip }
+  if not are_all_different(gossip) { fail DealFailure.repeated_scrap }
+  if gossip.size > format.most_faces_buried() { fail DealFailure.too_much_gossip }
 
   var rng = random.new(seed)
   var drafts = List<Letter>()
@@ -46,7 +46,8 @@ pub fn deal(format: Format, gossip: [Text], seed: Int) -> Letter {
     if drafts.size == wanted { break }
   }
 
-  drafts.min_by(it => beginners_luck(it.sheet, it.sheet.flat())) else fail Refusal.no_letter_found
+  drafts.min_by(it => beginners_luck(it.sheet, it.sheet.flat()))
+    else fail DealFailure.no_letter_found
 }
 
 spec fn fills_order(letter: Letter, format: Format, gossip: [Text]) -> Bool {
@@ -77,7 +78,7 @@ fn draft(format: Format, gossip: [Text], edit rng: Rng) -> Letter? {
   claim if result is some(letter) { fills_order(letter, format, gossip) }
 
   packet = try fold_at_random(format, edit rng)
-  var sheet = try nibble_and_cover(packet, format.holes, edit rng)
+  var sheet = try nibble_and_print_outside(packet, format.holes, edit rng)
   hiding_places = rng.sample(buried_faces(sheet, packet), gossip.size)
   if hiding_places.size < gossip.size { return none }
   for i, (square, side) in hiding_places { sheet.write(square, side, :gossip(gossip[i])) }
@@ -94,19 +95,20 @@ fn fold_at_random(format: Format, edit rng: Rng) -> Packet? {
   packet
 }
 
-fn nibble_and_cover(packet: Packet, holes: Size, edit rng: Rng) -> Sheet? {
+fn nibble_and_print_outside(packet: Packet, holes: Size, edit rng: Rng) -> Sheet? {
   squares = List.filled_by(packet.squares.size, i => i)
   for _ in 0..if holes == 0 { 1 } else { nibblings_per_try } {
     blank = Sheet.blank(packet.columns, packet.rows, holes: rng.sample(squares, holes))
-    if print_cover(blank, packet, edit rng) is some(sheet) { return sheet }
+    if print_outside(blank, packet, edit rng) is some(sheet) { return sheet }
   }
 
   none
 }
 
-// None if there's no room to put both the address and the stamp the right way up, or if the holes
-// fall badly. One has to lie over the address or the seal, and none over the stamp.
-fn print_cover(take sheet: Sheet, packet: Packet, edit rng: Rng) -> Sheet? {
+// Prints the address, the stamp and the seal. None if there's no room to put both the address and
+// the stamp the right way up, or if the holes fall badly. One has to lie over the address or the
+// seal, and none over the stamp.
+fn print_outside(take sheet: Sheet, packet: Packet, edit rng: Rng) -> Sheet? {
   upright = outer_squares(sheet, packet, :front).filter(square => not square.is_flipped_y)
   [address, stamp] = rng.sample(upright, 2) else return none
   seal = try one_of(outer_squares(sheet, packet, :back), edit rng)

@@ -24,12 +24,12 @@ fn scraps(count: Size) -> List<Text> { List.filled_by(count, i => "scrap {i}") }
 
 test "gossip that the format can't bury is refused, and gossip that just fits is dealt" {
   one_fold = Format { columns: 3, rows: 2, folds: 1 }
-  expect deal(one_fold, scraps(7), 1) fails Refusal.too_much_gossip
+  expect deal(one_fold, scraps(7), 1) fails DealFailure.too_much_gossip
   expect deal(one_fold, scraps(6), 1).par() == 1
 }
 
 test "the dealer gives up if every draft has a shortcut" {
-  expect deal(Format { columns: 4, rows: 1, folds: 2 }, [], 1) fails Refusal.no_letter_found
+  expect deal(Format { columns: 4, rows: 1, folds: 2 }, [], 1) fails DealFailure.no_letter_found
 }
 
 test "the sack's letters are found long before the dealer would give up" {
@@ -44,7 +44,7 @@ test "the sack's letters are found long before the dealer would give up" {
 }
 
 test "a repeated scrap is refused" {
-  expect deal(format, gossip + ["wig"], 1) fails Refusal.repeated_scrap
+  expect deal(format, gossip + ["wig"], 1) fails DealFailure.repeated_scrap
 }
 
 // Tries every series of creases that leaves two stacks. The edge and the side that a flap is folded

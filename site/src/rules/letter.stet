@@ -16,7 +16,7 @@ pub type Letter {
 // The sheet has one address, one stamp, one seal, one of each scrap, and no other gossip.
 spec fn is_fair_copy(sheet: Sheet, gossip: [Text]) -> Bool {
   prints = sheet.front + sheet.back
-  sheet.has_one_cover()
+  sheet.has_one_address_stamp_and_seal()
     and every scrap in gossip {
       gossip.count(it => it == scrap) == 1 and prints.count(it => it == :gossip(scrap)) == 1
     }

@@ -320,8 +320,9 @@ pub proof fn flap_lands_outermost(packet: Packet, fold: Fold, i: Int, j: Int) {
     }
 }
 
-// A fold turns over the squares of its flap and no others, and never brings out a buried face.
-pub proof fn buried_stays_buried(packet: Packet, fold: Fold, i: Int, side: Side) {
+// A fold turns over the squares of its flap and no others, and never uncovers a face. What covers
+// that face may be only a hole.
+pub proof fn covered_stays_covered(packet: Packet, fold: Fold, i: Int, side: Side) {
   require packet.allows(fold) and 0 <= i < packet.squares.size
 
   spec folded = packet.after(:fold(fold))
@@ -331,8 +332,8 @@ pub proof fn buried_stays_buried(packet: Packet, fold: Fold, i: Int, side: Side)
   claim if packet.is_covered(was, side) { folded.is_covered(now, new_side) }
 }
 
-// A fold buries the faces that it closes on: those of the flap, and those that it lands on.
-pub proof fn fold_buries_what_it_closes_on(packet: Packet, fold: Fold, i: Int) {
+// A fold covers the faces that it closes on: those of the flap, and those that it lands on.
+pub proof fn fold_covers_what_it_closes_on(packet: Packet, fold: Fold, i: Int) {
   require packet.allows(fold) and 0 <= i < packet.squares.size
   require packet.closes_on(packet.squares[i], fold)
 

@@ -49,7 +49,7 @@ pub fn Postscript.added_to(self, plain: Letter) -> Letter {
 
   // A blank face is refused only for a reason that's true.
   claim if @written_on(plain.sheet) returns sheet {
-    if fails refusal { is_spoiled(sheet, refusal) }
+    if fails refusal { is_true_refusal(sheet, refusal) }
   }
 
   sheet = @written_on(plain.sheet)
@@ -58,12 +58,12 @@ pub fn Postscript.added_to(self, plain: Letter) -> Letter {
 }
 
 fn solved(sheet: Sheet, gossip: [Text]) -> Letter {
-  proved require sheet.has_one_cover()
+  proved require sheet.has_one_address_stamp_and_seal()
   claim if succeeds {
     result.sheet == sheet and result.gossip == gossip and has_true_par(result)
   }
 
-  claim if fails refusal { is_spoiled(sheet, refusal) }
+  claim if fails refusal { is_true_refusal(sheet, refusal) }
 
   quickest = shortest_route(sheet, sheet.flat(), :accepted) else fail Refusal.never_shut
   solution = shortest_route(sheet, sheet.flat(), :prepaid) else fail Refusal.never_prepaid
@@ -80,7 +80,8 @@ spec fn is_shortcut(sheet: Sheet, moves: [Move]) -> Bool {
   }
 }
 
-spec fn is_spoiled(sheet: Sheet, refusal: Refusal) -> Bool {
+// What the refusal says of the puzzle is really so.
+spec fn is_true_refusal(sheet: Sheet, refusal: Refusal) -> Bool {
   flat = sheet.flat()
   match refusal {
     :never_shut => every moves: List<Move> { not is_route(sheet, flat, moves, :accepted) }
@@ -115,7 +116,9 @@ pub fn Postscript.written_on(self, plain: Sheet) -> Sheet {
   }
 
   claim if succeeds { only_adds_gossip(plain, result) }
-  claim if succeeds and plain.has_one_cover() { result.has_one_cover() }
+  claim if succeeds and plain.has_one_address_stamp_and_seal() {
+    result.has_one_address_stamp_and_seal()
+  }
 
   square = square_at(plain, @place) else fail Refusal.no_face
   if plain.print_toward(square, @place.side) != :blank { fail Refusal.not_blank }

@@ -23,8 +23,7 @@ pub fn Sheet.blank(columns: Span, rows: Span, holes: [Int] = []) -> Sheet {
   Sheet { columns, rows, front: side, back: side }
 }
 
-// It has one address, one stamp and one seal.
-pub spec fn Sheet.has_one_cover(self) -> Bool {
+pub spec fn Sheet.has_one_address_stamp_and_seal(self) -> Bool {
   prints = @front + @back
   prints.count(it => it == :address) == 1
     and prints.count(it => it == :stamp) == 1

@@ -5,7 +5,7 @@ import ./carrier {
 }
 import ./moves { Fold, Move, Side, count_folds }
 import ./packet {
-  Packet, buried_stays_buried, first_move_then_the_rest, fold_buries_what_it_closes_on,
+  Packet, covered_stays_covered, first_move_then_the_rest, fold_covers_what_it_closes_on,
   cover_stays_on, fold_covers_with_what_it_brings, mirrored, turn_can_wait, turn_mirrors_the_packet,
   two_turns_cancel,
 }
@@ -38,7 +38,9 @@ pub spec fn is_route(sheet: Sheet, packet: Packet, moves: [Move], goal: Goal) ->
 // The search never buries an address, a seal or a stamp that it needs, so it would miss routes on a
 // sheet that had one to spare.
 pub spec fn is_searchable(sheet: Sheet, packet: Packet) -> Bool {
-  packet.columns == sheet.columns and packet.rows == sheet.rows and sheet.has_one_cover()
+  packet.columns == sheet.columns
+    and packet.rows == sheet.rows
+    and sheet.has_one_address_stamp_and_seal()
 }
 
 // A way from this packet to the goal with the fewest folds, or none if there's no way at all. It

@@ -171,7 +171,7 @@ proof fn closing_spoils(sheet: Sheet, packet: Packet, fold: Fold, i: Int, goal: 
       block_spoils(sheet, folded, i, j, new_side, goal)
     }
   } else {
-    fold_buries_what_it_closes_on(packet, fold, i)
+    fold_covers_what_it_closes_on(packet, fold, i)
     prove every j, cover in folded.squares {
       if cover.covers(folded.squares[i], new_side) { is_spoiled(sheet, folded, goal) }
     } by {

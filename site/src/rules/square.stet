@@ -20,7 +20,8 @@ pub fn Square.side_toward(self, side: Side) -> Side {
 
 pub fn Square.is_stacked_with(self, other: Square) -> Bool { @x == other.x and @y == other.y }
 
-// Whether this square hides the other from someone who looks at that side of the packet.
+// Whether this square lies over the other, on that side of the packet. It may be a hole, which
+// covers a face without burying it.
 pub fn Square.covers(self, other: Square, side: Side) -> Bool {
   @is_stacked_with(other)
     and if side == :front { @level > other.level } else { @level < other.level }
