@@ -15,7 +15,7 @@ pub fn Grip.flap(self, packet: Packet) -> Flap? {
   edge = @trailing_edge()
   (start, now) = (distance_from(edge, @start, packet), distance_from(edge, @now, packet))
 
-  // Real paper hinges halfway between where it was pinched and where the pinch is now. A pinch in
+  // Real paper hinges halfway between where it was grabbed and where the hand is now. A grab in
   // the middle would make that jump at once, so the hinge has to catch up from the edge.
   hinge = min((start + now) / 2.0, (now - start) * 1.6)
   depth = min(hinge, F64(packet.span_from(edge) / 2))

@@ -3,19 +3,19 @@ import ../rules/dealer { deal }
 import ../rules/letter { Letter }
 import ../rules/puzzle { has_true_par, needs_its_holes, puzzle_from }
 import ./round { Paper, stops }
-import ./sack { Length }
+import ./sack { Kind }
 import ./story { Story }
 
-// The sack draws from this many letters of each length, though a link can name any number.
+// The sack draws from this many letters of each kind, though a link can name any number.
 pub const sack_size = 9999
 
 // The rounds' letters are numbered from 1.
-pub type Pick = round(number: Int) | sack(length: Length, number: Int)
+pub type Pick = round(number: Int) | sack(kind: Kind, number: Int)
 
 pub fn Pick.code(self) -> Text {
   match self {
     :round(number) => "{number}"
-    :sack(length, number) => "{length.name}-{number}"
+    :sack(kind, number) => "{kind.name}-{number}"
   }
 }
 
@@ -23,7 +23,7 @@ pub fn Pick.from_code(code: Str) -> Pick? {
   claim if result is some(:round(number)) { 1 <= number <= stops.size }
 
   if code.cut('-') is (name, some(digits)) {
-    return :sack(try Length.from_name(name), try digits.to_int())
+    return :sack(try Kind.from_name(name), try digits.to_int())
   }
 
   number = try code.to_int()
@@ -31,19 +31,19 @@ pub fn Pick.from_code(code: Str) -> Pick? {
 }
 
 // A letter from the sack to follow this one, chosen by a random number.
-pub fn Pick.next_from_sack(self, length: Length, draw: Int) -> Pick {
+pub fn Pick.next_from_sack(self, kind: Kind, draw: Int) -> Pick {
   require 0 <= draw < sack_size
   claim result != self
-  claim result is :sack(drawn, number) and drawn == length and 1 <= number <= sack_size
+  claim result is :sack(drawn, number) and drawn == kind and 1 <= number <= sack_size
 
-  is_repeat = self == :sack(length, draw + 1)
-  :sack(length, (draw + Int(is_repeat)) % sack_size + 1)
+  is_repeat = self == :sack(kind, draw + 1)
+  :sack(kind, (draw + Int(is_repeat)) % sack_size + 1)
 }
 
 pub fn Pick.story(self) -> Story {
   match self {
     :round(number) => stops[number - 1].story
-    :sack(length, number) => sack.story(length, number)
+    :sack(kind, number) => sack.story(kind, number)
   }
 }
 
@@ -54,7 +54,7 @@ pub fn Pick.letter(self) -> Letter {
 
   paper = match self {
     :round(number) => stops[number - 1].paper
-    :sack(length, number) => Paper.dealt(length.format, seed: number)
+    :sack(kind, number) => Paper.dealt(kind.format, seed: number)
   }
 
   gossip = @story().gossip

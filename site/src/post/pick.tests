@@ -3,8 +3,8 @@ import sha256
 import ./script { script }
 import ../rules/sheet { Print }
 
-test "a code names the letter that it was made from" (length: Length, number: Int) {
-  for pick in [Pick.round(1), :round(10), :sack(length, number)] {
+test "a code names the letter that it was made from" (kind: Kind, number: Int) {
+  for pick in [Pick.round(1), :round(10), :sack(kind, number)] {
     expect Pick.from_code(pick.code()) == pick
   }
 }
@@ -13,7 +13,7 @@ expect Pick.from_code(each("", "0", "17", "-1", "long-", "huge-3", "wig")) is no
 
 test "the carrier reads all of a flat letter from the sack, and none once it's solved" {
   set_time_limit(120s)
-  pick = Pick.sack(each(Length.all), each(1, Int.max_value()))
+  pick = Pick.sack(each(Kind.all), each(1, Int.max_value()))
   (letter, story) = (pick.letter(), pick.story())
   flat = letter.sheet.flat()
   heard = script(letter, flat).filter(beat => beat.is_quote).map(beat => beat.line)
@@ -82,10 +82,10 @@ test puzzle {
   "nibbled-9999"              => ("2 . P O / . 3 S . / 8 . 5 A / . 10 O O", "7 4 11 O / 9 . . . / . . . 6 / 1 . O O", 4)
 }
 
-// One short sum of the puzzles and the words of the sack's first fifty letters of a length.
-fn fingerprint(length: Length) -> Text {
+// One short sum of the puzzles and the words of the sack's first fifty letters of a kind.
+fn fingerprint(kind: Kind) -> Text {
   lines = List.filled_by(50, i => {
-    pick = Pick.sack(length, i + 1)
+    pick = Pick.sack(kind, i + 1)
     ((front, back, par), story) = (puzzle(pick.code()), pick.story())
     "{front} | {back} | {par} | {story.from} | {story.to} | {story.gossip.join(" ")}"
   })
@@ -95,6 +95,6 @@ fn fingerprint(length: Length) -> Text {
 
 test "the sack deals the letters that it always has" {
   set_time_limit(120s)
-  expect Length.all.map(length => fingerprint(length))
+  expect Kind.all.map(kind => fingerprint(kind))
     == ["9b681ddd3b4a27c0", "7fac38c6ed4ffd1d", "5889711e9ae54d61", "e2269799db5ebf1a"]
 }

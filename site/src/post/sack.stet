@@ -3,11 +3,11 @@ import random
 import ../rules/dealer { Format }
 import ./story { Story }
 
-pub table Length | format: Format                                     | scraps: Size {
-  short          | Format { columns: 4, rows: 3, folds: 3 }           | 9
-  middling       | Format { columns: 4, rows: 4, folds: 4 }           | 13
-  long           | Format { columns: 5, rows: 4, folds: 5 }           | 17
-  nibbled        | Format { columns: 4, rows: 4, folds: 4, holes: 3 } | 11
+pub table Kind | format: Format                                     | scraps: Size {
+  short        | Format { columns: 4, rows: 3, folds: 3 }           | 9
+  middling     | Format { columns: 4, rows: 4, folds: 4 }           | 13
+  long         | Format { columns: 5, rows: 4, folds: 5 }           | 17
+  nibbled      | Format { columns: 4, rows: 4, folds: 4, holes: 3 } | 11
 }
 
 const households: List<(Text, Text)> = [
@@ -52,10 +52,10 @@ const scandals: List<Text> = [
   "was once a pirate.",
 ]
 
-pub fn story(length: Length, number: Int) -> Story {
-  var rng = random.stream(number, Int(length))
+pub fn story(kind: Kind, number: Int) -> Story {
+  var rng = random.stream(number, Int(kind))
   [(from, _), (to, house)] = rng.sample(households, 2) else panic("there are too few households")
-  (who, what) = (rng.sample(suspects, length.scraps), rng.sample(scandals, length.scraps))
-  gossip = List.filled_by(length.scraps, i => "{who[i]} {what[i]}")
-  Story { title: "A {length.name} letter, No. {number}", from, to, house, gossip }
+  (who, what) = (rng.sample(suspects, kind.scraps), rng.sample(scandals, kind.scraps))
+  gossip = List.filled_by(kind.scraps, i => "{who[i]} {what[i]}")
+  Story { title: "A {kind.name} letter, No. {number}", from, to, house, gossip }
 }

@@ -6,7 +6,7 @@ test "any scandal about any suspect fits in a square" {
   }
 }
 
-test "no scrap is repeated, and nobody writes to themselves" (length: Length, number: Int) {
-  told = story(length, number)
-  expect Set.of(told.gossip).size == length.scraps and told.from != told.to
+test "no scrap is repeated, and nobody writes to themselves" (kind: Kind, number: Int) {
+  told = story(kind, number)
+  expect Set.of(told.gossip).size == kind.scraps and told.from != told.to
 }

@@ -1,4 +1,4 @@
-import ../post/sack { Length }
+import ../post/sack { Kind }
 import ./carrier { judge }
 import ./sheet { Print }
 
@@ -34,10 +34,10 @@ test "the dealer gives up if every draft has a shortcut" {
 
 test "the sack's letters are found long before the dealer would give up" {
   set_time_limit(120s)
-  length = each(Length.all)
+  kind = each(Kind.all)
   var rng = random.new(1), found = 0
   for _ in 0..tries_per_deal {
-    if draft(length.format, scraps(length.scraps), edit rng) is not none { found += 1 }
+    if draft(kind.format, scraps(kind.scraps), edit rng) is not none { found += 1 }
   }
 
   expect found >= 10 * drafts_per_deal

@@ -1,6 +1,6 @@
 import ../post/pick { Pick }
 import ../post/round { stops }
-import ../post/sack { Length }
+import ../post/sack { Kind }
 import ./carrier { judge }
 import ./helpers { sample_letter }
 
@@ -78,11 +78,8 @@ test "any face that the plain letter's solution buries takes a P.S., at the same
   }
 }
 
-test "no story has a P.S. of its own, which the player's could repeat" (
-  length: Length,
-  number: Int,
-) {
-  for story in stops.map(stop => stop.story) + [Pick.sack(length, number).story()] {
+test "no story has a P.S. of its own, which the player's could repeat" (kind: Kind, number: Int) {
+  for story in stops.map(stop => stop.story) + [Pick.sack(kind, number).story()] {
     expect not story.gossip.any(scrap => scrap.starts_with(heading))
   }
 }

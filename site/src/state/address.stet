@@ -3,7 +3,7 @@ import browser
 import router
 import ../post/mail { Link, Mail, Opened }
 import ../post/pick { sack_size }
-import ../post/sack { Length }
+import ../post/sack { Kind }
 import ./desk
 import ./progress
 
@@ -29,8 +29,8 @@ pub fn link_to(mail: Mail) -> Href {
 
 pub fn go_to(mail: Mail) { router.push(link_to(mail)) }
 
-pub fn go_to_sack(length: Length) {
-  go_to(Mail { pick: desk.pick.next_from_sack(length, Random.below(sack_size)) })
+pub fn go_to_sack(kind: Kind) {
+  go_to(Mail { pick: desk.pick.next_from_sack(kind, Random.below(sack_size)) })
 }
 
 task follow_address {

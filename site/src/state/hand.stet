@@ -12,7 +12,7 @@ pub live flap = if @grip is some(grip) { grip.flap(desk.packet) } else { none }
 // The fold that letting go would make.
 pub live aim = if @flap is some(flap) { nearest_fold(flap) } else { none }
 
-pub fn pinch(side: Side, event: PointerEvent) {
+pub fn grab(side: Side, event: PointerEvent) {
   if event.button != 0 or not is_alone(event) { return }
   @grip = Grip { pointer: event.id, side, start: point_of(event), now: point_of(event) }
 }

@@ -175,7 +175,7 @@ test "the sack keeps its twenty most recently played letters, and the round keep
   }
 }
 
-test "nibbled letters share the sack's twenty places" {
+test "nibbled letters compete for the same twenty places" {
   set_time_limit(480s)
   codes = ["short-1"] + List.filled_by(20, i => "nibbled-{i + 1}")
   tab = open_blank_tab()
@@ -265,7 +265,7 @@ test "delivering it ends its own try, and leaves the plain letter's try and star
   expect tab.address() == goose_link and is_flat(tab)
 }
 
-test "a numbered letter with a P.S. takes one of the sack's twenty places, and can lose it" {
+test "a numbered letter with a P.S. takes one of the twenty shared places, and can lose it" {
   set_time_limit(120s)
   tab = open_tab("/?letter=2")
   tab.press("t")

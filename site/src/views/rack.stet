@@ -3,7 +3,7 @@ import icons { Icon }
 import widgets/menus
 import ../post/mail { Mail }
 import ../post/round { stops }
-import ../post/sack { Length }
+import ../post/sack { Kind }
 import ../state/address
 import ../state/desk
 import ../state/progress
@@ -14,9 +14,9 @@ pub view Rack() {
   </nav>
   <menus.Menu class="ghost">
     view label() { <Icon name={icons.mails}/>"The sack" }
-    for length in Length.all {
-      <menus.MenuItem on.click={address.go_to_sack(length)}>
-        "A {length.name} letter " <small>"{length.format.folds} folds"</small>
+    for kind in Kind.all {
+      <menus.MenuItem on.click={address.go_to_sack(kind)}>
+        "A {kind.name} letter " <small>"{kind.format.folds} folds"</small>
       </menus.MenuItem>
     }
   </menus.Menu>

@@ -49,7 +49,7 @@ pub view Stage(side: Side) {
 view Surface(side: Side) {
   <div
     class="surface"
-    on.pointerdown={hand.pinch(side, event)}
+    on.pointerdown={hand.grab(side, event)}
     on.pointermove={hand.pull(event)}
     on.pointerup={hand.release(event)}
     on.pointercancel={hand.let_go()}
