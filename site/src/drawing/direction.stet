@@ -1,8 +1,12 @@
 // Which way the words of a P.S. run.
 import unicode
 
-// Each has a class in style.css. Words with no letter run from left to right.
-pub type Direction = ltr | rtl | letterless
+// The classes are in style.css. Words with no letter run from left to right.
+pub table Direction | class: Literal {
+  ltr               | "runs-ltr"
+  rtl               | "runs-rtl"
+  letterless        | "runs-letterless"
+}
 
 // The first letter settles it. A browser's own guess would also go by some marks and digits.
 pub fn direction_of(words: Str) -> Direction {

@@ -1,5 +1,10 @@
-// Fits a P.S. into its square. The stories' scraps were written to fit, but a P.S. may be anything.
+// Breaks a scrap into lines for its square, since SVG doesn't. The stories' scraps were written to
+// fit, so they only need wrapping. A P.S. may be anything, so it has to be fitted.
 import unicode
+import ../rules/postscript { heading }
+
+// The most characters of a story that fit across a square.
+pub const line_length = 12
 
 // The room that a hole's edge leaves in sight, in hundredths of a square.
 const room_across = 76
@@ -10,23 +15,45 @@ const largest_size = 14
 // Below this size, it's better to break a word than to shrink it.
 const smallest_for_a_word = 10
 
-// Each line is stretched or squeezed to its `width`, so it fits in any font.
-pub data Line { text: Text, width: F64, baseline: F64 }
+// Only the first line has a `heading`, which is apart because it may run the other way. Each line
+// is stretched or squeezed to its `width`, so it fits in any font.
+pub data Line { heading: Text, rest: Text, width: F64, baseline: F64 }
 pub data Lettering { size: Int, lines: List<Line> }
 
-pub fn fit(scrap: Str) -> Lettering {
-  claim result.lines.map(line => line.text).join("") == scrap
+fn Line.text(self) -> Text { @heading + @rest }
 
+pub fn wrap(scrap: Str) -> List<Text> {
+  var lines = List<Text>()
+  for word in scrap.split(' ') {
+    if lines.last() is some(line) and line.char_count() + word.char_count() < line_length {
+      lines[lines.size - 1] += " {word}"
+    } else {
+      lines.push(word)
+    }
+  }
+
+  lines
+}
+
+// Lays out the player's words, with the heading before them.
+pub fn fit_postscript(words: Str) -> Lettering {
+  claim result.lines.map(line => line.text()).join("") == "P.S. {words}"
+
+  scrap = "{heading} {words}"
   for size in reverse 1..=largest_size {
     texts = break_lines(scrap, room_across * 100 / size)
     spacing = 1.2 * F64(size)
     breaks_a_word = texts[..texts.size - 1].any(text => not text.ends_with(" "))
     if spacing * F64(texts.size) > F64(room_down) { continue }
     if breaks_a_word and size > smallest_for_a_word { continue }
-    lines = List.filled_by(texts.size, i => Line {
-      text: texts[i],
-      width: F64(width_of(texts[i]) * size) / 100.0,
-      baseline: spacing * (F64(i) - F64(texts.size) / 2.0 + 0.75),
+    lines = List.filled_by(texts.size, i => {
+      heading_size = if i == 0 { heading.size } else { 0 }
+      Line {
+        heading: texts[i][..heading_size],
+        rest: texts[i][heading_size..],
+        width: F64(width_of(texts[i]) * size) / 100.0,
+        baseline: spacing * (F64(i) - F64(texts.size) / 2.0 + 0.75),
+      }
     })
 
     return Lettering { size, lines }

@@ -1,6 +1,16 @@
+import ../post/round { stops }
+
+expect wrap("and a goose ran away with it.") == ["and a goose", "ran away", "with it."]
+
+test "every scrap of the round fits in its square" {
+  for scrap in stops.flat_map(stop => stop.story.gossip) {
+    expect wrap(scrap).size <= 4 and wrap(scrap).all(line => line.char_count() <= line_length)
+  }
+}
+
 fn layout(words: Str) -> (Int, Text) {
-  lettering = fit("P.S. {words}")
-  (lettering.size, lettering.lines.map(line => line.text).join("|"))
+  lettering = fit_postscript(words)
+  (lettering.size, lettering.lines.map(line => line.text()).join("|"))
 }
 
 test layout {
@@ -20,10 +30,11 @@ table Key  | text: Str {
 type Typing = List<Key> where it.size <= 30
 
 fn expect_to_fit(keys: [Key]) {
-  scrap = "P.S. {keys.map(key => key.text).join("")}"
-  Lettering { size, lines } = fit(scrap)
-  expect lines.map(line => line.text).join("") == scrap and size >= 8
-  expect lines.sum(line => unicode.grapheme_count(line.text)) == 5 + keys.size
+  words = keys.map(key => key.text).join("")
+  Lettering { size, lines } = fit_postscript(words)
+  expect lines[0].heading == "P.S." and lines[1..].all(line => line.heading.is_empty())
+  expect lines.map(line => line.text()).join("") == "P.S. {words}" and size >= 8
+  expect lines.sum(line => unicode.grapheme_count(line.text())) == 5 + keys.size
   for line in lines {
     expect line.width <= 76.0 and -36.0 <= line.baseline - 0.8 * F64(size) and line.baseline <= 34.0
   }

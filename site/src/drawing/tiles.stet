@@ -5,9 +5,6 @@ import ../rules/packet { Packet }
 import ../rules/sheet { Print, Sheet }
 import ../rules/square { Square }
 
-// The most characters that fit across a square.
-pub const line_length = 12
-
 // `side` is the side of the sheet that shows, since the two have different colors.
 pub data Tile { x: Int, y: Int, print: Print, side: Side, is_upside_down: Bool, layers: Int }
 
@@ -73,18 +70,4 @@ fn describe_stack(tiles: [Tile]) -> Text {
     1 => "{seen} through a hole"
     holes => "{seen} through {holes} holes"
   }
-}
-
-// SVG doesn't wrap text by itself.
-pub fn wrap(words: Str) -> List<Text> {
-  var lines = List<Text>()
-  for word in words.split(' ') {
-    if lines.last() is some(line) and line.char_count() + word.char_count() < line_length {
-      lines[lines.size - 1] += " {word}"
-    } else {
-      lines.push(word)
-    }
-  }
-
-  lines
 }

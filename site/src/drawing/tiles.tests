@@ -1,4 +1,3 @@
-import ../post/round { stops }
 import ../rules/carrier { read_aloud }
 import ../rules/helpers { chatty_sheet, chosen_move, forward, sample_sheet }
 import ../rules/moves { Edge }
@@ -64,13 +63,5 @@ test "a stack is drawn from its first whole square outward, and shows just what 
       drawn = tiles.filter(tile => tile.x == x and tile.y == y)
       expect drawn.map(tile => (tile.print, tile.is_upside_down)) == faces.reversed()
     }
-  }
-}
-
-expect wrap("and a goose ran away with it.") == ["and a goose", "ran away", "with it."]
-
-test "every scrap of the round fits in its square" {
-  for scrap in stops.flat_map(stop => stop.story.gossip) {
-    expect wrap(scrap).size <= 4 and wrap(scrap).all(line => line.char_count() <= line_length)
   }
 }

@@ -39,6 +39,12 @@ pub fn Mail.number(self) -> Int? {
   if @pick is :round(number) and @postscript is none { number } else { none }
 }
 
+// The P.S., if that's what this scrap is. No story has a scrap that could be mistaken for one.
+pub fn Mail.as_postscript(self, scrap: Str) -> Postscript? {
+  postscript = try @postscript
+  if postscript.scrap() == scrap { postscript } else { none }
+}
+
 pub fn Mail.link(self) -> Link {
   postscript = @postscript else return Link { letter: @pick.code() }
   Link { letter: @pick.code(), at: place_code(postscript.place), ps: postscript.words }

@@ -9,6 +9,14 @@ test "a code and a link name the letter and the P.S. that they were made from" (
 
 expect Mail { pick: :round(2) }.code() == "2"
 
+test "only the P.S.'s own scrap is taken for it" {
+  postscript = Postscript(Place { side: :back, row: 2, column: 1 }, "Burn this letter.")
+  mail = Mail { pick: :round(2), postscript }
+  expect mail.as_postscript("P.S. Burn this letter.") == postscript
+  expect mail.as_postscript("Burn this letter.") is none
+  expect Mail { pick: :round(2) }.as_postscript("P.S. Burn this letter.") is none
+}
+
 expect Mail.from_code(each("2/", "2/back-2-1", "2/back-2-1/", "2/up-2-1/Hi", "17/back-2-1/Hi"))
   is none
 

@@ -1,4 +1,4 @@
-import ../drawing/tiles { line_length, wrap }
+import ../drawing/lettering { line_length, wrap }
 
 test "any scandal about any suspect fits in a square" {
   for scrap in suspects.flat_map(who => scandals.map(what => "{who} {what}")) {

@@ -8,7 +8,7 @@ import ./solver { is_route, shortest_route }
 import ./square { Square }
 
 pub const most_characters = 30
-pub const heading = "P.S. "
+pub const heading = "P.S."
 
 // A face of the sheet. Its row and column are counted from 1, as that side is shown when flat.
 pub data Place { side: Side, row: Int, column: Int }
@@ -35,7 +35,8 @@ pub fn Postscript.new(place: Place, typed: Str) -> Postscript {
   Postscript { place, words: unicode.trim(typed) }
 }
 
-pub fn Postscript.scrap(self) -> Text { "{heading}{@words}" }
+// `words` are always just what the player typed, and a scrap is all that its face says.
+pub fn Postscript.scrap(self) -> Text { "{heading} {@words}" }
 
 // The letter that this makes of a plain one. It's solved afresh, so its par may be higher.
 pub fn Postscript.added_to(self, plain: Letter) -> Letter {

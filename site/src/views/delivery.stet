@@ -58,9 +58,7 @@ pub view NextLetter() {
     :round(_) => <Onward on.click={address.go_to_sack(:middling)}>
       "That’s the last. Open the sack"
     </Onward>
-    :sack(kind, _) => <Onward on.click={address.go_to_sack(kind)}>
-      "Another from the sack"
-    </Onward>
+    :sack(kind, _) => <Onward on.click={address.go_to_sack(kind)}>"Another from the sack"</Onward>
   }
 }
 

@@ -1,11 +1,9 @@
-// One side of the packet, lying flat. Each square is 100 units across.
-import ../drawing/direction { direction_of }
-import ../drawing/lettering { fit }
-import ../drawing/tiles { Tile, describe, plies, print_name, wrap }
-import ../post/story { Story }
+// One side of a packet, printed with the letter on the desk. Each square is 100 units across.
+import ../drawing/direction { Direction, direction_of }
+import ../drawing/lettering { fit_postscript, wrap }
+import ../drawing/tiles { Tile, describe, plies, print_name }
 import ../rules/packet { Packet }
-import ../rules/postscript { heading }
-import ../rules/sheet { Sheet }
+import ../state/desk
 
 const most_edges_drawn = 5
 
@@ -16,14 +14,14 @@ const bites = "M-36 -39A9 9 0 0 1 -21 -40A8 8 0 0 1 -9 -38A11 11 0 0 1 8 -40A8 8
   + "A8 8 0 0 1 -22 41A8 8 0 0 1 -35 39A9 9 0 0 1 -42 27A10 10 0 0 1 -41 11A8 8 0 0 1 -42 -2"
   + "A9 9 0 0 1 -41 -16A7 7 0 0 1 -42 -28A8 8 0 0 1 -36 -39Z"
 
-// A scrap lights up while its words are being `spoken`.
-pub view Face(sheet: Sheet, story: Story, packet: Packet, spoken: Str = "") {
-  drawn = plies(sheet, packet)
+// A scrap lights up while it's being `spoken`.
+pub view Face(packet: Packet, spoken: Str = "") {
+  drawn = plies(desk.sheet, packet)
 
   <svg
     viewBox="0 0 {packet.width * 100} {packet.height * 100}"
     role="img"
-    aria-label={describe(sheet, packet)}
+    aria-label={describe(desk.sheet, packet)}
   >
     for ply in drawn {
       for tile in ply.tiles key (tile.x, tile.y) { <Thickness tile={tile}/> }
@@ -35,7 +33,7 @@ pub view Face(sheet: Sheet, story: Story, packet: Packet, spoken: Str = "") {
         }
       </g>
       for tile in ply.tiles key (tile.x, tile.y) {
-        <PrintedTile tile={tile} story={story} spoken={spoken}/>
+        <PrintedTile tile={tile} spoken={spoken}/>
       }
     }
   </svg>
@@ -68,7 +66,7 @@ fn mirroring(tile: Tile) -> Text? {
   if tile.side == :back { "scale(-1 1)" } else { none }
 }
 
-view PrintedTile(tile: Tile, story: Story, spoken: Str) {
+view PrintedTile(tile: Tile, spoken: Str) {
   <g
     class="tile {print_name(tile.print)}"
     class.spoken={tile.print == :gossip(spoken)}
@@ -78,22 +76,26 @@ view PrintedTile(tile: Tile, story: Story, spoken: Str) {
     <rect class="creases" x="-50" y="-50" width="100" height="100"/>
     match tile.print {
       :blank => {}
-      :address => <Address name={story.to} house={story.house}/>
+      :address => <Address name={desk.story.to} house={desk.story.house}/>
       :stamp => <Stamp/>
       :seal => <Seal/>
-      :gossip(words) => <Scrap words={words}/>
+      :gossip(scrap) => <Scrap scrap={scrap}/>
       :hole => <path class="bites" d={bites} transform={mirroring(tile)}/>
     }
   </g>
 }
 
-view Scrap(words: Str) {
+view Scrap(scrap: Str) {
   <path class="wash" d="M-44-41Q0-46 43-43Q47 0 44 42Q0 46-43 43Q-47 0-44-41Z"/>
-  if words.starts_with(heading) { <FittedWords words={words}/> } else { <Words words={words}/> }
+  if desk.mail.as_postscript(scrap) is some(postscript) {
+    <PostscriptText words={postscript.words}/>
+  } else {
+    <StoryText scrap={scrap}/>
+  }
 }
 
-view Words(words: Str) {
-  lines = wrap(words)
+view StoryText(scrap: Str) {
+  lines = wrap(scrap)
 
   <text class="scrap" transform="rotate(-3)">
     for i, line in lines key i {
@@ -102,25 +104,23 @@ view Words(words: Str) {
   </text>
 }
 
-view FittedWords(words: Str) {
-  lettering = fit(words)
-  direction = direction_of(words[heading.size..])
-  initials = heading.trim()
+view PostscriptText(words: Str) {
+  lettering = fit_postscript(words)
+  direction = direction_of(words)
 
   <text class="scrap postscript" transform="rotate(-3)" style.font-size="{lettering.size}px">
     for i, line in lettering.lines key i {
       <tspan
-        class="runs-{direction.name}"
+        class={direction.class}
         x="0"
         y={line.baseline}
         textLength={line.width}
         lengthAdjust="spacingAndGlyphs"
       >
-        if i == 0 {
-          <tspan class="runs-ltr">{initials}</tspan>{line.text[initials.size..]}
-        } else {
-          {line.text}
+        if not line.heading.is_empty() {
+          <tspan class={Direction.ltr.class}>{line.heading}</tspan>
         }
+        {line.rest}
       </tspan>
     }
   </text>

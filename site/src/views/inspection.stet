@@ -69,12 +69,7 @@ view HeldPacket(beat: Beat) {
     >
       for side in Side.all {
         <div class={side.name} aria-hidden={side != beat.side}>
-          <Face
-            sheet={desk.sheet}
-            story={desk.story}
-            packet={desk.packet.seen_from(side)}
-            spoken={beat.line}
-          />
+          <Face packet={desk.packet.seen_from(side)} spoken={beat.line}/>
         </div>
       }
     </div>

@@ -3,7 +3,6 @@
 import math { pi }
 import ../drawing/motion { Flap, Pose }
 import ../rules/packet { Packet }
-import ../state/desk
 import ./face { Face }
 
 pub view Paper(pose: Pose) {
@@ -15,7 +14,7 @@ pub view Paper(pose: Pose) {
     style.height="{pose.frame.square * F64(pose.packet.height)}cqw"
   >
     match pose.shape {
-      :lying => <Face sheet={desk.sheet} story={desk.story} packet={pose.packet}/>
+      :lying => <Face packet={pose.packet}/>
       :lifted(flap) => <Lifted packet={pose.packet} flap={flap}/>
       :turning(angle) => <div class="turning" style.--angle="{angle}deg">
         <BothFaces packet={pose.packet}/>
@@ -31,7 +30,7 @@ view Lifted(packet: Packet, flap: Flap) {
     style.--angle="{if flap.onto == :front { flap.angle } else { -flap.angle }}deg"
     style.--lift="{(flap.angle * pi / 180.0).sin()}"
   >
-    <div class="rest"><Face sheet={desk.sheet} story={desk.story} packet={packet}/></div>
+    <div class="rest"><Face packet={packet}/></div>
     <div class="lighting" aria-hidden="true">
       <div class="flap"><BothFaces packet={packet}/></div>
     </div>
@@ -39,8 +38,8 @@ view Lifted(packet: Packet, flap: Flap) {
 }
 
 view BothFaces(packet: Packet) {
-  <div class="near"><Face sheet={desk.sheet} story={desk.story} packet={packet}/></div>
+  <div class="near"><Face packet={packet}/></div>
   <div class="far">
-    <Face sheet={desk.sheet} story={desk.story} packet={packet.seen_from(:back)}/>
+    <Face packet={packet.seen_from(:back)}/>
   </div>
 }

@@ -65,7 +65,7 @@ pub view Writing() {
           <input
             autofocus
             autocomplete="off"
-            class="runs-{direction_of(@typed).name}"
+            class={direction_of(@typed).class}
             aria-describedby="length"
             value={edit @typed}
           />
@@ -105,7 +105,7 @@ view Choices(side: Side, edit chosen: Place?) {
       if side == :front { "Front" } else { "Back" }
     </h3>
     <div class="sheet" style.--columns="{sheet.columns}" style.--rows="{sheet.rows}">
-      <Face sheet={sheet} story={desk.story} packet={sheet.flat().seen_from(side)}/>
+      <Face packet={sheet.flat().seen_from(side)}/>
       for place in blank_places(sheet) if place.side == side key (place.row, place.column) {
         <div class="blank-face" style.--row="{place.row}" style.--column="{place.column}">
           <input
