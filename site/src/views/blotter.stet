@@ -2,7 +2,7 @@
 import icons { Icon }
 import ../state/desk
 import ../state/help
-import ./counter
+import ./remarks
 import ./stage { Stage }
 import ./writing { PostscriptButton }
 
@@ -27,7 +27,7 @@ view Tools() {
 
   <footer>
     // On a narrow screen the carrier is out of sight, so his hints and warnings are repeated here.
-    if counter.notice is some(notice) { <p class="hint" aria-hidden="true">{notice}</p> }
+    if remarks.notice is some(notice) { <p class="hint" aria-hidden="true">{notice}</p> }
     <button class="ghost" disabled={is_untouched} on.click={desk.undo()}>
       <Icon name={icons.undo_2}/>"Undo"
     </button>

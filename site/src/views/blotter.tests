@@ -164,7 +164,7 @@ test "no tool moves as a notice, a hint or a warning comes or goes, in any windo
   for scroll in [0.0, 5000.0] {
     tab.visit("/?letter=short-8&at=front-3-1&ps=Hello")
     tab.scroll_by(css("h1"), 0.0, scroll)
-    expect remark(tab).ends_with("a shortcut under par.")
+    expect remark(tab).ends_with("a shortcut under par.") and remark(tab) == remarks.longest
     expect_still_tools(tab, () => for key in ["t", "u"] { tab.press(key) })
 
     tab.visit("/?letter=4")
