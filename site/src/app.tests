@@ -88,7 +88,7 @@ test "the largest letter fits a phone, with its tools and their hint in sight" {
   tab.resize(width, 700)
   expect not tab.overflows_horizontally(css("html"))
   tab.press("h")
-  for target in ["Undo", css(".hint")] { expect_in_view(tab, target, width, 700) }
+  for target in ["Undo", css(".notice")] { expect_in_view(tab, target, width, 700) }
 }
 
 test "a flap swings over its own crease, and lands where its stack is then drawn" {

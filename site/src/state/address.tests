@@ -72,10 +72,10 @@ test "a phone shows that it was left off, even if the plain letter's try has bur
   tab.resize(390, 700)
   fold(tab, "back", "left 2 columns")
   tab.visit("/?letter=12&at=front-1-1&ps=Hello")
-  expect tab.has_text(css(".hint"), "left off") and tally(tab) == "1 fold · par 2"
-  expect_in_view(tab, css(".hint"), 390, 700)
+  expect tab.has_text(css(".notice"), "left off") and tally(tab) == "1 fold · par 2"
+  expect_in_view(tab, css(".notice"), 390, 700)
   tab.click("Letter 1, The Wig")
-  expect tab.count(css(".hint")) == 0
+  expect tab.count(css(".notice")) == 0
 }
 
 test "a link that's spelled another way opens the same letter, and is put right" {

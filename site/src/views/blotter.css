@@ -1,7 +1,8 @@
 .blotter {
+  --row-gap: 0.4rem;
   display: flex;
   flex-direction: column;
-  gap: 0.4rem;
+  gap: var(--row-gap);
   padding: 1.1rem 1rem 1rem;
   border-radius: 14px;
   background: radial-gradient(ellipse at 50% 40%, #2d5a4a, var(--leather) 60%, #16312a);
@@ -22,8 +23,8 @@ footer { position: relative; display: flex; flex-wrap: wrap; justify-content: ce
 .blotter :global(.ghost:enabled:hover) { background: #fff2 }
 .hand-over, .below-paper { display: none }
 
-/* It hangs above the tools, in room that's always kept for it, so that it never moves them. */
-.hint {
+/* A notice hangs above the tools, so it never moves them. */
+.notice {
   position: absolute;
   inset: auto 0 100%;
   display: none;
@@ -34,9 +35,18 @@ footer { position: relative; display: flex; flex-wrap: wrap; justify-content: ce
   color: var(--brass);
 }
 
+/* This is always kept empty for it, between the letter and the tools. With the gap below it, it's as
+   tall as a notice's lines, at 1.3rem each, and its padding. */
+.notice-room {
+  display: none;
+  height: calc(var(--notice-lines) * 1.3rem + 0.6rem - var(--row-gap));
+  margin-top: calc(-1 * var(--row-gap));
+}
+
+/* One line is enough here, since a second fits in the empty margin at the foot of the stages. */
 @media (max-width: 980px) {
-  .hint { display: block }
-  .stages { margin-bottom: 1.5rem }
+  .notice, .notice-room { display: block }
+  .notice-room { --notice-lines: 1 }
 }
 
 /* A phone keeps the tools in view, whether it's upright or on its side. */
@@ -48,14 +58,17 @@ footer { position: relative; display: flex; flex-wrap: wrap; justify-content: ce
   footer { position: sticky; bottom: 0; gap: 0; border-radius: 0 0 14px 14px; background: #12281f }
   footer :global(button) { flex: auto; flex-direction: column; gap: 0.1rem; padding: 0.5rem 0; font-size: min(0.85rem, 3.8vw) }
   .hand-over { display: inline-flex; border-radius: 0 0 14px; color: #fff; background: var(--wax) }
-  .hint { background: inherit }
+  .notice { background: inherit }
 
-  /* What takes the focus is scrolled clear of the tools and three lines of hint. */
+  /* What takes the focus is scrolled clear of the tools and three lines of notice. */
   .stages :global(button), .below-paper :global(button) { scroll-margin-bottom: 8.25rem }
 }
 
 @media (max-width: 620px) {
-  .stages { grid-template-columns: 1fr; margin-bottom: 0 }
+  .stages { grid-template-columns: 1fr }
   .sender, .among-tools { display: none }
-  .below-paper { display: block; z-index: 0; align-self: center; margin-bottom: 4.1rem }
+  .notice-room { --notice-lines: 3 }
+
+  /* The back's stage overlaps this (stage.css), and would take its clicks but for the z-index. */
+  .below-paper { display: block; z-index: 0; align-self: center }
 }

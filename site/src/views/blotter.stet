@@ -18,6 +18,7 @@ pub view Blotter() {
     <div class="stages" tabindex="-1"><Stage side={:front}/><Stage side={:back}/></div>
     // An upright phone's tools have no room for this, so there it's at the foot of the letter.
     <div class="below-paper"><PostscriptButton/></div>
+    <div class="notice-room"></div>
     <Tools/>
   </section>
 }
@@ -26,8 +27,8 @@ view Tools() {
   is_untouched = desk.game.moves.is_empty()
 
   <footer>
-    // On a narrow screen the carrier is out of sight, so his hints and warnings are repeated here.
-    if remarks.notice is some(notice) { <p class="hint" aria-hidden="true">{notice}</p> }
+    // On a narrow screen the carrier is out of sight, so his notices are repeated here.
+    if remarks.notice is some(notice) { <p class="notice" aria-hidden="true">{notice}</p> }
     <button class="ghost" disabled={is_untouched} on.click={desk.undo()}>
       <Icon name={icons.undo_2}/>"Undo"
     </button>

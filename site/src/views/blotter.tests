@@ -20,7 +20,7 @@ fn count_arrows_by_tab(tab: BrowserTab) -> Int {
   while tab.count(css(".blotter footer :focus")) == 0 {
     box = tab.bounding_box(css(":focus"))
     expect 0.0 <= box.y
-    for cover in tab.bounding_boxes(css(".blotter footer, .hint")) {
+    for cover in tab.bounding_boxes(css(".blotter footer, .notice")) {
       expect box.y + box.height <= cover.y
     }
 
@@ -50,7 +50,7 @@ test "the tools cover no control that Tab stops at, even with his longest hint" 
   for flap in ["right column", "top row"] { fold(tab, "front", flap) }
 
   tab.press("h")
-  expect tab.has_text(css(".hint"), "postage due")
+  expect tab.has_text(css(".notice"), "postage due")
   expect count_arrows_by_tab(tab) == 8
 }
 
@@ -73,23 +73,23 @@ test "on a phone, the warning that the seal is buried is in view with Undo, and 
   tab = open_tab("/?letter=12")
   tab.resize(390, 700)
   fold(tab, "back", "left 2 columns")
-  expect tab.texts(css(".hint")) == ["You’ve buried the seal. Even I would press Undo."]
-  for target in ["Undo", css(".hint")] { expect_in_view(tab, target, 390, 700) }
+  expect tab.texts(css(".notice")) == ["You’ve buried the seal. Even I would press Undo."]
+  for target in ["Undo", css(".notice")] { expect_in_view(tab, target, 390, 700) }
 
   press(tab, "Undo")
-  expect tab.count(css(".hint")) == 0
+  expect tab.count(css(".notice")) == 0
 }
 
 test "a hint takes the warning's place among the tools, and a wide window repeats neither" {
   tab = open_tab("/")
   tab.resize(390, 700)
   fold(tab, "front", "bottom row")
-  expect tab.texts(css(".hint")) == ["You’ve buried the address. Even I would press Undo."]
+  expect tab.texts(css(".notice")) == ["You’ve buried the address. Even I would press Undo."]
   tab.resize(1280, 700)
-  expect not tab.is_visible(css(".hint"))
+  expect not tab.is_visible(css(".notice"))
   tab.resize(390, 700)
   tab.click("Hint")
-  expect tab.texts(css(".hint")) == ["It can’t be done from here. Undo 1 move."]
+  expect tab.texts(css(".notice")) == ["It can’t be done from here. Undo 1 move."]
 }
 
 test "each layout shows one Hand it over and one Add a P.S., each in its own place" {
@@ -181,6 +181,18 @@ test "no tool moves as a notice, a hint or a warning comes or goes, in any windo
   expect_still_tools(tab, () => tab.press("h"))
 }
 
+test "at the foot of the letter, his longest notice covers neither the paper nor Add a P.S." {
+  tab = open_tab("/?letter=short-8&at=front-3-1&ps=Hello")
+  expect remark(tab) == remarks.longest
+  for width in [320, 390, 620, 621, 980] {
+    tab.resize(width, 1400)
+    notice = tab.bounding_box(css(".notice"))
+    for box in tab.bounding_boxes(css(".stages .paper, .below-paper")) {
+      expect box.y + box.height <= notice.y
+    }
+  }
+}
+
 test "a phone on its side shows the tools, a warning and a notice, with the page at its top" {
   (width, height) = each((844, 390), (667, 375))
   tab = open_tab("/?letter=12")
@@ -188,14 +200,14 @@ test "a phone on its side shows the tools, a warning and a notice, with the page
   fold(tab, "back", "left 2 columns")
   tab.scroll_by(css("#back"), 0.0, -5000.0)
   expect tab.bounding_box(css("#top")).y == 0.0
-  expect tab.texts(css(".hint")) == ["You’ve buried the seal. Even I would press Undo."]
-  for target in [css(".hint"), "Undo", "Hand it over"] {
+  expect tab.texts(css(".notice")) == ["You’ve buried the seal. Even I would press Undo."]
+  for target in [css(".notice"), "Undo", "Hand it over"] {
     expect_in_view(tab, target, width, height)
   }
 
   tab.visit("/?letter=2&at=front-1-2&ps=Hello")
-  expect tab.has_text(css(".hint"), "left off")
-  expect_in_view(tab, css(".hint"), width, height)
+  expect tab.has_text(css(".notice"), "left off")
+  expect_in_view(tab, css(".notice"), width, height)
 }
 
 test "any small window keeps the tools in view, and the whole letter can be scrolled clear of them" {
@@ -206,13 +218,13 @@ test "any small window keeps the tools in view, and the whole letter can be scro
   // The tallest letter, the widest tools, and his longest notice.
   tab = open_tab(each("/?letter=10", goose_link, "/?letter=short-8&at=front-3-1&ps=Hello"))
   tab.resize(width, height)
-  if tab.count(css(".hint")) == 0 { tab.press("h") }
+  if tab.count(css(".notice")) == 0 { tab.press("h") }
 
-  (covers, parts) = (css(".blotter footer, .hint"), css(".stages .creases, .handle"))
+  (covers, parts) = (css(".blotter footer, .notice"), css(".stages .creases, .handle"))
   var was_clear = tab.bounding_boxes(parts).map(_ => false)
   for _ in 0..30 {
     expect_in_view(tab, "Hand it over", width, height)
-    for box in tab.bounding_boxes(css(".blotter footer button, .hint")) {
+    for box in tab.bounding_boxes(css(".blotter footer button, .notice")) {
       expect is_in_view(box, width, height)
     }
 
