@@ -38,6 +38,28 @@ body {
 
 dialog::backdrop { background: #120b07d0 }
 
+/* A dialog that hangs from the top, so that what's in it stays put as more comes and goes below.
+   Each sets its own width, and its `--edge`, which is its padding. */
+.hanging {
+  max-width: none;
+  max-height: 90dvh;
+  margin-top: 6dvh;
+  padding: var(--edge) var(--edge) 0;
+}
+
+/* Its buttons are always in sight, so giving one the focus scrolls nothing away. */
+.hanging footer {
+  position: sticky;
+  bottom: 0;
+  display: flex;
+  flex-wrap: wrap;
+  justify-content: end;
+  gap: 0.5rem;
+  margin-inline: calc(-1 * var(--edge));
+  padding: 0.6rem var(--edge);
+  background: #e4d0a6;
+}
+
 .outlined { min-height: 2.7rem; border: 1px solid #2b211880; color: var(--ink); background: #fff4 }
 .outlined:hover { background: #fffa }
 

@@ -1,12 +1,4 @@
-/* It hangs from the top, so that the scene stays put as the quotes pile up below. */
-.inspection {
-  --edge: clamp(0.8rem, 3vw, 1.3rem);
-  width: min(50rem, 100vw - 1rem);
-  max-width: none;
-  max-height: 90dvh;
-  margin-top: 6dvh;
-  padding: var(--edge) var(--edge) 0;
-}
+.inspection { --edge: clamp(0.8rem, 3vw, 1.3rem); width: min(50rem, 100vw - 1rem) }
 
 .scene { display: grid; grid-template-columns: 1fr 17rem; gap: 1rem 1.3rem }
 
@@ -35,19 +27,7 @@ q { font-style: italic; color: var(--gossip); white-space: pre-wrap; overflow-wr
 .overheard p { margin: 0 }
 .overheard q { margin-right: 0.5em }
 
-/* The buttons are always in sight, so giving one the focus doesn't scroll his words away. */
-footer {
-  position: sticky;
-  bottom: 0;
-  display: flex;
-  flex-wrap: wrap;
-  justify-content: end;
-  gap: 0.5rem;
-  margin-inline: calc(-1 * var(--edge));
-  padding: 0.6rem var(--edge);
-  border-top: 1px solid var(--border);
-  background: #e4d0a6;
-}
+footer { border-top: 1px solid var(--border) }
 
 /* It's kept away from the buttons that replace it, so that a late click doesn't land on one. */
 .skip { margin-right: auto }

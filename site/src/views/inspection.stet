@@ -28,7 +28,7 @@ pub view Inspection() {
   }
 
   <AlertDialog
-    class="light notepaper inspection"
+    class="light notepaper hanging inspection"
     aria-label="Mr. Pry inspects the letter"
     on.close={dialogs.stop_inspection()}
   >

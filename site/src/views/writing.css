@@ -1,11 +1,6 @@
-/* It hangs from the top, so that the faces stay put as a refusal comes and goes. */
 .writing {
   --edge: clamp(0.7rem, 3vw, 1.3rem);
   width: min(44rem, 100vw - 1rem);
-  max-width: none;
-  max-height: 90dvh;
-  margin-top: 6dvh;
-  padding: var(--edge) var(--edge) 0;
   scroll-padding-bottom: 7rem;
 }
 
@@ -47,18 +42,7 @@ h3 { margin: 0 0 0.2rem; text-align: center; font-size: 1rem; color: var(--brass
 .blank-face:has(:focus-visible) { outline: 3px solid var(--ink); outline-offset: -2px }
 
 /* The reason for a refusal is always in sight, beside the button that was pressed. */
-footer {
-  position: sticky;
-  bottom: 0;
-  display: flex;
-  flex-wrap: wrap;
-  align-items: center;
-  justify-content: end;
-  gap: 0.5rem;
-  margin: 0 calc(-1 * var(--edge));
-  padding: 0.6rem var(--edge);
-  background: #e4d0a6;
-}
+footer { align-items: center; margin-block: 0 }
 footer p { flex: 1 16rem }
 
 @media (max-width: 620px) {

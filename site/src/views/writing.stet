@@ -52,7 +52,7 @@ pub view Writing() {
   }
 
   <Dialog
-    class="light notepaper writing"
+    class="light notepaper hanging writing"
     aria-label="Write a P.S."
     on.close={dialogs.stop_writing()}
   >
