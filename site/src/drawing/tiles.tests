@@ -26,9 +26,7 @@ test "each side is drawn with one tile for each stack, and just the scraps that 
   choices: List<u8>,
   side: Side,
 ) {
-  front = List.filled_by(columns * rows, i => Print.gossip("front {i}"))
-  back = List.filled_by(columns * rows, i => Print.gossip("back {i}"))
-  sheet = Sheet { columns, rows, front, back }
+  sheet = chatty_sheet(columns, rows, [])
   var packet = sheet.flat()
   for choice in choices {
     packet = packet.after(chosen_move(packet, choice))

@@ -1,6 +1,7 @@
 import codec
 import sha256
 import ./script { script }
+import ../rules/helpers { pick_of }
 import ../rules/sheet { Print }
 
 test "a code names the letter that it was made from" (kind: Kind, number: Int) {
@@ -30,8 +31,9 @@ test "a nibbled letter is 4 by 4, with three holes, 11 scraps and par 4" (number
 }
 
 // One side of a sheet, row by row. A is the address, P the penny stamp, S the seal, O a hole, and
-// a number is a scrap's place in the story.
-fn sketch(prints: [Print], columns: Int, story: Story) -> Text {
+// a number is a scrap's place in the story. The back is in the Sheet's own order, as if seen
+// through the front, so each of its rows is the reverse of a Sketch's and of what the page shows.
+fn listing(prints: [Print], columns: Int, story: Story) -> Text {
   marks = prints.map(print => match print {
     :blank => "."
     :address => "A"
@@ -46,12 +48,12 @@ fn sketch(prints: [Print], columns: Int, story: Story) -> Text {
 
 // The front, the back and par.
 fn puzzle(code: Str) -> (Text, Text, Int) {
-  pick = Pick.from_code(code) else panic("that's not a letter")
+  pick = pick_of(code)
   (letter, story) = (pick.letter(), pick.story())
   sheet = letter.sheet
   (
-    sketch(sheet.front, sheet.columns, story),
-    sketch(sheet.back, sheet.columns, story),
+    listing(sheet.front, sheet.columns, story),
+    listing(sheet.back, sheet.columns, story),
     letter.par(),
   )
 }

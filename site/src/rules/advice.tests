@@ -1,6 +1,8 @@
 import ./carrier { judge }
 import ./dealer { Format, deal }
-import ./helpers { backward, chosen_move, forward, sample_gossip, sample_letter }
+import ./helpers {
+  backward, chosen_move, forward, sample_gossip, sample_letter, stamp_behind, stamp_in_front,
+}
 
 test "advice goes on from a good start, and counts back to it from a bad turning" {
   start: List<Move> = [backward(:right)]
@@ -10,14 +12,7 @@ test "advice goes on from a good start, and counts back to it from a bad turning
 }
 
 test "a letter whose stamp is lost can still be handed over" {
-  sheet = Sheet {
-    columns: 3,
-    rows: 1,
-    front: [:address, :blank, :stamp],
-    back: [:seal, :blank, :blank],
-  }
-
-  letter = Letter.checked(sheet, [], []) else panic("it's shut as it lies")
+  letter = Letter.checked(stamp_in_front, [], []) else panic("it's shut as it lies")
   expect advise(letter, [backward(:right)]) == :hand_over
 }
 
@@ -58,13 +53,6 @@ test "whatever has been played, following the hints gets the letter accepted" (
 }
 
 test "a letter that's shut isn't handed over while its stamp can still be brought round" {
-  sheet = Sheet {
-    columns: 3,
-    rows: 1,
-    front: [:address, :blank, :blank],
-    back: [:seal, :blank, :stamp],
-  }
-
-  letter = Letter.checked(sheet, [], [forward(:right)]) else panic("that's the solution")
+  letter = Letter.checked(stamp_behind, [], [forward(:right)]) else panic("that's the solution")
   expect advise(letter, []) == :play(forward(:right))
 }

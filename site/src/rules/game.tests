@@ -1,5 +1,4 @@
-import ./helpers { backward, forward, sample_letter }
-import ./sheet { Sheet }
+import ./helpers { backward, forward, sample_letter, stamp_in_front }
 
 fn game_after(moves: [Move]) -> Game {
   var game = Game(sample_letter())
@@ -14,14 +13,7 @@ test "neither a turn nor a fold that can't be made counts as a fold" {
 }
 
 test "a needless fold that takes the stamp round the back loses two stars" {
-  sheet = Sheet {
-    columns: 3,
-    rows: 1,
-    front: [:address, :blank, :stamp],
-    back: [:seal, :blank, :blank],
-  }
-
-  var game = Game(Letter.checked(sheet, [], []) else panic("it's shut as it lies"))
+  var game = Game(Letter.checked(stamp_in_front, [], []) else panic("it's shut as it lies"))
   expect game.marks()?.stars() == 3
   _ = game.play(backward(:right))
   expect game.marks() == Marks { is_prepaid: false, is_within_par: false, is_unaided: true }

@@ -1,3 +1,4 @@
+import ../post/pick { Pick }
 import ./letter { Letter }
 import ./moves { Edge, Fold, Move }
 import ./packet { Packet, Span }
@@ -28,6 +29,27 @@ pub fn sample_letter() -> Letter {
   letter = Letter.checked(sample_sheet, sample_gossip, [backward(:right), backward(:bottom)])
   letter else panic("that's the solution")
 }
+
+// Shut as it lies, and prepaid. Folding the right column backward takes its stamp round the back.
+pub const stamp_in_front = Sheet {
+  columns: 3,
+  rows: 1,
+  front: [:address, :blank, :stamp],
+  back: [:seal, :blank, :blank],
+}
+
+// Shut as it lies, but postage due. Folding the right column forward brings its stamp round.
+pub const stamp_behind = Sheet {
+  columns: 3,
+  rows: 1,
+  front: [:address, :blank, :blank],
+  back: [:seal, :blank, :stamp],
+}
+
+// These two take a code as a link has it, such as "2" or "short-8".
+pub fn pick_of(code: Str) -> Pick { Pick.from_code(code) else panic("that's no letter") }
+
+pub fn letter_of(code: Str) -> Letter { pick_of(code).letter() }
 
 // Each face has a scrap of its own, but for the squares that any generated numbers make holes of.
 pub fn chatty_sheet(columns: Span, rows: Span, bites: [u8]) -> Sheet {

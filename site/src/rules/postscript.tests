@@ -2,7 +2,7 @@ import ../post/pick { Pick }
 import ../post/round { stops }
 import ../post/sack { Kind }
 import ./carrier { judge }
-import ./helpers { sample_letter }
+import ./helpers { letter_of, sample_letter }
 
 const somewhere = Place { side: :back, row: 2, column: 1 }
 
@@ -19,10 +19,6 @@ test "thirty characters are taken and no more, however many bytes they have" {
   character = each("W", "é", "e\u{301}", "🧀", "🇬🇧")
   expect words_of(" {character.repeat(30)} ") == character.repeat(30)
   expect words_of(character.repeat(31)) fails :too_long
-}
-
-fn letter_of(code: Str) -> Letter {
-  (Pick.from_code(code) else panic("that's no letter")).letter()
 }
 
 fn outcome(code: Str, side: Side, row: Int, column: Int) -> Text {

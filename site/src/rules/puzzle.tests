@@ -1,4 +1,4 @@
-import ./helpers { forward, sample_gossip, sample_sheet }
+import ./helpers { forward, sample_gossip, sample_sheet, stamp_behind }
 import ./sheet { Print }
 
 test "a sheet is a puzzle only at its true par" {
@@ -7,14 +7,7 @@ test "a sheet is a puzzle only at its true par" {
 }
 
 test "a sheet that's quicker to send postage due has no true par" {
-  sheet = Sheet {
-    columns: 3,
-    rows: 1,
-    front: [:address, :blank, :blank],
-    back: [:seal, :blank, :stamp],
-  }
-
-  expect puzzle_from(sheet, [], each(0, 1)) is none
+  expect puzzle_from(stamp_behind, [], each(0, 1)) is none
 }
 
 test "a sheet with holes is a puzzle only if the address or the seal has to show through one" {

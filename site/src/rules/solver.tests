@@ -1,7 +1,8 @@
 import random
 import ../post/pick { Pick }
 import ../post/round { stops }
-import ./helpers { backward, chosen_move, forward, sample_sheet }
+import ./helpers { backward, chosen_move, forward, letter_of, sample_sheet }
+import ./packet { Span }
 import ./sheet { Print }
 
 test "the shortest route is found, and none once the address is buried" {
@@ -53,19 +54,48 @@ fn fewest_folds(sheet: Sheet, packet: Packet, goal: Goal) -> Int? {
   1 + (try counts.min())
 }
 
+// An address, a stamp, a seal, two scraps and that many holes, all in random places.
+fn shuffled_sheet(columns: Span, rows: Span, holes: Size, edit rng: random.Rng) -> Sheet {
+  var prints: List<Print> = [:address, :stamp, :seal, :gossip("wig"), :gossip("gin")]
+  whole = columns * rows - holes
+  prints.grow_by(2 * whole - prints.size, :blank)
+  rng.shuffle(edit prints)
+  var front: List<Print> = prints[..whole], back: List<Print> = prints[whole..]
+  for _ in 0..holes {
+    at = rng.below(front.size + 1)
+    front.insert(at, :hole)
+    back.insert(at, :hole)
+  }
+
+  Sheet { columns, rows, front, back }
+}
+
+fn flat_and_after_a_move(sheet: Sheet, edit rng: random.Rng) -> List<Packet> {
+  flat = sheet.flat()
+  [flat, flat.after(chosen_move(flat, u8(rng.below(256))))]
+}
+
+// Expects both searches to need as many folds as each other, and counts the routes that were found.
+fn compare_searches(sheet: Sheet, packets: [Packet], goals: [Goal]) -> Int {
+  var solved = 0
+  for packet in packets {
+    for goal in goals {
+      route = shortest_route(sheet, packet, goal)
+      folds = route.map(moves => moves.count(move => move != :turn))
+      expect folds == fewest_folds(sheet, packet, goal)
+      expect folds == route.map(moves => count_folds(moves))
+      if route is not none { solved += 1 }
+    }
+  }
+
+  solved
+}
+
 test "the solver agrees with a search that skips nothing" {
   var rng = random.new(7), solved = 0
   for _ in 0..60 {
-    var prints: List<Print> = [:address, :stamp, :seal, :gossip("wig"), :gossip("gin")]
-    prints.grow_by(13, :blank)
-    rng.shuffle(edit prints)
-    sheet = Sheet { columns: 3, rows: 3, front: prints[..9], back: prints[9..] }
-    for goal in [Goal.accepted, :prepaid] {
-      route = shortest_route(sheet, sheet.flat(), goal)
-      folds = route.map(moves => moves.count(move => move != :turn))
-      expect folds == fewest_folds(sheet, sheet.flat(), goal)
-      if route is not none { solved += 1 }
-    }
+    sheet = shuffled_sheet(3, 3, 0, edit rng)
+    solved += compare_searches(sheet, [sheet.flat()], [:accepted, :prepaid])
   }
 
   expect 20 < solved < 100
@@ -76,19 +106,8 @@ test "it agrees on oblong sheets with deep flaps too, and partway through a game
   (columns, rows) = each((6, 1), (1, 6), (4, 2), (2, 5))
   var rng = random.new(7), solved = 0
   for _ in 0..60 {
-    var prints: List<Print> = [:address, :stamp, :seal, :gossip("wig"), :gossip("gin")]
-    prints.grow_by(2 * columns * rows - prints.size, :blank)
-    rng.shuffle(edit prints)
-    sheet = Sheet { columns, rows, front: prints[..columns * rows], back: prints[columns * rows..] }
-    flat = sheet.flat()
-    for packet in [flat, flat.after(chosen_move(flat, u8(rng.below(256))))] {
-      for goal in [Goal.accepted, :prepaid] {
-        route = shortest_route(sheet, packet, goal)
-        folds = route.map(moves => moves.count(move => move != :turn))
-        expect folds == fewest_folds(sheet, packet, goal)
-        if route is not none { solved += 1 }
-      }
-    }
+    sheet = shuffled_sheet(columns, rows, 0, edit rng)
+    solved += compare_searches(sheet, flat_and_after_a_move(sheet, edit rng), [:accepted, :prepaid])
   }
 
   expect 20 < solved < 220
@@ -99,26 +118,8 @@ test "it agrees on sheets with holes, where a fold may close on the address or t
   (columns, rows, holes) = each((3, 3, 2), (3, 3, 4), (6, 1, 2), (4, 2, 3), (2, 5, 4))
   var rng = random.new(7), solved = 0
   for _ in 0..40 {
-    var prints: List<Print> = [:address, :stamp, :seal, :gossip("wig"), :gossip("gin")]
-    whole = columns * rows - holes
-    prints.grow_by(2 * whole - prints.size, :blank)
-    rng.shuffle(edit prints)
-    var front: List<Print> = prints[..whole], back: List<Print> = prints[whole..]
-    for _ in 0..holes {
-      at = rng.below(front.size + 1)
-      front.insert(at, :hole)
-      back.insert(at, :hole)
-    }
-
-    sheet = Sheet { columns, rows, front, back }
-    flat = sheet.flat()
-    for packet in [flat, flat.after(chosen_move(flat, u8(rng.below(256))))] {
-      for goal in Goal.all {
-        route = shortest_route(sheet, packet, goal)
-        expect route.map(moves => count_folds(moves)) == fewest_folds(sheet, packet, goal)
-        if route is not none { solved += 1 }
-      }
-    }
+    sheet = shuffled_sheet(columns, rows, holes, edit rng)
+    solved += compare_searches(sheet, flat_and_after_a_move(sheet, edit rng), Goal.all)
   }
 
   expect 20 < solved < 220
@@ -143,7 +144,7 @@ test "no numbered letter can be shut in fewer folds than par" {
 test "a search that skips nothing agrees that the mice's letters need their holes, and their par" {
   set_time_limit(5m)
   code = each("11", "12", "13", "14", "15", "16", "nibbled-1", "nibbled-9999")
-  letter = (Pick.from_code(code) else panic("that's not a letter")).letter()
+  letter = letter_of(code)
   fewest = Goal.all.map(goal => fewest_folds(letter.sheet, letter.sheet.flat(), goal))
   expect fewest == [some(letter.par()), some(letter.par()), none]
 }

@@ -3,7 +3,7 @@ import page { FakeStorage }
 import test_tabs { open_blank_tab }
 import ../helpers { hand_over, watch_show_me }
 import ../post/mail { Mail }
-import ../post/pick { Pick }
+import ../rules/helpers as rules_helpers { letter_of, pick_of }
 import ../rules/moves { Move }
 import ./tries
 
@@ -116,12 +116,12 @@ test "after any run of play, what's kept agrees with a plain list, from the olde
   plays: List<(Visited, Play)>,
 ) with Storage = FakeStorage() {
   // These tries have only turns, so one letter can stand in for them all.
-  letter = Pick.round(11).letter()
+  letter = letter_of("11")
   var model = full_sack()
   for (key, text) in saves_of(model) { _ = Storage.set(:local, key, text) }
 
   for (visited, play) in plays {
-    mail = Mail.from_code(visited.code) else panic("that's no letter")
+    mail = Mail { pick: pick_of(visited.code) }
     var now = copy model.first_where(it => it.code == visited.code)
       else ModelTry { code: visited.code, turns: 0 }
     var game = tries.resume(mail, letter)
